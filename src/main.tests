@@ -1,0 +1,80 @@
+// These tests run the real main on a simulated network, disk and clock.
+import tasks
+import server/scenarios { power_loss, set_disk_fault, start, write_bytes, write_bytes_until }
+
+with scenarios
+
+fn with_server(scenario: fn()) {
+  scenarios.run(main, settings: ["--listen", "127.0.0.1:8090"], scenario)
+}
+
+// Sends a line on the named connection, and returns what arrives until `wanted` has.
+fn send(connection: Str, line: Str, wanted: Str, patience: Duration = 5s) -> Text {
+  reply = write_bytes_until(connection, "{line}\n", patience, so_far => {
+    so_far.bytes().contains(wanted)
+  })
+
+  reply.bytes().utf8_lossy()
+}
+
+fn answers(connection: Str, line: Str, wanted: Str, patience: Duration = 5s) -> Bool {
+  send(connection, line, wanted, patience).contains(wanted)
+}
+
+fn line_to_resume(welcome: Str) -> Text? { (try welcome.cut_text("to come back: ").1).cut('\n').0 }
+
+// Joins on a connection with the player's name, and returns the line to come back with.
+fn join(name: Str, species: Str) -> Text {
+  line_to_resume(send(name, "join {name} {species}", "Welcome")) else panic("{name} wasn't let in")
+}
+
+test "only the key's holder can come back, even after a power failure" {
+  with_server(() => {
+    resume = join("ann", "gazelle")
+    bo_resume = join("bo", "cheetah")
+    power_loss()
+    start([])
+    expect answers("thief", "join ANN cheetah", "That name is taken.")
+    refusal = write_bytes("thief", bo_resume.replace("resume bo", "resume ann") + "\n", 1s)
+    expect refusal.bytes() == "That name and key don't match. Goodbye.\n" and refusal.is_closed()
+    expect answers("later", resume, "Welcome back, ann.")
+  })
+}
+
+test "a bad name or species can be tried again" {
+  with_server(() => {
+    for name in ["a", "ann2", "abcdefghijklmnopq", "\u{1b}[2J"] {
+      expect answers("ann", "join {name} gazelle", "A name is 2 to 16 letters")
+    }
+
+    expect answers("ann", "join ann lion", "a gazelle or a cheetah")
+    expect answers("ann", "join ann gazelle\r", "Welcome, ann.")
+  })
+}
+
+test "a stranger's line ends the connection, and the lines after it aren't run" {
+  with_server(() => {
+    expect answers("stranger", "EHLO example.com\njoin ann gazelle", "Goodbye.")
+    expect answers("ann", "join ann gazelle", "Welcome, ann.")
+  })
+}
+
+test "when several ask for one name at once, one gets it" {
+  with_server(() => {
+    replies = simulate(only: [], () => {
+      tasks.map_index(3, i => send("client-{i}", "join ann gazelle", "Welcome", 1s))
+    })
+
+    expect replies.count(reply => reply.contains("Welcome")) == 1
+    expect replies.count(reply => reply.contains("That name is taken.")) == 2
+  })
+}
+
+test "a name that can't be saved isn't given out" {
+  with_server(() => {
+    set_disk_fault(:full)
+    expect answers("ann", "join ann gazelle", "can't be saved just now")
+    set_disk_fault(:ok)
+    expect answers("ann", "join ann gazelle", "Welcome, ann.")
+  })
+}

@@ -1,0 +1,18 @@
+// What's kept about a person who plays.
+import sha256
+
+pub const max_name_size = 16
+
+// A name is shown to other players, so it's kept to letters that can't pass for anything else.
+pub type Name = Text where 2 <= it.size <= max_name_size and it.bytes.all(c => c is 'a'..='z')
+
+pub type Species = cheetah | gazelle
+
+pub data Player { key_hash: [u8; 32], species: Species }
+
+// A key is random and long, so a fast hash is enough to protect it on disk.
+pub fn Player.new(key: Str, species: Species) -> Player {
+  Player { key_hash: sha256.sha256(key), species }
+}
+
+pub fn Player.has_key(self, key: Str) -> Bool { sha256.sha256(key) == @key_hash }

@@ -1,0 +1,33 @@
+// Everything that's saved.
+import server/saved_state
+import server/store
+import ./player { Name, Player }
+
+const max_players = 100_000
+
+pub type State { players: store.Table<Name, Player> = store.Table(max_rows: max_players) }
+
+pub State is store.Tables
+
+pub const database = saved_state.Database<State>.new()
+
+pub State is saved_state.Stored {
+  fn rules(before: State, after: State, edit tx: saved_state.Tx) {
+    keys_are_kept = after.players.all_changes(before.players, (_, was, now) => keeps_key(was, now))
+    tx.guard_rule("a name always belongs to the key that it was given", keys_are_kept)
+  }
+}
+
+fn keeps_key(was: Player?, now: Player?) -> Bool { was is none or now?.key_hash == was?.key_hash }
+
+pub type JoinRefusal = name_taken | no_room
+
+pub fn State.join(edit self, name: Name, player: Player) {
+  if @players.has(name) { fail JoinRefusal.name_taken }
+  if @players.size() >= max_players { fail JoinRefusal.no_room }
+  @players.insert(name, player)
+}
+
+pub fn State.accepts_key(self, name: Name, key: Str) -> Bool {
+  @players.get(name) is some(player) and player.has_key(key)
+}
