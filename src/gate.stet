@@ -4,7 +4,8 @@ import error
 import server/listener
 import server/rate
 import server/rules
-import ./player { max_name_size, Name, Player, Species }
+import ./body { Species }
+import ./player { max_name_size, Name, Player }
 import ./state { database, JoinRefusal }
 
 pub const max_line_size = 256

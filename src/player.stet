@@ -1,12 +1,11 @@
 // What's kept about a person who plays.
 import sha256
+import ./body { Species }
 
 pub const max_name_size = 16
 
 // A name is shown to other players, so it's kept to letters that can't pass for anything else.
 pub type Name = Text where 2 <= it.size <= max_name_size and it.bytes.all(c => c is 'a'..='z')
-
-pub type Species = cheetah | gazelle
 
 pub data Player { key_hash: [u8; 32], species: Species }
 

@@ -1,0 +1,152 @@
+// An animal's body, and what it can do. Players and the computer only ask for moves, and no other
+// module can write these fields, so the limits here hold for everyone.
+//
+// Speeds are in centimeters a second, and a step lasts a tenth of a second.
+import server/store
+import ./plain { degree, Heading, Point, Turn, turn_between }
+
+pub const steps_per_second = 10
+pub const percent = 100
+pub const full_strength = 100 * percent
+pub const lowest_peak = 35 * percent
+pub const max_leap = 200
+
+const max_speed = 3000
+const max_pivot = 45 * degree
+const strength_per_cm_leapt = 4
+
+// Sideways acceleration is turning rate times speed. This converts cm/s² to the units of a turn
+// in one step times a speed, as a radian is 57 degrees.
+const turning_per_grip = 57 * degree / steps_per_second
+
+pub type Strength = Int where 0 <= it <= full_strength
+pub type Peak = Int where lowest_peak <= it <= full_strength
+pub type Speed = Int where 0 <= it <= max_speed
+pub type Height = Int where 0 <= it <= max_leap
+
+// A limit that falls as strength is spent.
+pub data Limit { spent: Int, fresh: Int }
+
+pub fn Limit.at(self, strength: Strength) -> Int {
+  @spent + (@fresh - @spent) * strength / full_strength
+}
+
+// A cheetah is faster, but tires sooner and has less grip (sideways acceleration, in cm/s²). The
+// last three columns are for one step, and a higher `economy` makes running cheaper.
+pub table Species | trot: Speed | top_speed: Limit | grip: Limit | economy: Int | pickup: Int
+    | braking: Int | recovery: Int {
+  cheetah | 800 | Limit { spent: 1900, fresh: 3000 } | Limit { spent: 900, fresh: 1500 } | 160_000 | 100 | 150 | 16
+  gazelle | 900 | Limit { spent: 1400, fresh: 2300 } | Limit { spent: 900, fresh: 2300 } | 250_000 | 70  | 120 | 6
+}
+
+// An animal's condition is its strength, which is spent in seconds, and its peak, which is the most
+// that rest can restore.
+pub type Body {
+  pub readonly species: Species,
+  pub readonly place: Point,
+  pub readonly heading: Heading,
+  pub readonly speed: Speed = 0,
+  pub readonly strength: Strength,
+  pub readonly peak: Peak,
+} where strength <= peak
+
+pub Body is store.Row
+
+pub fn Body.new(species: Species, place: Point, heading: Heading, peak: Peak) -> Body {
+  Body { species, place, heading, strength: peak, peak }
+}
+
+// ## Leaping
+
+// A standing gazelle clears 2 cm for each percent of strength, and loses a fifth of that for each
+// 10 m/s.
+pub fn highest_leap(strength: Strength, speed: Speed) -> Height {
+  strength * (5000 - speed) / 250_000
+}
+
+pub proof fn the_weaker_or_faster_never_leaps_higher(a: Body, b: Body) {
+  require a.strength <= b.strength, a.speed >= b.speed
+
+  claim highest_leap(a.strength, a.speed) <= highest_leap(b.strength, b.speed)
+}
+
+// Leaps as near to `wanted` as the body can, and returns the height.
+pub fn Body.leap(edit self, wanted: Height) -> Height {
+  claim result == min(wanted, highest_leap(old @strength, old @speed))
+  claim @strength == old @strength - 4 * result
+  claim identical(self, Body { ..old self, strength: @strength })
+
+  // A leap can't lie: whoever sees one knows that the gazelle had at least this much strength.
+  claim old @strength >= result * percent / 2
+
+  height = min(wanted, highest_leap(@strength, @speed))
+  @strength -= height * strength_per_cm_leapt
+  height
+}
+
+// ## Running
+
+// The most that an animal can turn in one step.
+pub fn sharpest_turn(species: Species, strength: Strength, speed: Speed) -> Turn {
+  claim result > 0
+
+  min(max_pivot, turning_per_grip * species.grip.at(strength) / max(speed, 1))
+}
+
+pub proof fn the_weaker_or_faster_never_turns_more_sharply(a: Body, b: Body) {
+  require a.species == b.species, a.strength <= b.strength, a.speed >= b.speed
+
+  claim sharpest_turn(a.species, a.strength, a.speed)
+    <= sharpest_turn(b.species, b.strength, b.speed)
+}
+
+// What an animal tries to do for one step.
+pub data Effort { turn: Turn, speed: Speed }
+
+pub fn Body.top_speed(self) -> Speed { @species.top_speed.at(@strength) }
+
+// The turn needed no more grip than the body had, at its speed before the step or after it, and the
+// body moved only along its new heading, no faster than its strength allowed.
+pub spec fn is_fair_step(before: Body, after: Body) -> Bool {
+  turn = turn_between(before.heading, after.heading).abs()
+  turn * max(before.speed, after.speed) <= 57 * before.species.grip.at(before.strength)
+    and turn <= 45 * degree
+    and after.speed <= before.species.top_speed.at(before.strength)
+    and after.place == before.place.moved(after.heading, after.speed / 10)
+}
+
+// Takes one step, as near to `effort` as the body can.
+pub fn Body.step(edit self, effort: Effort) {
+  claim is_fair_step(old self, self)
+  claim @species == old @species and @peak == old @peak
+
+  // Running is never free.
+  claim if @speed > @species.trot { @strength < old @strength or @strength == 0 }
+
+  reachable = effort.speed.clamp(@speed - @species.braking, @speed + @species.pickup)
+  speed = min(reachable, @top_speed())
+  sharpest = sharpest_turn(@species, @strength, max(@speed, speed))
+  turn = effort.turn.clamp(-sharpest, sharpest)
+
+  @speed = speed
+  @heading = plain.turned(@heading, turn)
+  @place = @place.moved(@heading, speed / steps_per_second)
+  @strength = (@strength + strength_gained(@species, speed, turn)).clamp(0, @peak)
+}
+
+// Standing restores strength, and trotting half as much. Running spends it, most of all in a turn.
+fn strength_gained(species: Species, speed: Speed, turn: Turn) -> Int {
+  if speed == 0 { return species.recovery }
+  if speed <= species.trot { return species.recovery / 2 }
+  -(speed * speed / species.economy + turn.abs() * speed / 4000)
+}
+
+// ## Meals, wear and age
+
+pub fn Body.change_peak(edit self, change: Int) {
+  claim @strength <= old @strength
+  claim identical(self, Body { ..old self, strength: @strength, peak: @peak })
+
+  peak = (@peak + change).clamp(lowest_peak, full_strength)
+  self = Body { ..self, strength: min(@strength, peak), peak }
+}
