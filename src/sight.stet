@@ -1,0 +1,107 @@
+// What one animal can know of another. Players and the computer's animals get the same view.
+import server/store
+import ./body { Body, Height, Species, Speed }
+import ./plain { are_within, Heading, meter, Point }
+import ./player { Name }
+
+pub const sight_range = 100 * meter
+const beats_remembered = 90
+
+// The number that players call an animal by.
+pub type Tag = Int
+
+// All that shows from outside. An animal's strength and peak must never be added here.
+pub data Figure {
+  tag: Tag,
+  player: Name?,
+  species: Species,
+  place: Point,
+  heading: Heading,
+  speed: Speed,
+  is_in_chase: Bool,
+}
+
+pub fn Figure.new(tag: Tag, player: Name?, body: Body, is_in_chase: Bool) -> Figure {
+  Figure {
+    tag,
+    player,
+    species: body.species,
+    place: body.place,
+    heading: body.heading,
+    speed: body.speed,
+    is_in_chase,
+  }
+}
+
+pub proof fn condition_does_not_show(tag: Tag, player: Name?, a: Body, b: Body, is_in_chase: Bool) {
+  require a.species == b.species, a.place == b.place, a.heading == b.heading, a.speed == b.speed
+
+  claim Figure(tag, player, a, is_in_chase) == Figure(tag, player, b, is_in_chase)
+}
+
+pub fn Figure.can_see(self, place: Point) -> Bool {
+  claim result == are_within(@place, place, 100 * meter)
+
+  @place.is_within(sight_range, place)
+}
+
+// The other animals that this one can see.
+pub fn Figure.sightings(self, everyone: [Figure]) -> List<Figure> {
+  claim every seen in result {
+    everyone.has(seen) and seen.tag != @tag and are_within(@place, seen.place, 100 * meter)
+  }
+
+  claim every other in everyone {
+    if other.tag != @tag and are_within(@place, other.place, 100 * meter) { result.has(other) }
+  }
+
+  everyone.filter(other => other.tag != @tag and @can_see(other.place))
+}
+
+pub data Leap { tag: Tag, height: Height, beats_ago: Int = 0 }
+
+// The latest leap that an animal saw each gazelle make, including its own.
+pub type Memory { pub readonly leaps: List<Leap> = [] }
+
+pub Memory is store.Row
+
+pub fn Memory.new() -> Memory { Memory {} }
+
+pub fn Memory.witness(edit self, watcher: Figure, leaper: Figure, height: Height) {
+  // A leap is remembered as it was, and only by those who were near enough to see it.
+  spec is_seen = are_within(watcher.place, leaper.place, 100 * meter)
+  claim if is_seen { @leaps.has(Leap { tag: leaper.tag, height }) } else { @leaps == old @leaps }
+  claim every leap in @leaps {
+    (old @leaps).has(leap) or leap == Leap { tag: leaper.tag, height }
+  }
+
+  if not watcher.can_see(leaper.place) { return }
+  @forget(leaper.tag)
+  @leaps.push(Leap { tag: leaper.tag, height })
+}
+
+pub fn Memory.forget(edit self, tag: Tag) { @leaps.retain(leap => leap.tag != tag) }
+
+pub fn Memory.pass_beat(edit self) {
+  for edit leap in @leaps { leap.beats_ago += 1 }
+  @leaps.retain(leap => leap.beats_ago <= beats_remembered)
+}
+
+pub fn Memory.leap_of(self, tag: Tag) -> Leap? { @leaps.first_where(leap => leap.tag == tag) }
+
+// All that an animal has to decide by: its own body, and what it sees and has seen.
+pub data View {
+  me: Figure,
+  body: Body,
+  memory: Memory,
+  others: List<Figure>,
+  rival: Figure?,  // The other animal, in a chase.
+}
+
+pub fn View.distance_to(self, other: Figure) -> Int { @me.place.distance_to(other.place) }
+
+pub fn View.find(self, tag: Tag) -> Figure? { @others.first_where(other => other.tag == tag) }
+
+pub fn View.nearest(self, species: Species) -> Figure? {
+  @others.filter(other => other.species == species).min_by(other => @distance_to(other))
+}
