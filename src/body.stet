@@ -31,12 +31,12 @@ pub fn Limit.at(self, strength: Strength) -> Int {
   @spent + (@fresh - @spent) * strength / full_strength
 }
 
-// A cheetah is faster, but tires sooner and has less grip (sideways acceleration, in cm/s²). The
-// last three columns are for one step, and a higher `economy` makes running cheaper.
+// A cheetah is faster, but tires sooner. `grip` is sideways acceleration, in cm/s², and a higher
+// `economy` makes running cheaper. The last three columns are for one step.
 pub table Species | trot: Speed | top_speed: Limit | grip: Limit | economy: Int | pickup: Int
     | braking: Int | recovery: Int {
-  cheetah | 800 | Limit { spent: 1900, fresh: 3000 } | Limit { spent: 900, fresh: 1500 } | 160_000 | 100 | 150 | 16
-  gazelle | 900 | Limit { spent: 1400, fresh: 2300 } | Limit { spent: 900, fresh: 2300 } | 250_000 | 70  | 120 | 6
+  cheetah | 800 | Limit { spent: 1900, fresh: 3000 } | Limit { spent: 1400, fresh: 1800 } | 120_000 | 100 | 150 | 16
+  gazelle | 900 | Limit { spent: 1400, fresh: 2300 } | Limit { spent: 600, fresh: 2400 }  | 250_000 | 70  | 120 | 6
 }
 
 // An animal's condition is its strength, which is spent in seconds, and its peak, which is the most

@@ -20,6 +20,7 @@ test "each leap is lower than the last" {
 }
 
 // Measures a circle by running it, with no use of the rule's own formula.
+// It should be a little over speed² / grip, since a turn is rounded down.
 fn circle_radius_in_meters(species: Species, peak: Peak, speed: Speed) -> Int {
   var body = Body { ..Body(species, middle, 0, peak), speed }, widest = 0
   for _ in 0..200 {
@@ -32,10 +33,10 @@ fn circle_radius_in_meters(species: Species, peak: Peak, speed: Speed) -> Int {
 }
 
 test "twice the speed takes four times the room, and the weak take more" {
-  expect circle_radius_in_meters(:cheetah, full_strength, 1400) == 13
-  expect circle_radius_in_meters(:cheetah, full_strength, 2800) == 53
-  expect circle_radius_in_meters(:gazelle, full_strength, 1600) == 11
-  expect circle_radius_in_meters(:gazelle, lowest_peak, 1600) == 18
+  expect circle_radius_in_meters(:cheetah, full_strength, 1400) == 11
+  expect circle_radius_in_meters(:cheetah, full_strength, 2800) == 44
+  expect circle_radius_in_meters(:gazelle, full_strength, 1600) == 10
+  expect circle_radius_in_meters(:gazelle, lowest_peak, 1600) == 21
 }
 
 test "a cheetah is faster, but is spent long before a gazelle" {

@@ -1,0 +1,54 @@
+// An animal on the plain, and what it's doing.
+import ./body { Body, Height }
+import ./chase { Side }
+import ./plain { Point }
+import ./player { Name }
+import ./reflexes { Pace }
+import ./sight { Figure, Memory, Tag }
+
+// An animal keeps to its goal until it gets another.
+pub type Goal = rest | travel(Point) | race(rival: Tag)
+
+// A move takes the place of the goal for a beat or two.
+pub type Move = leaping | swerving(side: Side, beats_left: Int)
+
+pub data Animal {
+  tag: Tag,
+  player: Name?,
+  body: Body,
+  memory: Memory = Memory(),
+  goal: Goal = :rest,
+  move: Move? = none,
+  pace: Pace = :sprint,
+  winded_beats: Int = 0,  // How long a cheetah still has to pant after a chase.
+}
+
+pub fn Animal.is_in_chase(self) -> Bool { @goal is :race(_) }
+
+pub fn Animal.figure(self) -> Figure { Figure(@tag, @player, @body, @is_in_chase()) }
+
+pub fn Animal.pass_beat(edit self) {
+  claim @body == old @body
+
+  @memory.pass_beat()
+  if @winded_beats > 0 { @winded_beats -= 1 }
+  @move = match @move {
+    some(:swerving(side, beats_left)) if beats_left > 1 => :swerving(side, beats_left - 1)
+    else => none
+  }
+}
+
+// What a player or the computer can ask of an animal.
+pub type Order = stop | go(Point) | leap(Height) | swerve(Side) | chase(Tag) | pace(Pace)
+
+pub type Refusal =
+  | not_a_gazelle
+  | not_a_cheetah
+  | in_a_chase
+  | not_in_a_chase
+  | in_the_air
+  | not_in_sight
+  | not_prey
+  | already_chased
+  | too_tired
+  | winded

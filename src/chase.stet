@@ -1,0 +1,105 @@
+// One pursuit, step by step, and how it ends. Only this module can say that a gazelle was caught.
+import server/store
+import ./body { Body, percent, Speed, steps_per_second }
+import ./plain { are_within, Heading, meter, Point }
+import ./sight { Figure, sight_range }
+
+pub const reach = 150  // How far a paw reaches, in centimeters.
+pub const max_steps = 20 * steps_per_second
+const spent_strength = 10 * percent
+
+pub table Side | sign: Int {
+  left         | -1
+  right        | 1
+}
+
+// Where one animal was, and how it was moving.
+pub data Print { place: Point, heading: Heading, speed: Speed }
+
+// Both animals at one moment.
+pub data Fix { hunter: Print, prey: Print }
+
+pub fn Fix.gap(self) -> Int { @hunter.place.distance_to(@prey.place) }
+
+fn print_of(figure: Figure) -> Print {
+  Print { place: figure.place, heading: figure.heading, speed: figure.speed }
+}
+
+// A swerve by the gazelle, which began at the fix with the index `step`.
+pub data Swerve { step: Size, side: Side }
+
+// A pursuit that's still going. It has a fix for its start, and one for each step since.
+pub type Chase {
+  pub readonly hunter: Figure,
+  pub readonly prey: Figure,
+  pub readonly fixes: List<Fix>,
+  pub readonly swerves: List<Swerve> = [],
+}
+  // No chase is still going after 20 seconds.
+  claim 1 <= @fixes.size <= 200
+
+pub Chase is store.Row
+
+pub type Ending = caught | spent | overheated | lost_sight | gave_up
+
+// A pursuit that has ended. Its figures are the animals as they were when it began.
+pub type Track {
+  pub readonly hunter: Figure,
+  pub readonly prey: Figure,
+  pub readonly fixes: List<Fix>,
+  pub readonly swerves: List<Swerve>,
+  pub readonly ending: Ending,
+}
+  claim @fixes.size >= 1
+  // No track shows a catch unless it ends with both animals in the same place.
+  claim if @ending is :caught {
+    last = @fixes[@fixes.size - 1]
+    are_within(last.hunter.place, last.prey.place, 150)
+  }
+
+pub type Progress = going(Chase) | ended(Track)
+
+pub fn Chase.new(hunter: Figure, prey: Figure) -> Chase {
+  Chase { hunter, prey, fixes: [Fix { hunter: print_of(hunter), prey: print_of(prey) }] }
+}
+
+pub fn Chase.latest(self) -> Fix { @fixes[@fixes.size - 1] }
+
+pub fn Chase.note_swerve(edit self, side: Side) {
+  @swerves.push(Swerve { step: @fixes.size - 1, side })
+}
+
+// Call this once both animals have taken the same step.
+pub fn Chase.advance(take self, hunter: Body, prey: Body) -> Progress {
+  // A gazelle is caught if it's within reach, and never otherwise.
+  claim (result is :ended(track) and track.ending is :caught)
+    == are_within(hunter.place, prey.place, 150)
+  claim if result is :going(chase) { chase.fixes.size == (old self).fixes.size + 1 }
+  claim if result is :ended(track) { track.hunter == old @hunter and track.prey == old @prey }
+
+  Chase { hunter: hunter_at_start, prey: prey_at_start, fixes: earlier, swerves } = take self
+  var fixes = earlier
+  fixes.push(Fix {
+    hunter: Print { place: hunter.place, heading: hunter.heading, speed: hunter.speed },
+    prey: Print { place: prey.place, heading: prey.heading, speed: prey.speed },
+  })
+
+  ending = ending_after(fixes.size - 1, hunter, prey)
+    else return :going(Chase { hunter: hunter_at_start, prey: prey_at_start, fixes, swerves })
+
+  :ended(Track { hunter: hunter_at_start, prey: prey_at_start, fixes, swerves, ending })
+}
+
+fn ending_after(steps: Int, hunter: Body, prey: Body) -> Ending? {
+  if hunter.place.is_within(reach, prey.place) { return :caught }
+  if hunter.strength <= spent_strength { return :spent }
+  if steps >= max_steps { return :overheated }
+  if not hunter.place.is_within(sight_range, prey.place) { return :lost_sight }
+  none
+}
+
+pub fn Chase.give_up(self) -> Track {
+  claim result.ending is :gave_up
+
+  Track { hunter: @hunter, prey: @prey, fixes: @fixes, swerves: @swerves, ending: :gave_up }
+}
