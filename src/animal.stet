@@ -38,6 +38,12 @@ pub fn Animal.pass_beat(edit self) {
   }
 }
 
+pub fn Animal.finish_chase(edit self, change_of_peak: Int) {
+  @goal = :rest
+  if @move is some(:swerving(_, _)) { @move = none }
+  @body.change_peak(change_of_peak)
+}
+
 // What a player or the computer can ask of an animal.
 pub type Order = stop | go(Point) | leap(Height) | swerve(Side) | chase(Tag) | pace(Pace)
 

@@ -2,8 +2,9 @@
 // the same for players and for the computer.
 import server/store
 import ./animal { Animal, Order, Refusal }
-import ./body { Body, Effort, Height, is_fair_step }
-import ./plain { Point }
+import ./body { Body, Effort, Height, is_fair_step, percent }
+import ./chase { Chase, Side, Track }
+import ./plain { are_within }
 import ./player { Name }
 import ./reflexes
 import ./sight { Figure, Tag, View }
@@ -11,13 +12,29 @@ import ./sight { Figure, Tag, View }
 // Orders are given between beats. A beat is half a second of the animals' time.
 pub const steps_per_beat = 5
 
+pub const strength_to_chase = 30 * percent
+const beats_winded = 12
+
+// What a chase does to an animal's peak.
+const meal = 15 * percent
+const missed_meal = -4 * percent
+const wear_of_escape = -4 * percent
+
+// A gazelle ages while it's on the plain, so every herd has its old and its young.
+const beats_per_percent_of_age = 60
+
 const short_tags = 99
 
-pub type Event = leapt(leaper: Figure, height: Height) | reached_goal(Tag)
+pub type Event =
+  | leapt(leaper: Figure, height: Height)
+  | reached_goal(Tag)
+  | chase_began(hunter: Figure, prey: Figure)
+  | chase_ended(Track)
 
 pub type Savanna {
   pub readonly beats: Int = 0,
   pub readonly animals: List<Animal> = [],
+  pub readonly chases: List<Chase> = [],
   last_tag: Tag = 0,
 }
 
@@ -37,7 +54,13 @@ pub fn Savanna.view(self, tag: Tag) -> View {
   animal = @animal(tag)
   me = animal.figure()
   others = me.sightings(@animals.map(each => each.figure()))
-  View { me, body: animal.body, memory: animal.memory, others, rival: none }
+  rival = if animal.goal is :race(other) { @animal(other).figure() } else { none }
+  View { me, body: animal.body, memory: animal.memory, others, rival }
+}
+
+fn Savanna.index_of_chase(self, tag: Tag) -> Size {
+  @chases.find_where(chase => chase.hunter.tag == tag or chase.prey.tag == tag)
+    else panic("that animal isn't in a chase")
 }
 
 // ## Coming and going
@@ -61,8 +84,18 @@ fn Savanna.free_tag(self) -> Tag {
   tag
 }
 
-// Takes an animal off the plain, and returns its body.
-pub fn Savanna.release(edit self, tag: Tag) -> Body {
+// Takes an animal off the plain and returns its body, unless it has a chase to finish or get over.
+pub fn Savanna.release(edit self, tag: Tag) -> Body? {
+  // Nobody gets out of a chase by leaving, and leaving changes nobody's condition.
+  claim if old @animal(tag).is_in_chase() { result is none }
+  claim if result is some(body) { body == old @animal(tag).body } else { identical(self, old self) }
+
+  animal = @animal(tag)
+  if animal.is_in_chase() or animal.winded_beats > 0 { return none }
+  @remove(tag)
+}
+
+fn Savanna.remove(edit self, tag: Tag) -> Body {
   leaver = @animals.remove(@index_of(tag))
   for edit animal in @animals { animal.memory.forget(tag) }
   leaver.body
@@ -72,11 +105,22 @@ pub fn Savanna.release(edit self, tag: Tag) -> Body {
 
 pub fn Savanna.obey(edit self, tag: Tag, order: Order, edit events: List<Event>) {
   at = @index_of(tag)
+  is_in_chase = @animals[at].is_in_chase()
   match order {
+    :leap(wanted) => @leap(at, wanted, edit events)
+    :stop if is_in_chase and @animals[at].body.species is :cheetah => {
+      @end_chase(@chases.remove(@index_of_chase(tag)).give_up(), edit events)
+    }
+    :stop | :go(_) | :chase(_) if is_in_chase => fail Refusal.in_a_chase
+    :swerve(_) | :pace(_) if not is_in_chase => fail Refusal.not_in_a_chase
     :stop => @animals[at].goal = :rest
     :go(place) => @animals[at].goal = :travel(place)
-    :leap(wanted) => @leap(at, wanted, edit events)
-    :swerve(_) | :chase(_) | :pace(_) => fail Refusal.not_in_a_chase
+    :chase(prey) => @begin_chase(tag, prey, edit events)
+    :swerve(side) => @swerve(at, side)
+    :pace(pace) => {
+      if @animals[at].body.species is not :cheetah { fail Refusal.not_a_cheetah }
+      @animals[at].pace = pace
+    }
   }
 }
 
@@ -92,18 +136,95 @@ fn Savanna.leap(edit self, at: Size, wanted: Height, edit events: List<Event>) {
   events.push(:leapt(leaper, height))
 }
 
+// A cheetah's swerve is a guess at its prey's, and only has to last until its reflexes catch up.
+fn Savanna.swerve(edit self, at: Size, side: Side) {
+  edit animal = @animals[at]
+  if animal.move is some(:leaping) { fail Refusal.in_the_air }
+  is_new = not (animal.move is some(:swerving(current, _)) and current == side)
+  is_prey = animal.body.species is :gazelle
+  animal.move = :swerving(side, if is_prey { 2 } else { 1 })
+  if is_prey and is_new { @chases[@index_of_chase(animal.tag)].note_swerve(side) }
+}
+
+// ## Chases
+
+// Returns the gazelle with this tag, if the viewer may chase it.
+fn check_target(view: View, tag: Tag) -> Figure {
+  claim if succeeds { view.others.has(result) and result.tag == tag }
+
+  if view.me.species is not :cheetah { fail Refusal.not_a_cheetah }
+  prey = view.find(tag) else fail Refusal.not_in_sight
+  if prey.species is not :gazelle { fail Refusal.not_prey }
+  if prey.is_in_chase { fail Refusal.already_chased }
+  if view.body.strength < strength_to_chase { fail Refusal.too_tired }
+  prey
+}
+
+fn Savanna.begin_chase(edit self, hunter_tag: Tag, prey_tag: Tag, edit events: List<Event>) {
+  if @animal(hunter_tag).winded_beats > 0 { fail Refusal.winded }
+  view = @view(hunter_tag)
+  prey = check_target(view, prey_tag)
+
+  edit hunter = @animals[@index_of(hunter_tag)]
+  hunter.goal = :race(prey_tag)
+  hunter.pace = :sprint
+  @animals[@index_of(prey_tag)].goal = :race(hunter_tag)
+  @chases.push(Chase(view.me, prey))
+  events.push(:chase_began(view.me, prey))
+}
+
+fn Savanna.advance_chases(edit self, edit events: List<Event>) {
+  chases = replace(edit @chases, [])
+  for chase in take chases {
+    hunter = @animal(chase.hunter.tag).body
+    prey = @animal(chase.prey.tag).body
+    match chase.advance(hunter, prey) {
+      :going(longer) => @chases.push(longer)
+      :ended(track) => @end_chase(track, edit events)
+    }
+  }
+}
+
+// This is the only way that a gazelle dies.
+fn Savanna.end_chase(edit self, take track: Track, edit events: List<Event>) {
+  // Both are in the same place now, and not just somewhere on the track.
+  proved require if track.ending is :caught {
+    are_within(@animal(track.hunter.tag).body.place, @animal(track.prey.tag).body.place, 150)
+  }
+
+  is_caught = track.ending is :caught
+  edit hunter = @animals[@index_of(track.hunter.tag)]
+  hunter.finish_chase(if is_caught { meal } else { missed_meal })
+  hunter.winded_beats = beats_winded
+  if is_caught {
+    _ = @remove(track.prey.tag)
+  } else {
+    @animals[@index_of(track.prey.tag)].finish_chase(wear_of_escape)
+  }
+
+  events.push(:chase_ended(track))
+}
+
 // ## Time
 
 pub fn Savanna.run_beat(edit self, edit events: List<Event>) {
   for _ in 0..steps_per_beat { @run_step(edit events) }
 
   @beats += 1
-  for edit animal in @animals { animal.pass_beat() }
+  for edit animal in @animals {
+    animal.pass_beat()
+    if animal.body.species is :gazelle and @beats % beats_per_percent_of_age == 0 {
+      animal.body.change_peak(-percent)
+    }
+  }
 }
 
 fn Savanna.run_step(edit self, edit events: List<Event>) {
   efforts = @animals.map(animal => @effort_of(animal))
   move_everyone(edit @animals, efforts)
+
+  // Catches are judged only once everyone has moved, so that they compare places at one moment.
+  @advance_chases(edit events)
   for edit animal in @animals {
     if animal.goal is :travel(place) and reflexes.has_arrived(animal.body, place) {
       animal.goal = :rest
@@ -115,8 +236,13 @@ fn Savanna.run_step(edit self, edit events: List<Event>) {
 fn Savanna.effort_of(self, animal: Animal) -> Effort {
   match (animal.move, animal.goal) {
     (some(:leaping), _) => reflexes.fly(animal.body)
-    (_, :travel(place)) => reflexes.trot_toward(animal.body, place)
-    else => reflexes.stand()
+    (some(:swerving(side, _)), _) => reflexes.swerve(animal.body, side)
+    (none, :rest) => reflexes.stand()
+    (none, :travel(place)) => reflexes.trot_toward(animal.body, place)
+    (none, :race(rival)) => match animal.body.species {
+      :gazelle => reflexes.flee(animal.body, @animal(rival).body.place)
+      :cheetah => reflexes.pursue(animal.body, @chases[@index_of_chase(animal.tag)], animal.pace)
+    }
   }
 }
 

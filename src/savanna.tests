@@ -1,5 +1,5 @@
-import ./body { percent, Species }
-import ./plain { meter }
+import ./body { Species }
+import ./plain { meter, Point }
 
 fn spot(meters_east: Int) -> Point { Point { east: meters_east * meter, north: 0 } }
 
@@ -63,4 +63,80 @@ test "a newcomer doesn't inherit the leap of an animal that had its tag" {
   _ = savanna.release(7)
   expect savanna.add(:gazelle, 0) == 7
   expect savanna.view(1).memory.leap_of(7) is none
+}
+
+// A cheetah, with the tag 1, has just begun to chase the gazelle with the tag 2.
+fn chase_begun(gazelle_percent: Int, meters_apart: Int = 30) -> Savanna {
+  var savanna = Savanna()
+  hunter = savanna.add(:cheetah, 0)
+  savanna.tell(hunter, :chase(savanna.add(:gazelle, meters_apart, gazelle_percent)))
+  savanna
+}
+
+fn endings(events: [Event]) -> List<chase.Ending> {
+  events.filter_map(event => if event is :chase_ended(track) { track.ending } else { none })
+}
+
+test "a catch removes the gazelle, and feeds the cheetah" {
+  var savanna = chase_begun(50)
+  expect endings(savanna.run(12)) == [chase.Ending.caught]
+  expect not savanna.has(2) and savanna.chases.is_empty()
+  expect savanna.animal(1).body.peak == 95 * percent
+  expect savanna.animal(1).body.strength < 70 * percent
+}
+
+test "an escape wears both down, and the cheetah can't start again at once" {
+  var savanna = chase_begun(100, 70)
+  var events = List<Event>()
+  while events.is_empty() { events = savanna.run(1) }
+  expect endings(events) == [chase.Ending.spent]
+  expect savanna.animal(1).body.peak == 76 * percent
+  expect savanna.animal(2).body.peak == 96 * percent
+  expect savanna.animal(2).body.strength < 85 * percent
+
+  expect savanna.tell(1, :chase(2)) fails Refusal.winded
+  _ = savanna.run(12)
+  expect savanna.tell(1, :chase(2)) fails Refusal.too_tired
+}
+
+test "a cheetah that guesses the swerve catches a gazelle that would have got by" {
+  guess = each(Side.all)
+  var savanna = chase_begun(80)
+  while savanna.chases[0].latest().gap() > 6 * meter { _ = savanna.run(1) }
+  savanna.tell(2, :swerve(:left))
+  var unguessed = copy savanna
+  savanna.tell(1, :swerve(guess))
+  expect endings(unguessed.run(3)).is_empty()
+  expect endings(savanna.run(3)).has(:caught) == (guess == :left)
+}
+
+test "a chase needs a free gazelle in sight" {
+  var savanna = chase_begun(80)
+  cheetah = savanna.add(:cheetah, 10)
+  hidden = savanna.add(:gazelle, 111)
+  expect savanna.tell(cheetah, :chase(2)) fails Refusal.already_chased
+  expect savanna.tell(cheetah, :chase(1)) fails Refusal.not_prey
+  expect savanna.tell(cheetah, :chase(each(hidden, cheetah, 77))) fails Refusal.not_in_sight
+  expect savanna.tell(hidden, :chase(2)) fails Refusal.not_a_cheetah
+  expect savanna.tell(hidden, :swerve(:left)) fails Refusal.not_in_a_chase
+}
+
+test "only the cheetah can call a chase off, and neither can walk out of it" {
+  var savanna = chase_begun(80)
+  expect savanna.tell(2, each(Order.stop, :go(spot(9)))) fails Refusal.in_a_chase
+  expect savanna.release(1) is none and savanna.release(2) is none
+
+  savanna.tell(1, :stop)
+  expect savanna.chases.is_empty()
+  expect savanna.release(1) is none and savanna.release(2) is not none
+  _ = savanna.run(12)
+  expect savanna.release(1) is not none
+}
+
+test "gazelles age, and cheetahs don't" {
+  var savanna = Savanna()
+  (gazelle, cheetah) = (savanna.add(:gazelle, 0), savanna.add(:cheetah, 0))
+  _ = savanna.run(120)
+  expect savanna.animal(gazelle).body.peak == 78 * percent
+  expect savanna.animal(cheetah).body.peak == 80 * percent
 }
