@@ -18,6 +18,7 @@ const beats_winded = 12
 // What a chase does to an animal's peak.
 const meal = 15 * percent
 const missed_meal = -4 * percent
+const hungriest_peak = 70 * percent  // Much lower, and a cheetah could never eat again.
 const wear_of_escape = -4 * percent
 
 // A gazelle ages while it's on the plain, so every herd has its old and its young.
@@ -51,11 +52,16 @@ fn Savanna.index_of(self, tag: Tag) -> Size {
 pub fn Savanna.animal(self, tag: Tag) -> read Animal { @animals[@index_of(tag)] }
 
 pub fn Savanna.view(self, tag: Tag) -> View {
+  // A view has the animal's own body and memory, and of the others only figures that are in sight.
+  claim result.body == @animal(tag).body and result.memory == @animal(tag).memory
+  claim every other in result.others { are_within(result.body.place, other.place, 10_000) }
+
   animal = @animal(tag)
   me = animal.figure()
   others = me.sightings(@animals.map(each => each.figure()))
   rival = if animal.goal is :race(other) { @animal(other).figure() } else { none }
-  View { me, body: animal.body, memory: animal.memory, others, rival }
+  is_swerving = animal.move is some(:swerving(_, _))
+  View { me, body: animal.body, is_swerving, memory: animal.memory, others, rival }
 }
 
 fn Savanna.index_of_chase(self, tag: Tag) -> Size {
@@ -194,7 +200,8 @@ fn Savanna.end_chase(edit self, take track: Track, edit events: List<Event>) {
 
   is_caught = track.ending is :caught
   edit hunter = @animals[@index_of(track.hunter.tag)]
-  hunter.finish_chase(if is_caught { meal } else { missed_meal })
+  is_hungry = hunter.body.peak + missed_meal < hungriest_peak
+  hunter.finish_chase(if is_caught { meal } else if is_hungry { 0 } else { missed_meal })
   hunter.winded_beats = beats_winded
   if is_caught {
     _ = @remove(track.prey.tag)

@@ -93,6 +93,7 @@ pub fn Memory.leap_of(self, tag: Tag) -> Leap? { @leaps.first_where(leap => leap
 pub data View {
   me: Figure,
   body: Body,
+  is_swerving: Bool,
   memory: Memory,
   others: List<Figure>,
   rival: Figure?,  // The other animal, in a chase.

@@ -1,0 +1,64 @@
+// The animals that the computer runs: keeping up their numbers, and asking each what it wants.
+import random { Rng }
+import server/store
+import ./animal { Order }
+import ./body { Body, percent, Species }
+import ./grazer
+import ./hunter { Plan }
+import ./plain { meter, Pasture }
+import ./savanna { Event, Savanna }
+import ./sight { Tag }
+
+const herd_size = 8
+const hunter_count = 5
+
+pub type Wildlife { homes: Map<Tag, Pasture> = Map(), plans: Map<Tag, Plan> = Map() }
+
+pub Wildlife is store.Row
+
+pub fn Wildlife.new() -> Wildlife { Wildlife {} }
+
+// A gazelle starts among its herd, and a cheetah just within sight of it.
+pub fn newcomer(species: Species, pasture: Pasture, edit rng: Rng) -> Body {
+  heading = rng.below(plain.full_turn)
+  match species {
+    :gazelle =>
+      Body(species, grazer.spot_in(pasture, edit rng), heading, rng.between(65, 100) * percent)
+    :cheetah => Body(species, pasture.place.moved(heading, -80 * meter), heading, 85 * percent)
+  }
+}
+
+// Call this after each beat, before a tag can be given out again.
+pub fn Wildlife.restock(edit self, edit savanna: Savanna, edit rng: Rng) {
+  @homes.retain((tag, _) => savanna.has(tag))
+  is_first_day = @plans.is_empty()
+  for pasture in Pasture.all {
+    for _ in @homes.count((_, home) => home == pasture)..herd_size {
+      if not is_first_day and not rng.chance(0.03) { continue }
+      var gazelle = newcomer(:gazelle, pasture, edit rng)
+      if is_first_day { gazelle.change_peak(-rng.below(35) * percent) }
+      @homes[savanna.admit(none, gazelle)] = pasture
+    }
+  }
+
+  for i in @plans.size..hunter_count {
+    pasture = Pasture.all[i % Pasture.all.size]
+    @plans[savanna.admit(none, newcomer(:cheetah, pasture, edit rng))] = Plan { pasture }
+  }
+}
+
+pub fn Wildlife.act(edit self, edit savanna: Savanna, edit rng: Rng, edit events: List<Event>) {
+  for tag, home in @homes {
+    attempt(edit savanna, tag, grazer.decide(savanna.view(tag), home, edit rng), edit events)
+  }
+
+  for tag in @plans.keys() {
+    order = hunter.decide(savanna.view(tag), edit @plans[tag], edit rng)
+    attempt(edit savanna, tag, order, edit events)
+  }
+}
+
+fn attempt(edit savanna: Savanna, tag: Tag, order: Order?, edit events: List<Event>) {
+  // A refused order changes nothing, and the animal thinks again at the next beat.
+  savanna.obey(tag, order else return, edit events) catch _ {}
+}
