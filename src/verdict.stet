@@ -1,0 +1,81 @@
+// Reads a track, to find the swerve that decided it and say why.
+import ./chase { Fix, Print, Swerve, Track }
+import ./plain { degree, meter, turn_between }
+import ./words { km_per_hour, meters, seconds }
+
+const swerve_steps = 10
+
+// Whether a swerve has worked is clear within this many steps.
+const steps_to_tell = 15
+
+// After a catch it's the last swerve, and after an escape the one with the narrowest miss.
+pub fn deciding_swerve(track: Track) -> Swerve? {
+  if track.ending is :caught { return track.swerves.last() }
+  track.swerves.min_by(swerve => narrowest_gap(track, swerve))
+}
+
+fn fixes_from(track: Track, swerve: Swerve, steps: Size) -> [Fix] {
+  track.fixes[swerve.step..].first_items(steps + 1)
+}
+
+fn narrowest_gap(track: Track, swerve: Swerve) -> Int {
+  fixes_from(track, swerve, steps_to_tell).map(fix => fix.gap()).min()
+    else panic("a swerve begins at a fix")
+}
+
+pub fn headline(track: Track) -> Text {
+  (hunter, prey) = (words.title(track.hunter), words.title(track.prey))
+  time = seconds(track.fixes.size - 1)
+  match track.ending {
+    :caught => "{hunter} caught {prey} after {time}."
+    :spent => "{prey} escaped: {hunter} was spent after {time}."
+    :overheated => "{prey} escaped: {hunter} overheated after {time}."
+    :lost_sight => "{prey} escaped: {hunter} lost sight of it after {time}."
+    :gave_up => "{prey} escaped: {hunter} gave up after {time}."
+  }
+}
+
+pub fn explanation(track: Track) -> List<Text> {
+  swerve = deciding_swerve(track) else {
+    if track.ending is :caught { return ["The gazelle never swerved, and was run down."] }
+    return ["The gazelle never needed to swerve."]
+  }
+
+  turn = fixes_from(track, swerve, swerve_steps)
+  [
+    "At {seconds(swerve.step)} the gazelle swerved {swerve.side.name}, {meters(turn[0].gap())} ahead.",
+    "The gazelle, {describe_turn(turn.map(fix => fix.prey))}.",
+    "The cheetah, {describe_turn(turn.map(fix => fix.hunter))}.",
+    judge(track, swerve),
+  ]
+}
+
+fn describe_turn(prints: [Print]) -> Text {
+  var angle = 0, length = 0
+  for i in 1..prints.size {
+    angle += turn_between(prints[i - 1].heading, prints[i].heading)
+    length += prints[i - 1].place.distance_to(prints[i].place)
+  }
+
+  speed = "at {km_per_hour(prints[0].speed)}"
+  if angle.abs() < 5 * degree { return "{speed}, hardly turned" }
+  radius = plain.nearest(F64(length) / (F64(angle.abs()) / F64(degree)).to_radians())
+  "{speed}, turned {angle.abs() / degree} degrees on a radius of {meters(radius)}"
+}
+
+fn judge(track: Track, swerve: Swerve) -> Text {
+  if track.ending is not :caught {
+    miss = narrowest_gap(track, swerve)
+    if miss > 6 * meter { return "The cheetah wasn't close enough to strike." }
+    return "The cheetah missed by {miss - chase.reach + 1} cm."
+  }
+
+  steps_to_catch = track.fixes.size - 1 - swerve.step
+  if steps_to_catch <= 5 { return "It came too late." }
+  if track.fixes[swerve.step].gap() >= 10 * meter {
+    return "It came too early, and the cheetah cut the corner."
+  }
+
+  if steps_to_catch > steps_to_tell { return "It bought time, but the cheetah closed in again." }
+  "It wasn't sharp enough, and the cheetah stayed with it."
+}
