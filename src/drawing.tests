@@ -1,0 +1,71 @@
+import ./duel { Duel }
+
+test "an escape shows the cheetah swinging wide of a left swerve" {
+  expect draw(Duel { gazelle_percent: 80, swerve_gap: 6 * meter }.run()) == """
+    +-- the whole chase, 566 m across ---------------------------------------+
+    |                                 ##===                                  |
+    |                                #=.. .===                               |
+    |                                #c      ===#                            |
+    |                           C#    g        .==                           |
+    |                            #G.            ==                           |
+    |                              ==         ===                            |
+    |                               #==     .==                              |
+    |                                 =!S .==#                               |
+    |                                   ===#                                 |
+    +-- the swerve that decided it, 58 m across -----------------------------+
+    |                                                    g                   |
+    |                                                    .                   |
+    |                                                   .                    |
+    |                                                   .                    |
+    |                                                   .                    |
+    |                                                  .                     |
+    |                                                 .                      |
+    |                                               ..         #c            |
+    |                                             ..         ##              |
+    |                                         ....       ####                |
+    |                                      ...    #######                    |
+    |            C#########G==!======S=====#######                           |
+    +------------------------------------------------------------------------+
+      C###c cheetah   G...g gazelle   = both   X the catch
+      S the swerve    ! where the cheetah was at that moment
+    At 4.6 s the gazelle swerved left, 6 m ahead.
+    The gazelle, at 75 km/h, turned 60 degrees on a radius of 17 m.
+    The cheetah, at 97 km/h, turned 24 degrees on a radius of 55 m.
+    The cheetah missed by 117 cm.
+    """
+}
+
+test "a catch with no swerve is one straight line, even across the plain's edge" {
+  start = Point { east: each(10_000, plain.width - 2000), north: 10_000 }
+  expect draw(Duel { gazelle_percent: 80, start }.run()) == """
+    +-- the whole chase, 114 m across ---------------------------------------+
+    | C#################G==================================================X |
+    +------------------------------------------------------------------------+
+      C###c cheetah   G...g gazelle   = both   X the catch
+    The gazelle never swerved, and was run down.
+    """
+}
+
+type Percent = Int where 35 <= it <= 100
+type Gap = Int where 0 <= it <= 30 * meter
+
+test "any chase is drawn within its frame, with its swerve" (
+  start: Point,
+  heading: Heading,
+  gazelle_percent: Percent,
+  swerve_gap: Gap,
+  head_start: Gap,
+) {
+  track = Duel { gazelle_percent, swerve_gap, head_start, start, heading }.run()
+  rows = draw(track).lines().filter(line => line.starts_with("|"))
+  expect 1 <= rows.size <= overview_rows + close_up_rows and rows.all(row => row.size == 74)
+  expect rows.any(row => row.has('X')) == (track.ending == :caught)
+  expect rows.any(row => row.has('S')) == not track.swerves.is_empty()
+}
+
+test "a chase that's given up before its first step can be drawn" {
+  run = Duel { gazelle_percent: 80 }.run()
+  var pursuit = chase.Chase(run.hunter, run.prey)
+  pursuit.note_swerve(:left)
+  expect draw(pursuit.give_up()).contains("The cheetah wasn't close enough to strike.")
+}
