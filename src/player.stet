@@ -1,13 +1,24 @@
 // What's kept about a person who plays.
 import sha256
-import ./body { Species }
+import ./body { Body, Species }
+import ./sight { Tag }
 
 pub const max_name_size = 16
 
 // A name is shown to other players, so it's kept to letters that can't pass for anything else.
 pub type Name = Text where 2 <= it.size <= max_name_size and it.bytes.all(c => c is 'a'..='z')
 
-pub data Player { key_hash: [u8; 32], species: Species }
+// While a player is away, their animal waits in its den exactly as it was.
+pub type Whereabouts = unborn | on_plain(Tag) | in_den(Body) | caught
+
+pub data Player {
+  key_hash: [u8; 32],
+  species: Species,
+  whereabouts: Whereabouts = :unborn,
+  wins: Int = 0,  // A cheetah's catches, or a gazelle's escapes.
+  losses: Int = 0,
+  last_track: Int? = none,
+}
 
 // A key is random and long, so a fast hash is enough to protect it on disk.
 pub fn Player.new(key: Str, species: Species) -> Player {

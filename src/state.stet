@@ -2,10 +2,19 @@
 import server/saved_state
 import server/store
 import ./player { Name, Player }
+import ./savanna { Savanna }
+import ./sight { View }
+import ./wildlife { Wildlife }
 
 const max_players = 100_000
 
-pub type State { players: store.Table<Name, Player> = store.Table(max_rows: max_players) }
+pub data State {
+  savanna: Savanna = Savanna(),
+  wildlife: Wildlife = Wildlife(),
+  players: store.Table<Name, Player> = store.Table(max_rows: max_players),
+  tracks: store.Table<Int, Text> = store.Table(),  // The latest ones, drawn, by their numbers.
+  track_count: Int = 0,
+}
 
 pub State is store.Tables
 
@@ -30,4 +39,19 @@ pub fn State.join(edit self, name: Name, player: Player) {
 
 pub fn State.accepts_key(self, name: Name, key: Str) -> Bool {
   @players.get(name) is some(player) and player.has_key(key)
+}
+
+pub fn State.player(self, name: Name) -> Player {
+  @players.get(name) else panic("a player is never removed")
+}
+
+pub fn State.player_to_edit(edit self, name: Name) -> edit Player {
+  edit player = @players.get_to_edit(name) else panic("a player is never removed")
+  player
+}
+
+// Returns none unless the player's animal is on the plain.
+pub fn State.view_of(self, name: Name) -> View? {
+  :on_plain(tag) = @player(name).whereabouts else return none
+  @savanna.view(tag)
 }

@@ -47,6 +47,16 @@ pub fn Wildlife.restock(edit self, edit savanna: Savanna, edit rng: Rng) {
   }
 }
 
+// The pasture that's likely to see a hunter soonest, so that a new gazelle isn't kept waiting.
+pub fn Wildlife.liveliest_pasture(self, savanna: Savanna) -> Pasture {
+  readiest = @plans.keys().min_by(tag => {
+    animal = savanna.animal(tag)
+    (animal.is_in_chase(), animal.body.peak - animal.body.strength)
+  })
+
+  @plans[readiest else panic("the savanna hasn't been stocked")].pasture
+}
+
 pub fn Wildlife.act(edit self, edit savanna: Savanna, edit rng: Rng, edit events: List<Event>) {
   for tag, home in @homes {
     attempt(edit savanna, tag, grazer.decide(savanna.view(tag), home, edit rng), edit events)
@@ -58,7 +68,7 @@ pub fn Wildlife.act(edit self, edit savanna: Savanna, edit rng: Rng, edit events
   }
 }
 
-fn attempt(edit savanna: Savanna, tag: Tag, order: Order?, edit events: List<Event>) {
+pub fn attempt(edit savanna: Savanna, tag: Tag, order: Order?, edit events: List<Event>) {
   // A refused order changes nothing, and the animal thinks again at the next beat.
   savanna.obey(tag, order else return, edit events) catch _ {}
 }

@@ -1,0 +1,110 @@
+// One beat of the whole game: players' orders, the computer's, movement, scores, and who is here.
+import random { Rng }
+import ./animal { Order, Refusal }
+import ./chase { Track }
+import ./drawing
+import ./grazer
+import ./player { Name }
+import ./savanna { Event }
+import ./sight { Figure }
+import ./state { State }
+import ./verdict
+import ./wildlife
+
+pub const tracks_kept = 1000
+
+pub type Request = order(Order) | again
+
+// Who is connected, and what they've asked for since the last beat.
+pub data Input { present: List<Name>, requests: List<(Name, Request)> = [] }
+
+pub data Answer { name: Name, order: Order, refusal: Refusal? }
+pub data NumberedTrack { number: Int, track: Track }
+
+pub data Outcome { answers: List<Answer>, events: List<Event>, tracks: List<NumberedTrack> }
+
+pub fn run(edit state: State, input: Input, edit rng: Rng) -> Outcome {
+  var answers = List<Answer>(), events = List<Event>(), tracks = List<NumberedTrack>()
+  for (name, request) in input.requests {
+    match (request, state.player(name).whereabouts) {
+      (:order(order), :on_plain(tag)) => {
+        var refusal: Refusal? = none
+        state.savanna.obey(tag, order, edit events) catch reason { refusal = reason }
+        answers.push(Answer { name, order, refusal })
+      }
+      (:again, :caught) => state.player_to_edit(name).whereabouts = :unborn
+      else => {}  // It was overtaken, as by a catch, while it waited for this beat.
+    }
+  }
+
+  act_for_the_absent(edit state, input.present, edit rng, edit events)
+  state.wildlife.act(edit state.savanna, edit rng, edit events)
+  state.savanna.run_beat(edit events)
+  for event in events {
+    if event is :chase_ended(track) {
+      tracks.push(NumberedTrack { number: record(edit state, track), track })
+    }
+  }
+
+  state.wildlife.restock(edit state.savanna, edit rng)
+  send_home_the_absent(edit state, input.present)
+  for name in input.present { bring_out(edit state, name, edit rng) }
+  Outcome { answers, events, tracks }
+}
+
+fn absentees(state: State, present: [Name]) -> List<Figure> {
+  state.savanna.animals
+    .filter(animal => animal.player is some(name) and not present.has(name))
+    .map(animal => animal.figure())
+}
+
+// If its player leaves in a chase, a cheetah gives up, and a gazelle runs on instinct.
+fn act_for_the_absent(edit state: State, present: [Name], edit rng: Rng, edit events: List<Event>) {
+  for absentee in absentees(state, present) {
+    view = state.savanna.view(absentee.tag)
+    rival = view.rival else continue
+    order = if absentee.species is :cheetah { :stop } else { grazer.dodge(view, rival, edit rng) }
+    wildlife.attempt(edit state.savanna, absentee.tag, order, edit events)
+  }
+}
+
+fn send_home_the_absent(edit state: State, present: [Name]) {
+  for absentee in absentees(state, present) {
+    if absentee.player is some(name) and state.savanna.release(absentee.tag) is some(body) {
+      state.player_to_edit(name).whereabouts = :in_den(body)
+    }
+  }
+}
+
+fn bring_out(edit state: State, name: Name, edit rng: Rng) {
+  player = state.player(name)
+  body = match player.whereabouts {
+    :on_plain(_) | :caught => return
+    :in_den(waiting) => waiting
+    :unborn => {
+      wildlife.newcomer(player.species, state.wildlife.liveliest_pasture(state.savanna), edit rng)
+    }
+  }
+
+  tag = state.savanna.admit(name, body)
+  state.player_to_edit(name).whereabouts = :on_plain(tag)
+}
+
+// Saves the drawing and the scores, and returns the track's number.
+fn record(edit state: State, track: Track) -> Int {
+  state.track_count += 1
+  number = state.track_count
+  state.tracks.insert(number, "Track {number}: {verdict.headline(track)}\n{drawing.draw(track)}")
+  state.tracks.remove(number - tracks_kept)
+
+  is_caught = track.ending is :caught
+  for (figure, has_won) in [(track.hunter, is_caught), (track.prey, not is_caught)] {
+    name = figure.player else continue
+    edit player = state.player_to_edit(name)
+    player.last_track = number
+    if has_won { player.wins += 1 } else { player.losses += 1 }
+    if is_caught and not has_won { player.whereabouts = :caught }
+  }
+
+  number
+}

@@ -1,0 +1,115 @@
+import ./body { Body, percent }
+import ./plain { Point }
+import ./player { Player }
+import ./stage { Stage }
+
+test "a catch is scored and drawn, and the gazelle stays out until it asks for a new life" {
+  var stage = Stage()
+  _ = stage.play(stage.chase_ann())
+  stage.wait(15)
+  (ann, bo) = (stage.state.player("ann"), stage.state.player("bo"))
+  expect (ann.whereabouts, ann.wins, ann.losses, ann.last_track) == (:caught, 0, 1, 1)
+  expect (bo.wins, bo.losses, bo.last_track) == (1, 0, 1)
+  expect stage.state.tracks.get(1) is some(track) and track.contains("(bo) caught gazelle")
+
+  _ = stage.play([("ann", :order(:leap(200))), ("ann", :again)])
+  expect stage.view("ann").body.strength >= 65 * percent
+}
+
+test "asking for a new life does nothing for the living" {
+  var stage = Stage(40)
+  _ = stage.play([("ann", :again)])
+  expect stage.view("ann").body.peak == 40 * percent
+}
+
+test "time away neither rests nor ages an animal" {
+  var stage = Stage()
+  stage.present = ["bo"]
+  _ = stage.play([("ann", :order(:leap(100)))])
+  :in_den(left) = stage.state.player("ann").whereabouts else panic("she's still out")
+  expect left.strength == 7630
+
+  stage.wait(130)
+  stage.present.push("ann")
+  stage.wait(1)
+  expect stage.view("ann").body == left
+}
+
+test "leaving doesn't save a gazelle from a chase" {
+  var stage = Stage(35)
+  _ = stage.play(stage.chase_ann())
+  stage.present = ["bo"]
+  stage.wait(40)
+  expect stage.state.player("ann").whereabouts == :caught
+}
+
+test "a cheetah that leaves gives up, and it counts" {
+  var stage = Stage()
+  _ = stage.play(stage.chase_ann())
+  stage.present = ["ann"]
+  stage.wait(15)
+  expect stage.state.player("ann").wins == 1 and stage.state.player("bo").losses == 1
+  expect stage.state.player("bo").whereabouts is :in_den(body) and body.peak == 86 * percent
+}
+
+test "when two cheetahs pick one gazelle in the same beat, the first gets it" {
+  var stage = Stage()
+  stage.add("cy", Body(:cheetah, Point { east: 0, north: 500 }, 0, 90 * percent))
+  stage.wait(1)
+  order = Request.order(:chase(stage.tag("ann")))
+  outcome = stage.play([("cy", order), ("bo", order)])
+  expect outcome.answers.map(answer => answer.refusal) == [none, Refusal.already_chased]
+}
+
+test "only the latest tracks are kept" {
+  var stage = Stage()
+  stage.state.track_count = tracks_kept
+  for number in [1, 2] { stage.state.tracks.insert(number, "old") }
+  _ = stage.play(stage.chase_ann() + [("bo", :order(:stop))])
+  expect stage.state.tracks.all().keys() == [2, 1001]
+}
+
+type Who = ann | bo | cy
+type Step = request(Who, Request) | chase_nearest(Who) | come_or_go(Who) | wait
+type Steps = List<Step> where it.size <= 30
+
+test "whatever players do, each is in one place and no strength comes from nowhere" (
+  steps: Steps,
+  seed: Int,
+) {
+  var stage = Stage(seed: seed)
+  stage.state.players.insert("cy", Player("key", :cheetah))
+  for step in steps {
+    ann_before = stage.state.view_of("ann")
+    match step {
+      :request(who, request) => _ = stage.play([(who.name, request)])
+      :chase_nearest(who) => if stage.state.view_of(who.name)?.nearest(:gazelle) is some(prey) {
+        _ = stage.play([(who.name, :order(:chase(prey.tag)))])
+      }
+      :come_or_go(who) => {
+        if stage.present.has(who.name) {
+          stage.present.retain(name => name != who.name)
+        } else {
+          stage.present.push(who.name)
+        }
+
+        stage.wait(1)
+      }
+      :wait => stage.wait(4)
+    }
+
+    if ann_before is some(before) and stage.state.view_of("ann") is some(after) {
+      expect after.body.strength <= before.body.strength + 4 * 30
+    }
+
+    for who in Who.all {
+      tags =
+        stage.state.savanna.animals.filter(each => each.player == who.name).map(each => each.tag)
+      if stage.state.player(who.name).whereabouts is :on_plain(tag) {
+        expect tags == [tag]
+      } else {
+        expect tags.is_empty()
+      }
+    }
+  }
+}

@@ -1,0 +1,41 @@
+// A game to play in tests, far from the computer's animals.
+import random
+import ./beat { Input, Outcome, Request }
+import ./body { Body, percent }
+import ./plain { meter, Point }
+import ./player { Name, Player }
+import ./sight { Tag, View }
+import ./state { State }
+
+pub data Stage { state: State = State {}, present: List<Name> = [], rng: random.Rng }
+
+// The cheetah bo stands 30 m west of the gazelle ann, and both face east.
+pub fn Stage.new(gazelle_percent: Int = 80, seed: Int = 1) -> Stage {
+  var stage = Stage { rng: random.new(seed) }
+  stage.add(
+    "ann",
+    Body(:gazelle, Point { east: 30 * meter, north: 0 }, 900, gazelle_percent * percent),
+  )
+  stage.add("bo", Body(:cheetah, Point { east: 0, north: 0 }, 900, 90 * percent))
+  _ = stage.play()
+  stage
+}
+
+pub fn Stage.add(edit self, name: Name, body: Body) {
+  @state.players.insert(name, Player { ..Player("key", body.species), whereabouts: :in_den(body) })
+  @present.push(name)
+}
+
+pub fn Stage.play(edit self, requests: List<(Name, Request)> = []) -> Outcome {
+  beat.run(edit @state, Input { present: @present, requests }, edit @rng)
+}
+
+pub fn Stage.wait(edit self, beats: Int) {
+  for _ in 0..beats { _ = @play() }
+}
+
+pub fn Stage.view(self, name: Name) -> View { @state.view_of(name) else panic("{name} isn't here") }
+
+pub fn Stage.tag(self, name: Name) -> Tag { @view(name).me.tag }
+
+pub fn Stage.chase_ann(self) -> List<(Name, Request)> { [("bo", :order(:chase(@tag("ann"))))] }
