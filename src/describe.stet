@@ -1,0 +1,73 @@
+// What a player is shown on asking. Other animals only ever reach this module as figures.
+import unicode
+import ./body { highest_leap }
+import ./plain { Compass, Pasture, Point }
+import ./player { Name, Player }
+import ./sight { Figure, View }
+import ./words { km_per_hour, label, meters, percentage }
+
+pub fn way_to(view: View, place: Point) -> Text {
+  here = view.me.place
+  "{meters(here.distance_to(place))} {Compass.nearest(here.bearing_to(place)).word}"
+}
+
+pub fn condition(view: View) -> Text {
+  body = view.body
+  ability = match body.species {
+    :gazelle => "leap {highest_leap(body.strength, body.speed)} cm"
+    :cheetah => "reach {km_per_hour(body.top_speed())}"
+  }
+
+  "Strength {percentage(body.strength)}, peak {percentage(body.peak)}. You could {ability}."
+}
+
+fn activity(figure: Figure) -> Text {
+  is_cheetah = figure.species is :cheetah
+  if figure.is_in_chase {
+    return if is_cheetah { "chasing" } else { "fleeing" }
+  }
+
+  if figure.speed > 0 { return "heading {Compass.nearest(figure.heading).word}" }
+  if is_cheetah { "lying still" } else { "grazing" }
+}
+
+// The bar has a mark for each 10 cm.
+fn leap_seen(view: View, figure: Figure) -> Text {
+  if figure.species is :cheetah { return "" }
+  leap = view.memory.leap_of(figure.tag) else return "no leap seen"
+  "leapt {"{leap.height}".pad_start(3)} cm {"|".repeat(leap.height / 10)}"
+}
+
+pub fn look(view: View) -> Text {
+  pastures = Pasture.all.map(pasture => "{pasture.name} {way_to(view, pasture.place)}")
+  rows = view.others
+    .sorted_by(other => (Int(other.species), view.distance_to(other)))
+    .map(other => {
+      cells: List<Text> = [
+        "  {words.title(other)}",
+        way_to(view, other.place),
+        activity(other),
+        leap_seen(view, other),
+      ]
+      cells
+    })
+
+  sightings = if rows.is_empty() {
+    "  Nothing but grass."
+  } else {
+    unicode.format_table(rows, []).trim_end()
+  }
+
+  [
+    "You are {view.me.species.name} {label(view.me)}, {activity(view.me)}. {condition(view)}",
+    "Pastures: {pastures.join(", ")}.",
+    sightings,
+  ].join("\n")
+}
+
+pub fn score(name: Name, player: Player) -> Text {
+  match player.species {
+    :gazelle => "{name}, gazelle: {player.wins.with_noun("escape", "escapes")}, caught {player.losses.with_noun("time", "times")}"
+    :cheetah => "{name}, cheetah: {player.wins.with_noun("catch", "catches")}, {player.losses.with_noun("miss", "misses")}"
+  }
+}

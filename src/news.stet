@@ -1,0 +1,175 @@
+// What a player is told after each beat, which is only what their animal could see or feel.
+import ./animal { Order, Refusal }
+import ./beat { Outcome }
+import ./body { Height }
+import ./chase { Track }
+import ./describe { way_to }
+import ./grazer { showing_distance }
+import ./plain { degree, meter, turn_between }
+import ./player { Name }
+import ./savanna { Event, strength_to_chase }
+import ./sight { Figure, View }
+import ./state { State }
+import ./verdict
+import ./words { km_per_hour, label, meters, percentage, title }
+
+const creeping_distance = 38 * meter
+const swerving_distance = 9 * meter
+const gauge_width = 20
+
+pub const after_catch = "You have been caught. Type again for a new life, or track to see why."
+
+// Returns the lines for one player, given the states on either side of a beat.
+pub fn for_player(name: Name, before: State, outcome: Outcome, after: State) -> List<Text> {
+  now = after.view_of(name)
+  was = before.view_of(name) else return if now is some(view) { arrival(view) } else { [] }
+
+  var lines = List<Text>()
+  for answer in outcome.answers {
+    if answer.name != name { continue }
+    if answer.refusal is some(refusal) {
+      lines.push(refusal_text(refusal))
+    } else if acknowledgment(was, answer.order) is some(text) {
+      lines.push(text)
+    }
+  }
+
+  // In a chase, there's no time to read about anyone else.
+  is_busy = now is none or now?.rival is not none
+  lines.append(outcome.events.filter_map(event => event_text(was, event, is_busy)))
+  if not is_busy and leaps_seen(was, outcome.events) is some(text) { lines.push(text) }
+  for ended in outcome.tracks {
+    if was.me.tag == ended.track.hunter.tag or was.me.tag == ended.track.prey.tag {
+      lines.push(after.tracks.get(ended.number) else panic("a new track is kept"))
+      lines.push(if now is some(view) { describe.condition(view) } else { after_catch })
+    } else if not is_busy and saw_part_of(was, ended.track) {
+      lines.push("{verdict.headline(ended.track)} (track {ended.number})")
+    }
+  }
+
+  if now is some(view) {
+    lines.append(
+      if view.rival is some(rival) { [chase_line(was, view, rival)] } else { alerts(was, view) }
+    )
+  }
+
+  lines
+}
+
+pub fn arrival(view: View) -> List<Text> {
+  advice = match view.me.species {
+    :gazelle => "When a cheetah watches, leap to put it off. If it comes, swerve late, with l or r."
+    :cheetah => "Type go herd, watch who leaps low or not at all, and then chase its number."
+  }
+
+  [describe.look(view), "{advice}\nType help for the rest."]
+}
+
+table refusal_text(refusal: Refusal) -> Text {
+  :not_a_gazelle  => "Only a gazelle can do that."
+  :not_a_cheetah  => "Only a cheetah can do that."
+  :in_a_chase     => "Not in the middle of a chase!"
+  :not_in_a_chase => "That's for a chase."
+  :in_the_air     => "You're still in the air."
+  :not_in_sight   => "You can't see that one."
+  :not_prey       => "That's a cheetah."
+  :already_chased => "That one is already being chased."
+  :too_tired      => "You need {percentage(strength_to_chase)} strength to start a chase."
+  :winded         => "You're still panting from the last chase."
+}
+
+fn acknowledgment(view: View, order: Order) -> Text? {
+  match order {
+    :stop => if view.rival is none { "You stop and rest." } else { none }
+    :go(place) => "You trot off, to a spot {way_to(view, place)}."
+    :swerve(side) => "You swerve {side.name}!"
+    :pace(:sprint) => "You sprint flat out."
+    :pace(:ease) => "You ease off, ready to turn."
+    :leap(_) | :chase(_) => none  // These have events of their own.
+  }
+}
+
+fn event_text(view: View, event: Event, is_busy: Bool) -> Text? {
+  me = view.me.tag
+  match event {
+    :leapt(leaper, height) if leaper.tag == me => "You leap {height} cm."
+    :leapt(leaper, height) if is_busy and leaper.tag == view.rival?.tag =>
+      "It leaps {height} cm as it runs."
+    :reached_goal(tag) if tag == me => "You get there, and stop."
+    :chase_began(hunter, prey) if hunter.tag == me => {
+      "You burst after {title(prey)}! Guess its swerve with l or r, or ease, or stop."
+    }
+    :chase_began(hunter, prey) if prey.tag == me => {
+      "RUN! {title(hunter)} is after you. When it's on your heels, swerve: l or r."
+    }
+    :chase_began(hunter, prey)
+        if not is_busy and view.me.can_see(hunter.place) and view.me.can_see(prey.place) => {
+      "{title(hunter)} bursts after {title(prey)}."
+    }
+    else => none
+  }
+}
+
+fn leaps_seen(view: View, events: [Event]) -> Text? {
+  var leaps = List<Text>()
+  for event in events {
+    if event is :leapt(leaper, height) and view.find(leaper.tag) is not none {
+      leaps.push("{label(leaper)} leaps {height} cm")
+    }
+  }
+
+  if leaps.is_empty() { none } else { "{leaps.join(", ")}." }
+}
+
+fn saw_part_of(view: View, track: Track) -> Bool {
+  track.fixes.any(fix => view.me.can_see(fix.prey.place))
+}
+
+fn chase_line(was: View, view: View, rival: Figure) -> Text {
+  gap = view.distance_to(rival)
+  gauge = "C{"-".repeat(min(gap / chase.reach, gauge_width))}G".pad_start(gauge_width + 2)
+  speeds = "you {km_per_hour(view.me.speed)}, it {km_per_hour(rival.speed)}"
+  turn = if was.rival is some(earlier) { turn_between(earlier.heading, rival.heading) } else { 0 }
+  is_close = gap <= swerving_distance
+  cue = match view.me.species {
+    :gazelle if is_close and rival.speed > view.me.speed and not view.is_swerving =>
+      "  ON YOUR HEELS!"
+    :cheetah if turn.abs() >= 15 * degree => "  it cuts {if turn < 0 { "left" } else { "right" }}"
+    :cheetah if is_close => "  ALMOST!"
+    else => ""
+  }
+
+  "{gauge} {meters(gap).pad_start(5)}  {percentage(view.body.strength).pad_start(4)}  {speeds}{cue}"
+}
+
+fn alerts(was: View, view: View) -> List<Text> {
+  var lines = List<Text>()
+  match view.me.species {
+    :gazelle => for other in view.others {
+      if other.species is not :cheetah or other.is_in_chase { continue }
+      if has_come_within(was, view, other, creeping_distance) {
+        lines.push("{title(other)} is creeping close, {way_to(view, other.place)}.")
+      } else if has_come_within(was, view, other, showing_distance) {
+        lines.push(
+          "{title(other)} is watching, {way_to(view, other.place)}. {describe.condition(view)}"
+        )
+      }
+    }
+    :cheetah => if was.nearest(:gazelle) is none and view.nearest(:gazelle) is some(gazelle) {
+      lines.push("You spot {title(gazelle)}, {way_to(view, gazelle.place)}.")
+    }
+  }
+
+  if view.me.species is :cheetah
+      and was.body.strength < was.body.peak
+      and view.body.strength == view.body.peak {
+    lines.push("You're fully rested.")
+  }
+
+  lines
+}
+
+fn has_come_within(was: View, view: View, other: Figure, distance: Int) -> Bool {
+  was_within = was.find(other.tag) is some(earlier) and was.distance_to(earlier) <= distance
+  view.distance_to(other) <= distance and not was_within
+}

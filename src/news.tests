@@ -1,0 +1,79 @@
+import ./beat { Request }
+import ./body { Body, percent }
+import ./plain { Point }
+import ./stage { Stage }
+
+// Plays one beat, and returns what one player is told.
+fn Stage.tell(edit self, name: Name, requests: List<(Name, Request)> = []) -> List<Text> {
+  before = copy @state
+  outcome = @play(requests)
+  for_player(name, before, outcome, @state)
+}
+
+test "a leap is told to the leaper and to those in sight, and shows in a look" {
+  var stage = Stage()
+  stage.add("cy", Body(:cheetah, Point { east: 131 * meter, north: 0 }, 0, 90 * percent))
+  stage.wait(1)
+  (name, expected) =
+    each(("ann", "You leap 160 cm."), ("bo", "#30 (ann) leaps 160 cm."), ("cy", ""))
+  expect stage.tell(name, [("ann", :order(:leap(200)))]).join("\n") == expected
+  expect describe.look(stage.view("bo")) == """
+    You are cheetah #31 (bo), lying still. Strength 90%, peak 90%. You could reach 104 km/h.
+    Pastures: acacia 262 m northeast, kopje 262 m northwest, waterhole 297 m southwest.
+      gazelle #30 (ann)  30 m east  grazing  leapt 160 cm ||||||||||||||||
+    """
+}
+
+test "a gazelle that swerves when it's told to gets away, and is shown the track" {
+  var stage = Stage()
+  var lines = stage.tell("ann", stage.chase_ann())
+  expect lines[0].starts_with("RUN! cheetah #31 (bo) is after you.")
+  expect lines[1] == " C-------------------G  30 m   80%  you 13 km/h, it 18 km/h"
+  while stage.view("ann").rival is not none {
+    is_cued = lines.any(line => line.ends_with("ON YOUR HEELS!"))
+    lines = stage.tell("ann", if is_cued { [("ann", :order(:swerve(:left)))] } else { [] })
+  }
+
+  expect lines[0].contains("gazelle #30 (ann) escaped")
+    and lines[0].contains("the swerve that decided it")
+  expect lines[1].contains("peak 76%")
+}
+
+test "a gazelle is warned once as a cheetah comes to watch, and once as it creeps up" {
+  var stage = Stage()
+  stage.add("cy", Body(:cheetah, Point { east: 30 * meter, north: 90 * meter }, 1800, 90 * percent))
+  stage.wait(1)
+  var lines =
+    stage.tell("ann", [("cy", :order(:go(Point { east: 30 * meter, north: 25 * meter })))])
+  for _ in 0..30 { lines.append(stage.tell("ann")) }
+  expect lines == [
+    "cheetah #32 (cy) is watching, 65 m north. Strength 80%, peak 80%. You could leap 160 cm.",
+    "cheetah #32 (cy) is creeping close, 37 m north.",
+  ]
+}
+
+test "a refusal is explained" {
+  var stage = Stage()
+  expect stage.tell("bo", [("bo", :order(:leap(50))), ("ann", :order(:swerve(:left)))])
+    == ["Only a gazelle can do that."]
+}
+
+type Percent = Int where 50 <= it <= 100
+
+test "a watcher learns nothing from two gazelles that act alike and differ in strength" (
+  strength: Percent,
+) {
+  var told = List<Text>()
+  for percentage in [50, strength] {
+    var stage = Stage(percentage)
+    var lines = stage.tell("bo", [("ann", :order(:leap(90)))])
+    lines.append(stage.tell("bo", [("ann", :order(:go(Point { east: 60 * meter, north: 0 })))]))
+    for _ in 0..10 {
+      lines.append(stage.tell("bo") + [describe.look(stage.view("bo"))])
+    }
+
+    told.push(lines.join("\n"))
+  }
+
+  expect told[0] == told[1]
+}
