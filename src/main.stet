@@ -1,4 +1,4 @@
-// honest-leap --listen HOST:PORT [--data DIR]
+// honest-leap --listen HOST:PORT [--data DIR] [--beat 1s]
 //
 // A savanna where cheetahs choose their chases by watching gazelles show off.
 import cli
@@ -7,12 +7,17 @@ import system
 import tasks
 import server/listener
 import server/saved_state
+import ./heartbeat
+import ./lobby { Lobby }
 import ./state { database }
 import ./talk
+
+type Period = Duration where 10ms <= it <= 10s
 
 data Options is cli.Cli {
   listen: net.Address,  // where players connect
   data: cli.File?,      // the folder that holds the savanna (data by default)
+  beat: Period = 1s,    // how long players have between moves
 }
 
 fn serve(options: Options) {
@@ -24,6 +29,7 @@ fn serve(options: Options) {
     port => Console.line("listening on {address.line_with_port(port)}"),
     connection => talk.handle_connection(edit connection),
     talk.send_goodbye,
+    background: () => heartbeat.run(options.beat),
   )
   if not has_listened { tasks.quit(1) }
 }
@@ -32,5 +38,7 @@ fn main() {
   system.private_file_modes()
   options = cli.read<Options>("honest-leap")
   folder: Path = options.data?.path() else "data"
-  with saved_state.Store = database.open_in(folder) { database.upkeep().run(() => serve(options)) }
+  with saved_state.Store = database.open_in(folder), Lobby = lobby.new() {
+    database.upkeep().run(() => serve(options))
+  }
 }

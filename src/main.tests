@@ -1,6 +1,6 @@
 // These tests run the real main on a simulated network, disk and clock.
 import tasks
-import server/scenarios { power_loss, set_disk_fault, start, write_bytes, write_bytes_until }
+import server/scenarios { power_loss, set_disk_fault, start, wait, write_bytes, write_bytes_until }
 
 with scenarios
 
@@ -8,13 +8,18 @@ fn with_server(scenario: fn()) {
   scenarios.run(main, settings: ["--listen", "127.0.0.1:8090"], scenario)
 }
 
-// Sends a line on the named connection, and returns what arrives until `wanted` has.
-fn send(connection: Str, line: Str, wanted: Str, patience: Duration = 5s) -> Text {
-  reply = write_bytes_until(connection, "{line}\n", patience, so_far => {
-    so_far.bytes().contains(wanted)
-  })
-
+// Sends text on the named connection, and returns what arrives until `wanted` has.
+fn exchange(connection: Str, text: Str, wanted: Str, patience: Duration) -> Text {
+  reply = write_bytes_until(connection, text, patience, so_far => so_far.bytes().contains(wanted))
   reply.bytes().utf8_lossy()
+}
+
+fn send(connection: Str, line: Str, wanted: Str, patience: Duration = 5s) -> Text {
+  exchange(connection, "{line}\n", wanted, patience)
+}
+
+fn hears(connection: Str, wanted: Str, patience: Duration) -> Bool {
+  exchange(connection, "", wanted, patience).contains(wanted)
 }
 
 fn answers(connection: Str, line: Str, wanted: Str, patience: Duration = 5s) -> Bool {
@@ -25,7 +30,8 @@ fn line_to_resume(welcome: Str) -> Text? { (try welcome.cut_text("to come back: 
 
 // Joins on a connection with the player's name, and returns the line to come back with.
 fn join(name: Str, species: Str) -> Text {
-  line_to_resume(send(name, "join {name} {species}", "Welcome")) else panic("{name} wasn't let in")
+  line_to_resume(send(name, "join {name} {species}", "Type help"))
+    else panic("{name} wasn't let in")
 }
 
 test "only the key's holder can come back, even after a power failure" {
@@ -76,5 +82,38 @@ test "a name that can't be saved isn't given out" {
     expect answers("ann", "join ann gazelle", "can't be saved just now")
     set_disk_fault(:ok)
     expect answers("ann", "join ann gazelle", "Welcome, ann.")
+  })
+}
+
+test "a newcomer is shown a herd, and soon sees it show off to a cheetah" {
+  with_server(() => {
+    welcome = send("ann", "join ann gazelle", "Type help")
+    expect welcome.contains("You are gazelle #30 (ann), grazing.")
+      and welcome.count("  gazelle #") >= 8
+    expect hears("ann", " leaps ", 60s)
+  })
+}
+
+test "coming back takes the animal over from an older connection" {
+  with_server(() => {
+    resume = join("ann", "gazelle")
+    expect answers("second", resume, "You are gazelle #30 (ann)")
+    goodbye = write_bytes("ann", "", 1s)
+    expect goodbye.bytes().ends_with("another connection. Goodbye.\n") and goodbye.is_closed()
+
+    // The old connection's end doesn't send the animal home, which would change its tag.
+    wait(3s)
+    expect answers("third", resume, "You are gazelle #30 (ann)")
+  })
+}
+
+test "time stands still while the savanna can't be saved" {
+  with_server(() => {
+    _ = join("ann", "gazelle")
+    set_disk_fault(:full)
+    expect hears("ann", "time stands still", 5s)
+    expect not hears("ann", "\n", 10s)
+    set_disk_fault(:ok)
+    expect hears("ann", "Time moves again.", 30s)
   })
 }

@@ -2,17 +2,52 @@
 import net
 import server/listener
 import ./gate
+import ./lobby { Ticket }
+import ./news
+import ./state { database }
 
 pub const max_connections = 200
+
+const players_idle_timeout = 1h
 
 pub const options: listener.Options = listener.Options {
   max_connections,
   files_per_connection: 0,
+  memory_per_connection: 4 * lobby.max_outbox_size,
   idle_timeout: 5m,
   shutdown_timeout: 4s,
 }
 
-pub fn handle_connection(edit connection: listener.Connection) { _ = gate.sign_in(edit connection) }
+pub fn handle_connection(edit connection: listener.Connection) {
+  name = gate.sign_in(edit connection) else return
+  ticket = lobby.sit(name)
+  connection.idle_timeout = players_idle_timeout
+  greet(edit connection, ticket)
+  loop {
+    match ticket.take_mail() {
+      :news(text) => connection.send(text)
+      :replaced => return connection.send("You've come back on another connection. Goodbye.\n")
+      :fell_behind => return connection.send("You've fallen too far behind. Goodbye.\n")
+    }
+
+    connection.mark_idle()
+    _ = connection.read_line_or(gate.max_line_size, ticket.notify(), () => ticket.has_mail())
+  }
+}
+
+fn greet(edit connection: listener.Connection, ticket: Ticket) {
+  if situation(ticket) is some(text) { return connection.send("{text}\n") }
+
+  // The next beat brings the animal out and describes it. Lines typed ahead wait for that.
+  connection.flush()
+  _ = ticket.notify().wait_until(2s, () => ticket.has_mail())
+}
+
+fn situation(ticket: Ticket) -> Text? {
+  state = database.state()
+  if state.player(ticket.name).whereabouts is :caught { return news.after_catch }
+  news.arrival(try state.view_of(ticket.name)).join("\n")
+}
 
 pub fn send_goodbye(socket: net.Conn, reason: listener.EndReason) {
   farewell = match reason {

@@ -1,0 +1,112 @@
+// Who is connected, what they've asked for, and what they've yet to be sent. None of this is saved.
+import shared_state { SharedState, Table, Visitor }
+import tasks
+import ./beat { Input, Request }
+import ./player { Name }
+
+pub const max_requests_per_beat = 4
+pub const max_outbox_size = 64 << 10
+const output_added = tasks.Notify.new()
+
+// A player has one seat, which belongs to their latest connection.
+data Seat {
+  connection: Int,
+  requests: List<Request> = [],
+  outbox: Text = "",
+  is_behind: Bool = false,
+}
+
+pub type Seats { seats: Table<Text, Seat> = Table(), connections: Int = 0 }
+
+fn Seats.visit_tables(edit self, edit visitor: Visitor) { @seats.visit(edit visitor) }
+
+pub shared port Lobby = SharedState<Seats>
+
+pub fn new() -> SharedState<Seats> { shared_state.new(Seats {}, Seats.visit_tables) }
+
+fn Seats.is_held(self, name: Str, connection: Int) -> Bool {
+  @seats.get(name)?.connection == connection
+}
+
+// ## For a connection
+
+// However a connection ends, its Ticket is dropped, and that frees the seat.
+pub unique type Ticket { pub readonly name: Name, connection: Int } cleanup leave(name, connection)
+
+pub fn sit(name: Name) -> Ticket {
+  connection = shared_state.change(Lobby, (lobby, tx) => {
+    lobby.connections += 1
+    lobby.seats.put(name, Seat { connection: lobby.connections })
+    tx.wake_all(output_added.derive_from_text(name))
+    lobby.connections
+  })
+
+  Ticket { name, connection }
+}
+
+fn leave(name: Str, connection: Int) {
+  shared_state.change(Lobby, (lobby, _) => {
+    if lobby.is_held(name, connection) { lobby.seats.remove(name) }
+  })
+}
+
+// Returns false if the request won't be carried out.
+pub fn Ticket.request(self, request: Request) -> Bool {
+  shared_state.change(Lobby, (lobby, _) => {
+    if not lobby.is_held(@name, @connection) { return false }
+    edit seat = lobby.seats.at_to_edit(@name)
+    if seat.requests.size >= max_requests_per_beat { return false }
+    seat.requests.push(request)
+    true
+  })
+}
+
+pub type Mail = news(Text) | replaced | fell_behind
+
+pub fn Ticket.notify(self) -> tasks.Notify { output_added.derive_from_text(@name) }
+
+pub fn Ticket.has_mail(self) -> Bool {
+  shared_state.read(Lobby, lobby => {
+    if not lobby.is_held(@name, @connection) { return true }
+    seat = lobby.seats.at(@name)
+    seat.is_behind or not seat.outbox.is_empty()
+  })
+}
+
+pub fn Ticket.take_mail(self) -> Mail {
+  shared_state.change(Lobby, (lobby, _) => {
+    if not lobby.is_held(@name, @connection) { return Mail.replaced }
+    edit seat = lobby.seats.at_to_edit(@name)
+    if seat.is_behind { Mail.fell_behind } else { Mail.news(replace(edit seat.outbox, "")) }
+  })
+}
+
+// ## For the beat
+
+pub fn present() -> List<Name> {
+  names = shared_state.read(Lobby, lobby => lobby.seats.keys())
+  names.sorted().map(name => Name.of(name) else panic("only a Name gets a seat"))
+}
+
+// Takes the waiting requests. Players go in the order of `names`.
+pub fn take_input(names: [Name]) -> Input {
+  shared_state.change(Lobby, (lobby, _) => {
+    var input = Input { present: copy names }
+    for name in names {
+      edit seat = lobby.seats.get_to_edit(name) else continue
+      for request in replace(edit seat.requests, []) { input.requests.push((name, request)) }
+    }
+
+    input
+  })
+}
+
+pub fn tell(name: Str, lines: [Text]) {
+  if lines.is_empty() { return }
+  text = lines.join("\n") + "\n"
+  shared_state.change(Lobby, (lobby, tx) => {
+    edit seat = lobby.seats.get_to_edit(name) else return
+    if seat.outbox.size > max_outbox_size { seat.is_behind = true } else { seat.outbox.add(text) }
+    tx.wake_all(output_added.derive_from_text(name))
+  })
+}
