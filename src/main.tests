@@ -1,8 +1,12 @@
 // These tests run the real main on a simulated network, disk and clock.
 import tasks
-import server/scenarios { power_loss, set_disk_fault, start, wait, write_bytes, write_bytes_until }
+import server/scenarios {
+  close, move_clock, power_loss, set_disk_fault, start, wait, write_bytes, write_bytes_until,
+}
 
 with scenarios
+
+const digits = ascii_set("0123456789")
 
 fn with_server(scenario: fn()) {
   scenarios.run(main, settings: ["--listen", "127.0.0.1:8090"], scenario)
@@ -24,6 +28,11 @@ fn hears(connection: Str, wanted: Str, patience: Duration) -> Bool {
 
 fn answers(connection: Str, line: Str, wanted: Str, patience: Duration = 5s) -> Bool {
   send(connection, line, wanted, patience).contains(wanted)
+}
+
+fn number_after(text: Str, lead: Str) -> Int {
+  rest = text.cut_text(lead).1 else panic("that wasn't said")
+  rest[..rest.bytes.skip(0, digits)].to_int() else panic("no number follows")
 }
 
 fn line_to_resume(welcome: Str) -> Text? { (try welcome.cut_text("to come back: ").1).cut('\n').0 }
@@ -115,5 +124,73 @@ test "time stands still while the savanna can't be saved" {
     expect not hears("ann", "\n", 10s)
     set_disk_fault(:ok)
     expect hears("ann", "Time moves again.", 30s)
+  })
+}
+
+test "one player watches another leap, gives chase, and both are shown the track" {
+  with_server(() => {
+    _ = tasks.all(() => join("ann", "gazelle"), () => join("bo", "cheetah"))
+    tag = number_after(send("ann", "look", "Pastures"), "You are gazelle #")
+    expect answers("ann", "leap 70", "You leap 70 cm.")
+    expect hears("bo", "#{tag} (ann) leaps 70 cm", 1s)
+    expect answers("bo", "chase {tag}", "You burst after gazelle #{tag} (ann)!")
+    expect hears("ann", "RUN!", 1s)
+    expect answers("ann", "l", "You swerve left!")
+    expect answers("bo", "stop", "the swerve that decided it")
+    expect hears("ann", "the swerve that decided it", 1s)
+    expect answers(
+      "bo",
+      "who",
+      "ann, gazelle: 1 escape, caught 0 times\nbo, cheetah: 0 catches, 1 miss\n",
+    )
+  })
+}
+
+test "orders beyond four in a beat are dropped, and the player is told" {
+  with_server(() => {
+    _ = join("ann", "gazelle")
+    reply = send("ann", "stop\nstop\nstop\nstop\nleap", "You stop")
+    expect reply.count("That one was dropped.") == 1 and reply.count("You stop and rest.") == 4
+    expect not reply.contains("You leap")
+  })
+}
+
+test "a player who stops reading doesn't hold up the others" {
+  with_server(() => {
+    _ = tasks.all(() => join("ann", "gazelle"), () => join("bo", "gazelle"))
+    _ = write_bytes_until("bo", "help\n".repeat(1000), 1ms, _ => true)
+    wait(3s)
+    expect answers("ann", "leap 70", "You leap 70 cm.")
+  })
+}
+
+fn strength(connection: Str) -> Int { number_after(send(connection, "me", "escapes"), "Strength ") }
+
+test "strength that's spent stays spent through a day away and a restart" {
+  with_server(() => {
+    resume = join("ann", "gazelle")
+    for _ in 0..4 { expect answers("ann", "leap", "You leap") }
+    tired = strength("ann")
+    expect answers("ann", "quit", "Goodbye.")
+    wait(1m)
+    start([])
+    move_clock(24h)
+    expect answers("later", resume, "Type help")
+    expect tired <= strength("later") <= tired + 1
+  })
+}
+
+test "whatever fails, a leap that a player was told of has been paid for" {
+  with_server(() => {
+    resume = join("ann", "gazelle")
+    fresh = strength("ann")
+    has_leapt = simulate(() => {
+      was_told = answers("ann", "leap 125", "You leap 125 cm.", 2s)
+      close("ann")  // Otherwise she'd rest on the plain while the server recovers.
+      was_told
+    })
+
+    expect answers("later", resume, "Type help", 30s)
+    expect not has_leapt or strength("later") <= fresh - 3
   })
 }

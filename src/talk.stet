@@ -1,6 +1,8 @@
 // Handles one connection.
 import net
 import server/listener
+import ./commands
+import ./describe
 import ./gate
 import ./lobby { Ticket }
 import ./news
@@ -31,8 +33,25 @@ pub fn handle_connection(edit connection: listener.Connection) {
     }
 
     connection.mark_idle()
-    _ = connection.read_line_or(gate.max_line_size, ticket.notify(), () => ticket.has_mail())
+    line = connection.read_line_or(gate.max_line_size, ticket.notify(), () => ticket.has_mail())
+      else continue
+    match commands.read(database.state(), name, line.utf8_lossy()) {
+      :say(text) => connection.send("{text}\n")
+      :request(request) => if not ticket.request(request) {
+        connection.send("Too many orders at once. That one was dropped.\n")
+      }
+      :who => connection.send("{scoreboard()}\n")
+      :quit => return connection.send("Goodbye.\n")
+    }
   }
+}
+
+fn scoreboard() -> Text {
+  state = database.state()
+  lobby.present()
+    .sorted_by(name => -state.player(name).wins)
+    .map(name => describe.score(name, state.player(name)))
+    .join("\n")
 }
 
 fn greet(edit connection: listener.Connection, ticket: Ticket) {

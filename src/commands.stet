@@ -1,0 +1,127 @@
+// Reads a line from a player who has signed in. A question is answered at once from the saved
+// state, and an order waits for the next beat.
+import ./animal { Order }
+import ./beat { Request }
+import ./body { Height, max_leap, Species }
+import ./describe
+import ./news
+import ./plain { Compass, meter, Pasture, Point }
+import ./player { Name }
+import ./sight { View }
+import ./state { State }
+
+const compass_trip = 50 * meter
+
+// A cheetah stops short of a pasture to watch it, and short of a gazelle so as not to scare it.
+const short_of_pasture = 50 * meter
+const short_of_gazelle = 30 * meter
+
+pub type Command = say(Text) | request(Request) | who | quit
+
+// What's wrong with an order, in words for the player.
+data Mistake { text: Text }
+
+pub fn read(state: State, name: Name, line: Str) -> Command {
+  player = state.player(name)
+  words = line.lower_ascii().words().map(word => copy word)
+  match words {
+    ["quit"] => :quit
+    ["who"] => :who
+    ["help"] => :say(help(player.species))
+    ["track"] => :say(track(state, player.last_track else state.track_count))
+    ["track", number] => :say(track(state, number.parse_digits(10)))
+    ["again"] if player.whereabouts is :caught => :request(:again)
+    else => {
+      view = state.view_of(name) else return :say(
+        if player.whereabouts is :caught { news.after_catch } else { "You're on your way." }
+      )
+
+      match words {
+        [] | ["look"] => :say(describe.look(view))
+        ["me"] => :say("{describe.condition(view)}\n{describe.score(name, player)}")
+        ["again"] => :say("You haven't been caught.")
+        else =>
+          :request(:order(read_order(view, words) catch mistake { return :say(mistake.text) }))
+      }
+    }
+  }
+}
+
+fn read_order(view: View, words: [Text]) -> Order {
+  match words {
+    ["stop" | "rest" | "graze"] => :stop
+    ["go", where_to] => :go(destination(view, where_to))
+    ["leap"] => :leap(max_leap)
+    ["leap", height] => :leap(read_height(height))
+    ["l" | "left"] => :swerve(:left)
+    ["r" | "right"] => :swerve(:right)
+    ["chase", tag] => :chase(read_tag(tag) else fail Mistake { text: "Chase which number?" })
+    ["s" | "sprint"] => :pace(:sprint)
+    ["e" | "ease"] => :pace(:ease)
+    else => fail Mistake { text: "That isn't a command. Type help for the list." }
+  }
+}
+
+fn read_tag(word: Str) -> Int? { word.trim_prefix("#").parse_digits(10) }
+
+fn read_height(word: Str) -> Height {
+  if word.parse_digits(10) is some(number) and number > 0 and Height.of(number) is some(height) {
+    return height
+  }
+
+  fail Mistake { text: "A leap is 1 to {max_leap} cm." }
+}
+
+fn destination(view: View, word: Str) -> Point {
+  here = view.me.place
+  if Compass.all.first_where(point => word == point.name or word == point.word) is some(point) {
+    return here.moved(point.heading(), compass_trip)
+  }
+
+  pasture = if word == "herd" { Pasture.nearest(here) } else { Pasture.from_name(word) }
+  if pasture is some(chosen) { return approach(view, chosen.place, short_of_pasture) }
+
+  tag = read_tag(word)
+    else fail Mistake { text: "Go where? Try herd, a pasture, n, se or a number." }
+  other = view.find(tag) else fail Mistake { text: "You can't see that one." }
+  approach(view, other.place, short_of_gazelle)
+}
+
+fn approach(view: View, place: Point, cheetahs_margin: Int) -> Point {
+  if view.me.species is :gazelle { return place }
+  if view.me.place.distance_to(place) <= cheetahs_margin + 4 * meter {
+    fail Mistake { text: "You're as near as you can get without scaring them." }
+  }
+
+  place.moved(place.bearing_to(view.me.place), cheetahs_margin)
+}
+
+fn track(state: State, number: Int?) -> Text {
+  state.tracks.get(number else return "Which track? Give its number.")
+    else "There's no such track, or it has faded."
+}
+
+fn help(species: Species) -> Text {
+  own = match species {
+    :gazelle => """
+      leap [CM]    show off, as high as you can or lower; 50 cm costs 2% strength
+      l, r         in a chase, swerve left or right; wait until it's on your heels
+      again        after you're caught, start a new life
+      """
+    :cheetah => """
+      chase N      sprint after gazelle N; start within about 30 m
+      l, r         in a chase, guess which way it's about to swerve
+      e, s         in a chase, ease off to turn tighter, or sprint again
+      """
+  }
+
+  shared = """
+    look         see who is near, and how high you saw them leap (or just Enter)
+    go WHERE     trot to herd, acacia, kopje, waterhole, n, ne, e... or a number
+    stop         stand and rest; for a cheetah, also give up a chase
+    me, who      your condition and score, or everyone's scores
+    track [N]    draw your last chase again, or track N
+    quit         leave; your animal waits as it is
+    """
+  "{own}\n{shared}"
+}
