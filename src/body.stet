@@ -35,8 +35,8 @@ pub fn Limit.at(self, strength: Strength) -> Int {
 // `economy` makes running cheaper. The last three columns are for one step.
 pub table Species | trot: Speed | top_speed: Limit | grip: Limit | economy: Int | pickup: Int
     | braking: Int | recovery: Int {
-  cheetah | 800 | Limit { spent: 1900, fresh: 3000 } | Limit { spent: 1400, fresh: 1800 } | 120_000 | 100 | 150 | 16
-  gazelle | 900 | Limit { spent: 1400, fresh: 2300 } | Limit { spent: 600, fresh: 2400 }  | 250_000 | 70  | 120 | 6
+  cheetah | 800 | Limit { spent: 1900, fresh: 3000 } | Limit { spent: 1200, fresh: 1800 } | 120_000 | 100 | 150 | 16
+  gazelle | 900 | Limit { spent: 1400, fresh: 2300 } | Limit { spent: 900, fresh: 2400 }  | 250_000 | 70  | 120 | 6
 }
 
 // An animal's condition is its strength, which is spent in seconds, and its peak, which is the most

@@ -36,7 +36,7 @@ test "twice the speed takes four times the room, and the weak take more" {
   expect circle_radius_in_meters(:cheetah, full_strength, 1400) == 11
   expect circle_radius_in_meters(:cheetah, full_strength, 2800) == 44
   expect circle_radius_in_meters(:gazelle, full_strength, 1600) == 10
-  expect circle_radius_in_meters(:gazelle, lowest_peak, 1600) == 21
+  expect circle_radius_in_meters(:gazelle, lowest_peak, 1600) == 18
 }
 
 test "a cheetah is faster, but is spent long before a gazelle" {

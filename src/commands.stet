@@ -105,7 +105,8 @@ fn help(species: Species) -> Text {
   own = match species {
     :gazelle => """
       leap [CM]    show off, as high as you can or lower; 50 cm costs 2% strength
-      l, r         in a chase, swerve left or right; wait until it's on your heels
+      l, r         in a chase, swerve left or right; wait until it's on your heels,
+                   and if it's to one side, cut back across its path
       again        after you're caught, start a new life
       """
     :cheetah => """

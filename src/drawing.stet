@@ -71,7 +71,10 @@ fn panel(
 
 fn overview(track: Track, swerve: Swerve?) -> List<Text> {
   last = track.fixes.size - 1
-  trails = lay_out(track, track.fixes[0].hunter.place.bearing_to(track.fixes[last].prey.place))
+
+  // A long chase ends more than halfway round the plain, so a bearing between its ends won't do.
+  end = lay_out(track, plain.Compass.e.heading()).prey[last]
+  trails = lay_out(track, plain.heading_of(end.right, -end.down))
   panel("the whole chase", track, trails, 0, last, swerve, overview_rows)
 }
 

@@ -2,36 +2,35 @@ import ./duel { Duel }
 
 test "an escape shows the cheetah swinging wide of a left swerve" {
   expect draw(Duel { gazelle_percent: 80, swerve_gap: 6 * meter }.run()) == """
-    +-- the whole chase, 566 m across ---------------------------------------+
-    |                                 ##===                                  |
-    |                                #=.. .===                               |
-    |                                #c      ===#                            |
-    |                           C#    g        .==                           |
-    |                            #G.            ==                           |
-    |                              ==         ===                            |
-    |                               #==     .==                              |
-    |                                 =!S .==#                               |
-    |                                   ===#                                 |
-    +-- the swerve that decided it, 58 m across -----------------------------+
-    |                                                    g                   |
+    +-- the whole chase, 321 m across ---------------------------------------+
+    |                                                           ######       |
+    |                                   ###                  .==.....==#     |
+    | C#                             ===...==#            ..==        ..==cg |
+    |  ######                      ===      ..====      ..=#                 |
+    |       G====.              ..=#             .=======##                  |
+    |            ======       ..=#                                           |
+    |                 ==!S==..=##                                            |
+    |                      ####                                              |
+    +-- the swerve that decided it, 57 m across -----------------------------+
+    |                                                      .g                |
+    |                                                     .                  |
     |                                                    .                   |
-    |                                                   .                    |
-    |                                                   .                    |
     |                                                   .                    |
     |                                                  .                     |
     |                                                 .                      |
-    |                                               ..         #c            |
-    |                                             ..         ##              |
+    |                                                .                       |
+    |                                               .           #c           |
+    |                                             ..         ###             |
     |                                         ....       ####                |
-    |                                      ...    #######                    |
-    |            C#########G==!======S=====#######                           |
+    |                                     ....     ######                    |
+    |           C##########G==!======S====#########                          |
     +------------------------------------------------------------------------+
       C###c cheetah   G...g gazelle   = both   X the catch
       S the swerve    ! where the cheetah was at that moment
     At 4.6 s the gazelle swerved left, 6 m ahead.
-    The gazelle, at 75 km/h, turned 60 degrees on a radius of 17 m.
-    The cheetah, at 97 km/h, turned 24 degrees on a radius of 55 m.
-    The cheetah missed by 117 cm.
+    The gazelle, at 75 km/h, turned 62 degrees on a radius of 16 m.
+    The cheetah, at 97 km/h, turned 24 degrees on a radius of 56 m.
+    The cheetah missed by 121 cm.
     """
 }
 

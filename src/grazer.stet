@@ -1,12 +1,15 @@
 // How the computer plays a gazelle, from the same View that a player has.
 import random { Rng }
 import ./animal { Order }
-import ./body { highest_leap }
+import ./body { highest_leap, steps_per_second }
+import ./chase { Side }
 import ./plain { degree, meter, Pasture, Point, turn_between }
+import ./savanna { steps_per_beat }
 import ./sight { Figure, View }
 
 pub const showing_distance = 65 * meter
 const flight_distance = 22 * meter
+const last_chance = 5 * meter  // A swerve from closer than this is often too late.
 const pasture_radius = 20 * meter
 const beats_between_leaps = 26
 
@@ -48,11 +51,28 @@ fn show_off(view: View, edit rng: Rng) -> Order? {
   :leap(best * rng.between(90, 100) / 100)
 }
 
+// Which side of a gazelle a hunter is on, or none if it's straight behind.
+pub fn side_of(view: View, hunter: Figure) -> Side? {
+  angle = turn_between(view.me.heading, view.me.place.bearing_to(hunter.place))
+  if angle.abs() > 172 * degree { none } else if angle < 0 { :left } else { :right }
+}
+
+// Whether a hunter is coming straight for this gazelle, and will be within `margin` after another
+// beat. One that has just overshot isn't, and a swerve then would only run back into it.
+pub fn is_on_heels(view: View, hunter: Figure, margin: Int = last_chance) -> Bool {
+  off_course = turn_between(hunter.heading, hunter.place.bearing_to(view.me.place)).abs()
+  closing = (hunter.speed - view.me.speed) * steps_per_beat / steps_per_second
+  not view.is_swerving
+    and closing > 0
+    and off_course < 45 * degree
+    and view.distance_to(hunter) - closing <= margin
+}
+
 // The computer's timing is fair, but not perfect.
 pub fn dodge(view: View, hunter: Figure, edit rng: Rng) -> Order? {
-  off_course = turn_between(hunter.heading, hunter.place.bearing_to(view.me.place)).abs()
-  is_closing = hunter.speed > view.me.speed and off_course < 45 * degree
-  if view.is_swerving or not is_closing { return none }
-  if view.distance_to(hunter) > rng.between(6 * meter, 10 * meter) { return none }
+  if not is_on_heels(view, hunter, last_chance + rng.between(-meter, 2 * meter)) { return none }
+
+  // The best swerve cuts back across the hunter's path, which it doesn't always dare.
+  if side_of(view, hunter) is some(side) and rng.chance(0.5) { return :swerve(side) }
   :swerve(if rng.chance(0.5) { :left } else { :right })
 }

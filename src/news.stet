@@ -14,8 +14,8 @@ import ./verdict
 import ./words { km_per_hour, label, meters, percentage, title }
 
 const creeping_distance = 38 * meter
-const swerving_distance = 9 * meter
-const gauge_width = 20
+const pouncing_distance = 8 * meter
+const gauge_width = 16
 
 pub const after_catch = "You have been caught. Type again for a new life, or track to see why."
 
@@ -41,7 +41,7 @@ pub fn for_player(name: Name, before: State, outcome: Outcome, after: State) -> 
   for ended in outcome.tracks {
     if was.me.tag == ended.track.hunter.tag or was.me.tag == ended.track.prey.tag {
       lines.push(after.tracks.get(ended.number) else panic("a new track is kept"))
-      lines.push(if now is some(view) { describe.condition(view) } else { after_catch })
+      lines.push(if now is some(view) { after_chase(view) } else { after_catch })
     } else if not is_busy and saw_part_of(was, ended.track) {
       lines.push("{verdict.headline(ended.track)} (track {ended.number})")
     }
@@ -63,6 +63,10 @@ pub fn arrival(view: View) -> List<Text> {
   }
 
   [describe.look(view), "{advice}\nType help for the rest."]
+}
+
+fn after_chase(view: View) -> Text {
+  "{describe.condition(view)}\nRest here, or type go herd to head back."
 }
 
 table refusal_text(refusal: Refusal) -> Text {
@@ -130,16 +134,18 @@ fn chase_line(was: View, view: View, rival: Figure) -> Text {
   gauge = "C{"-".repeat(min(gap / chase.reach, gauge_width))}G".pad_start(gauge_width + 2)
   speeds = "you {km_per_hour(view.me.speed)}, it {km_per_hour(rival.speed)}"
   turn = if was.rival is some(earlier) { turn_between(earlier.heading, rival.heading) } else { 0 }
-  is_close = gap <= swerving_distance
   cue = match view.me.species {
-    :gazelle if is_close and rival.speed > view.me.speed and not view.is_swerving =>
-      "  ON YOUR HEELS!"
+    :gazelle if grazer.is_on_heels(view, rival) => "  ON YOUR HEELS{flank(view, rival)}!"
     :cheetah if turn.abs() >= 15 * degree => "  it cuts {if turn < 0 { "left" } else { "right" }}"
-    :cheetah if is_close => "  ALMOST!"
+    :cheetah if gap <= pouncing_distance => "  ALMOST!"
     else => ""
   }
 
   "{gauge} {meters(gap).pad_start(5)}  {percentage(view.body.strength).pad_start(4)}  {speeds}{cue}"
+}
+
+fn flank(view: View, hunter: Figure) -> Text {
+  if grazer.side_of(view, hunter) is some(side) { ", {side.name}" } else { "" }
 }
 
 fn alerts(was: View, view: View) -> List<Text> {

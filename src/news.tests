@@ -24,19 +24,36 @@ test "a leap is told to the leaper and to those in sight, and shows in a look" {
     """
 }
 
-test "a gazelle that swerves when it's told to gets away, and is shown the track" {
-  var stage = Stage()
+// Returns the last lines that ann is told, in a chase in which she does just what they say.
+fn follow_cues(edit stage: Stage) -> List<Text> {
   var lines = stage.tell("ann", stage.chase_ann())
-  expect lines[0].starts_with("RUN! cheetah #31 (bo) is after you.")
-  expect lines[1] == " C-------------------G  30 m   80%  you 13 km/h, it 18 km/h"
-  while stage.view("ann").rival is not none {
-    is_cued = lines.any(line => line.ends_with("ON YOUR HEELS!"))
-    lines = stage.tell("ann", if is_cued { [("ann", :order(:swerve(:left)))] } else { [] })
+  while stage.state.view_of("ann")?.rival is not none {
+    cue = lines.first_where(line => line.contains("ON YOUR HEELS")) else ""
+    swerve = Request.order(:swerve(if cue.ends_with("right!") { :right } else { :left }))
+    lines = stage.tell("ann", if cue == "" { [] } else { [("ann", swerve)] })
   }
 
-  expect lines[0].contains("gazelle #30 (ann) escaped")
-    and lines[0].contains("the swerve that decided it")
-  expect lines[1].contains("peak 76%")
+  lines
+}
+
+test "a chase begins with a warning and a gauge" {
+  var stage = Stage()
+  lines = stage.tell("ann", stage.chase_ann())
+  expect lines[0].starts_with("RUN! cheetah #31 (bo) is after you.")
+  expect lines[1] == "C----------------G  30 m   80%  you 13 km/h, it 18 km/h"
+}
+
+test "a healthy gazelle that follows its cues gets away, and is shown the track" {
+  peak = each(65..=100)
+  var stage = Stage(peak)
+  told = follow_cues(edit stage).join("\n")
+  expect told.contains("gazelle #30 (ann) escaped") and told.contains("the swerve that decided it")
+  expect told.contains("peak {peak - 4}%")
+}
+
+test "the cues don't save a weak gazelle" {
+  var stage = Stage(each(35..=45))
+  expect follow_cues(edit stage).last() == after_catch
 }
 
 test "a gazelle is warned once as a cheetah comes to watch, and once as it creeps up" {

@@ -49,7 +49,11 @@ pub fn Point.is_within(self, distance: Coordinate, other: Point) -> Bool {
 
 pub fn Point.bearing_to(self, other: Point) -> Heading {
   offset = @offset_to(other)
-  nearest(F64(offset.east).atan2(F64(offset.north)) / tau * F64(full_turn)).floor_mod(full_turn)
+  heading_of(F64(offset.east), F64(offset.north))
+}
+
+pub fn heading_of(east: F64, north: F64) -> Heading {
+  nearest(east.atan2(north) / tau * F64(full_turn)).floor_mod(full_turn)
 }
 
 pub fn Point.moved(self, heading: Heading, distance: Int) -> Point {

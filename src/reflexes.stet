@@ -28,10 +28,12 @@ pub fn swerve(body: Body, side: Side) -> Effort {
   Effort { turn: side.sign * half_turn, speed: body.top_speed() * 85 / 100 }
 }
 
-// A gazelle holds its line while the hunter is more or less behind it.
+// A gazelle runs away from a distant hunter. Once that's close, it holds its line unless it's being
+// headed off, so any turn that matters is a swerve that it chose.
 pub fn flee(body: Body, hunter: Point) -> Effort {
   away = turn_between(body.heading, hunter.bearing_to(body.place))
-  Effort { turn: if away.abs() > 30 * degree { away } else { 0 }, speed: body.top_speed() }
+  tolerance = if body.place.is_within(15 * meter, hunter) { 90 * degree } else { 30 * degree }
+  Effort { turn: if away.abs() > tolerance { away } else { 0 }, speed: body.top_speed() }
 }
 
 pub fn pursue(body: Body, chase: Chase, pace: Pace) -> Effort {

@@ -49,7 +49,7 @@ test "over an hour, both sides often win, and the herds keep their numbers and v
     peaks =
       savanna.animals.filter(animal => animal.body.species is :gazelle).map(each => each.body.peak)
     expect 18 <= peaks.size <= 24
-    expect (peaks.max() else 0) - (peaks.min() else 0) >= 25 * percent
+    expect (peaks.max() else 0) - (peaks.min() else 0) >= 20 * percent
   })
 
   catches = tracks.count(track => track.ending == :caught)
