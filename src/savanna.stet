@@ -21,6 +21,9 @@ const missed_meal = -4 * percent
 const hungriest_peak = 70 * percent  // Much lower, and a cheetah could never eat again.
 const wear_of_escape = -4 * percent
 
+// A shorter chase wears the gazelle less, or a cheetah could ruin one for free with false starts.
+const steps_for_full_wear = 100
+
 // A gazelle ages while it's on the plain, so every herd has its old and its young.
 const beats_per_percent_of_age = 60
 
@@ -206,7 +209,8 @@ fn Savanna.end_chase(edit self, take track: Track, edit events: List<Event>) {
   if is_caught {
     _ = @remove(track.prey.tag)
   } else {
-    @animals[@index_of(track.prey.tag)].finish_chase(wear_of_escape)
+    steps = min(track.fixes.size - 1, steps_for_full_wear)
+    @animals[@index_of(track.prey.tag)].finish_chase(wear_of_escape * steps / steps_for_full_wear)
   }
 
   events.push(:chase_ended(track))

@@ -140,3 +140,15 @@ test "gazelles age, and cheetahs don't" {
   expect savanna.animal(gazelle).body.peak == 78 * percent
   expect savanna.animal(cheetah).body.peak == 80 * percent
 }
+
+test "false starts don't wear a gazelle down, and hunger has a floor" {
+  var savanna = chase_begun(80)
+  for _ in 0..4 {
+    savanna.tell(1, :stop)
+    _ = savanna.run(12)
+    savanna.tell(1, :chase(2))
+  }
+
+  expect savanna.animal(2).body.peak == 80 * percent
+  expect savanna.animal(1).body.peak == 72 * percent
+}
