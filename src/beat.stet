@@ -82,7 +82,7 @@ fn bring_out(edit state: State, name: Name, edit rng: Rng) {
     :on_plain(_) | :caught => return
     :in_den(waiting) => waiting
     :unborn => {
-      wildlife.newcomer(player.species, state.wildlife.liveliest_pasture(state.savanna), edit rng)
+      wildlife.newcomer(player.species, state.wildlife.starting_pasture(state.savanna), edit rng)
     }
   }
 

@@ -2,7 +2,7 @@
 import random { Rng }
 import server/store
 import ./animal { Order }
-import ./body { Body, percent, Species }
+import ./body { Body, full_strength, percent, Species }
 import ./grazer
 import ./hunter { Plan }
 import ./plain { meter, Pasture }
@@ -47,14 +47,22 @@ pub fn Wildlife.restock(edit self, edit savanna: Savanna, edit rng: Rng) {
   }
 }
 
-// The pasture that's likely to see a hunter soonest, so that a new gazelle isn't kept waiting.
-pub fn Wildlife.liveliest_pasture(self, savanna: Savanna) -> Pasture {
-  readiest = @plans.keys().min_by(tag => {
-    animal = savanna.animal(tag)
-    (animal.is_in_chase(), animal.body.peak - animal.body.strength)
-  })
+// Where a new player starts. It's best if no hunter there is about to strike, so that there's time
+// to look around, and then if a rested one is on its way.
+pub fn Wildlife.starting_pasture(self, savanna: Savanna) -> Pasture {
+  Pasture.all.min_by(pasture => {
+    var longest_watch = 0, least_tired = full_strength
+    for tag, plan in @plans {
+      if plan.pasture != pasture { continue }
+      hunter = savanna.animal(tag)
+      longest_watch = max(longest_watch, plan.beats_watched)
+      if not hunter.is_in_chase() {
+        least_tired = min(least_tired, hunter.body.peak - hunter.body.strength)
+      }
+    }
 
-  @plans[readiest else panic("the savanna hasn't been stocked")].pasture
+    (longest_watch, least_tired)
+  }) else panic("there's no pasture")
 }
 
 pub fn Wildlife.act(edit self, edit savanna: Savanna, edit rng: Rng, edit events: List<Event>) {

@@ -87,3 +87,11 @@ test "a hunter moves on from a herd in which everyone leaps high" {
   expect choice([80, 100], [150, 200]) == Order.go(Pasture.kopje.place)
   expect choice([70, 100], [150, 200]) == Order.chase(2)
 }
+
+test "a new player doesn't start where a hunter is about to strike" {
+  var savanna = Savanna(), wildlife = Wildlife(), rng = random.new(1)
+  wildlife.restock(edit savanna, edit rng)
+  expect wildlife.starting_pasture(savanna) == :acacia
+  wildlife.plans[25].beats_watched = 19
+  expect wildlife.starting_pasture(savanna) == :kopje
+}
