@@ -194,3 +194,16 @@ test "whatever fails, a leap that a player was told of has been paid for" {
     expect not has_leapt or strength("later") <= fresh - 3
   })
 }
+
+test "a chase that a power failure interrupts is still finished, scored and drawn" {
+  with_server(() => {
+    (resume, _) = tasks.all(() => join("ann", "gazelle"), () => join("bo", "cheetah"))
+    tag = number_after(send("ann", "look", "Pastures"), "You are gazelle #")
+    expect answers("bo", "chase {tag}", "You burst after")
+    power_loss()
+    start([])
+    wait(2s)
+    expect answers("later", "{resume}\ntrack", "(ann) escaped: cheetah")
+    expect answers("later", "me", "1 escape,")
+  })
+}

@@ -152,3 +152,16 @@ test "false starts don't wear a gazelle down, and hunger has a floor" {
   expect savanna.animal(2).body.peak == 80 * percent
   expect savanna.animal(1).body.peak == 72 * percent
 }
+
+test "a held swerve counts once, and none starts in the air" {
+  var savanna = chase_begun(80)
+  for side in [Side.left, :left, :right] {
+    savanna.tell(2, :swerve(side))
+    _ = savanna.run(1)
+  }
+
+  expect savanna.chases[0].swerves.map(swerve => (swerve.step, swerve.side))
+    == [(0, Side.left), (10, Side.right)]
+  savanna.tell(2, :leap(50))
+  expect savanna.tell(2, :swerve(:left)) fails Refusal.in_the_air
+}

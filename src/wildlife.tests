@@ -95,3 +95,18 @@ test "a new player doesn't start where a hunter is about to strike" {
   wildlife.plans[25].beats_watched = 19
   expect wildlife.starting_pasture(savanna) == :kopje
 }
+
+test "a high leap on the run makes a hunter give up, and a low one doesn't" {
+  var savanna = Savanna(), events = List<Event>()
+  place = Pasture.acacia.place
+  cheetah = savanna.admit(none, Body(:cheetah, place, 0, 90 * percent))
+  gazelle = savanna.admit(none, Body(:gazelle, place.moved(0, 30 * meter), 0, full_strength))
+  savanna.obey(cheetah, :chase(gazelle), edit events)
+  savanna.run_beat(edit events)
+  height = each(149, 150)
+  savanna.obey(gazelle, :leap(height), edit events)
+
+  var plan = Plan { pasture: :acacia }, rng = random.new(1)
+  order = hunter.decide(savanna.view(cheetah), edit plan, edit rng)
+  expect order == if height == 150 { Order.stop } else { Order.pace(:sprint) }
+}
