@@ -14,3 +14,29 @@
 6. My condition carries over. Leaving, coming back or a restart neither rests me nor saves me from
    a chase.
 7. Only I can play my animal.
+
+## Other rules that a player would notice
+- The plain is 500 m square and wraps around. It has three herds of eight, which slowly replace
+  their dead, and five computer-run cheetahs. It keeps going while nobody is connected.
+- An order takes effect at the next beat. A player may give four in a beat, and more are dropped.
+  Questions are answered at once.
+- A gazelle has one pursuer at a time. If two players pick it in the same beat, chance decides, and
+  players go before the computer. A cheetah can only catch the gazelle that it's chasing.
+- A cheetah needs 30% strength to start a chase. It stops at 10%, or when its prey is out of sight,
+  and then pants for 12 beats.
+- A leap takes a beat, in which the gazelle can't turn or speed up. It's remembered for 90 beats, or
+  until the gazelle or the watcher leaves the plain.
+- The computer's hunters take a gazelle that they haven't seen leap to be worth 80 cm, and prefer
+  nearer ones. They give up on one that leaps 150 cm on the run.
+- A meal adds 15% to a cheetah's peak, and a miss takes 4%, but not below 70%. An escape takes up to
+  4% from a gazelle's, by the length of the chase, and age takes 1% every 60 beats, down to 35%.
+- The deciding swerve is the last one before a catch, or the one with the narrowest miss in an
+  escape. A chase with no swerve is drawn without a close-up.
+- If a player leaves in a chase, or the server restarts, their cheetah gives up, and the computer
+  dodges for their gazelle. The result counts. An animal that's away neither rests nor ages.
+- A name keeps its species for good. Coming back ends any older connection with that name.
+- If a beat can't be saved, time stands still, and orders are lost until it moves again.
+- Before sign-in, a wrong key or a line that isn't a command ends the connection.
+- The server takes 200 connections and 100,000 names, and 300 tries at a new name an hour from one
+  address. Names are never freed. A line may have 256 bytes. A connection ends if it's silent for
+  an hour (five minutes before sign-in), or falls 64 KB behind on its news.
