@@ -10,7 +10,7 @@
 2. Nobody turns more sharply than their condition and speed allow. Faster means wider.
 3. I'm only caught if the cheetah and I are in the same place at the same moment.
 4. Nobody else can see my strength. A computer-run hunter picks only from what it has seen.
-5. No chase lasts long, and each one ends with a drawn track.
+5. No chase lasts long, and each one ends with a drawn track. A swerve that it names was really made.
 6. My condition carries over. Leaving, coming back or a restart neither rests me nor saves me from
    a chase.
 7. Only I can play my animal.
@@ -30,6 +30,8 @@
   nearer ones. They give up on one that leaps 150 cm on the run.
 - A meal adds 15% to a cheetah's peak, and a miss takes 4%, but not below 70%. An escape takes up to
   4% from a gazelle's, by the length of the chase, and age takes 1% every 60 beats, down to 35%.
+- A swerve that a later order in the same beat replaces, or that the chase ends before, isn't made,
+  and isn't on the track. Nothing replaces a leap.
 - The deciding swerve is the last one before a catch, or the one with the narrowest miss in an
   escape. A chase with no swerve is drawn without a close-up.
 - If a player leaves in a chase, or the server restarts, their cheetah gives up, and the computer

@@ -1,7 +1,7 @@
 // One pursuit, step by step, and how it ends. Only this module can say that a gazelle was caught.
 import server/store
 import ./body { Body, percent, Speed, steps_per_second }
-import ./plain { are_within, Heading, meter, Point }
+import ./plain { are_within, Heading, meter, Point, turn_between }
 import ./sight { Figure, sight_range }
 
 pub const reach = 150  // How far a paw reaches, in centimeters.
@@ -28,7 +28,17 @@ fn print_of(figure: Figure) -> Print {
 // A swerve by the gazelle, which began at the fix with the index `step`.
 pub data Swerve { step: Size, side: Side }
 
-// A pursuit that's still going. It has a fix for its start, and one for each step since.
+// In the step after the swerve began, the gazelle turned to that side.
+pub spec fn was_made(swerve: Swerve, fixes: [Fix]) -> Bool {
+  if swerve.step + 1 >= fixes.size { return false }
+  (before, after) = (fixes[swerve.step].prey, fixes[swerve.step + 1].prey)
+  clockwise = (after.heading - before.heading).floor_mod(3600)
+  if swerve.side is :right { 0 < clockwise < 1800 } else { clockwise >= 1800 }
+}
+
+// A pursuit that's still going. It has a fix for its start, and one for each step since. Its
+// swerves are those that were ordered, and a leap or the end of the chase may have come in the way
+// of one.
 pub type Chase {
   pub readonly hunter: Figure,
   pub readonly prey: Figure,
@@ -56,6 +66,8 @@ pub type Track {
     last = @fixes[@fixes.size - 1]
     are_within(last.hunter.place, last.prey.place, 150)
   }
+  // No track has a swerve that the gazelle didn't make.
+  claim every swerve in @swerves { was_made(swerve, @fixes) }
 
 pub type Progress = going(Chase) | ended(Track)
 
@@ -65,8 +77,23 @@ pub fn Chase.new(hunter: Figure, prey: Figure) -> Chase {
 
 pub fn Chase.latest(self) -> Fix { @fixes[@fixes.size - 1] }
 
+// This replaces any other swerve that was ordered since the latest step.
 pub fn Chase.note_swerve(edit self, side: Side) {
-  @swerves.push(Swerve { step: @fixes.size - 1, side })
+  step = @fixes.size - 1
+  @swerves.retain(earlier => earlier.step != step)
+  @swerves.push(Swerve { step, side })
+}
+
+fn swerves_made(ordered: [Swerve], fixes: [Fix]) -> List<Swerve> {
+  claim every swerve in result { ordered.has(swerve) and was_made(swerve, fixes) }
+  claim every swerve in ordered {
+    if was_made(swerve, fixes) { result.has(swerve) }
+  }
+
+  ordered.filter(swerve => {
+    next = fixes.get(swerve.step + 1) else return false
+    turn_between(fixes[swerve.step].prey.heading, next.prey.heading).sign() == swerve.side.sign
+  })
 }
 
 // Call this once both animals have taken the same step.
@@ -87,7 +114,8 @@ pub fn Chase.advance(take self, hunter: Body, prey: Body) -> Progress {
   ending = ending_after(fixes.size - 1, hunter, prey)
     else return :going(Chase { hunter: hunter_at_start, prey: prey_at_start, fixes, swerves })
 
-  :ended(Track { hunter: hunter_at_start, prey: prey_at_start, fixes, swerves, ending })
+  made = swerves_made(swerves, fixes)
+  :ended(Track { hunter: hunter_at_start, prey: prey_at_start, fixes, swerves: made, ending })
 }
 
 fn ending_after(steps: Int, hunter: Body, prey: Body) -> Ending? {
@@ -101,5 +129,6 @@ fn ending_after(steps: Int, hunter: Body, prey: Body) -> Ending? {
 pub fn Chase.give_up(self) -> Track {
   claim result.ending is :gave_up
 
-  Track { hunter: @hunter, prey: @prey, fixes: @fixes, swerves: @swerves, ending: :gave_up }
+  swerves = swerves_made(@swerves, @fixes)
+  Track { hunter: @hunter, prey: @prey, fixes: @fixes, swerves, ending: :gave_up }
 }

@@ -66,5 +66,5 @@ test "a chase that's given up before its first step can be drawn" {
   run = Duel { gazelle_percent: 80 }.run()
   var pursuit = chase.Chase(run.hunter, run.prey)
   pursuit.note_swerve(:left)
-  expect draw(pursuit.give_up()).contains("The cheetah wasn't close enough to strike.")
+  expect draw(pursuit.give_up()).ends_with("The gazelle never needed to swerve.")
 }

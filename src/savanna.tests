@@ -1,5 +1,6 @@
 import ./body { Species }
 import ./plain { meter, Point }
+import ./verdict
 
 fn spot(meters_east: Int) -> Point { Point { east: meters_east * meter, north: 0 } }
 
@@ -164,4 +165,68 @@ test "a held swerve counts once, and none starts in the air" {
     == [(0, Side.left), (10, Side.right)]
   savanna.tell(2, :leap(50))
   expect savanna.tell(2, :swerve(:left)) fails Refusal.in_the_air
+}
+
+type Dodge = left | right | leap
+type Dodges = List<Dodge> where it.size <= 4
+type DodgesByBeat = List<Dodges> where 1 <= it.size <= 8
+
+// The gazelle gives these orders, a list for each beat. In the last, the cheetah gives up.
+fn track_after(beats: [Dodges]) -> Track {
+  var savanna = chase_begun(80, 70), events = List<Event>()
+  for beat, dodges in beats {
+    if beat > 0 { savanna.run_beat(edit events) }
+    for dodge in dodges {
+      order = if Side.from_name(dodge.name) is some(side) { Order.swerve(side) } else { :leap(10) }
+      savanna.obey(2, order, edit events) catch :in_the_air {}
+    }
+  }
+
+  savanna.obey(1, :stop, edit events)
+  some(:chase_ended(track)) = events.last() else panic("the chase goes on")
+  track
+}
+
+fn swerves_after(beats: List<Dodges>) -> List<(Int, Side)> {
+  track_after(beats).swerves.map(swerve => (Int(swerve.step), swerve.side))
+}
+
+test swerves_after {
+  [[:left], []]                => [(0, :left)]
+  [[:left, :right], []]        => [(0, :right)]
+  [[:left, :right, :left], []] => [(0, :left)]
+  [[:left, :leap], []]         => []
+  [[:leap, :left], []]         => []
+  [[:left], [:leap], []]       => [(0, :left)]
+  [[:left], [:right]]          => [(0, :left)]
+  [[:left]]                    => []
+}
+
+test "a swerve far ahead of the cheetah isn't called a miss" {
+  expect verdict.explanation(track_after([[:left], []])).last()
+    == "The cheetah wasn't close enough to strike."
+}
+
+// Which way the path bends in the beat after this step, from its places alone.
+fn bend_after(track: Track, step: Int) -> Side? {
+  [start, middle, end] = [0, 1, steps_per_beat].map(ahead => track.fixes[step + ahead].prey.place)
+    else panic("there are three")
+  (a, b) = (start.offset_to(middle), middle.offset_to(end))
+  cross = a.east * b.north - a.north * b.east
+  if cross > 0 { :left } else if cross < 0 { :right } else { none }
+}
+
+test "a track has the swerves that the gazelle made, and no others" (beats: DodgesByBeat) {
+  track = track_after(beats)
+  for swerve in track.swerves {
+    dodges = beats[swerve.step / steps_per_beat]
+    expect not dodges.has(:leap) and dodges.last()?.name == swerve.side.name
+    expect bend_after(track, swerve.step) == swerve.side
+  }
+
+  for beat, dodges in beats[..beats.size - 1] {
+    if dodges.is_empty() or dodges.has(:leap) { continue }
+    latest = track.swerves.last_where(swerve => swerve.step <= beat * steps_per_beat)
+    expect latest?.side.name == dodges.last()?.name
+  }
 }

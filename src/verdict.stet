@@ -1,5 +1,5 @@
 // Reads a track, to find the swerve that decided it and say why.
-import ./chase { Fix, Print, Swerve, Track }
+import ./chase { Fix, Print, Swerve, Track, was_made }
 import ./plain { degree, meter, turn_between }
 import ./words { km_per_hour, meters, seconds }
 
@@ -10,6 +10,9 @@ const steps_to_tell = 15
 
 // After a catch it's the last swerve, and after an escape the one with the narrowest miss.
 pub fn deciding_swerve(track: Track) -> Swerve? {
+  claim if result is some(swerve) { was_made(swerve, track.fixes) }
+  claim (result is none) == track.swerves.is_empty()
+
   if track.ending is :caught { return track.swerves.last() }
   track.swerves.min_by(swerve => narrowest_gap(track, swerve))
 }
