@@ -6,6 +6,7 @@ import ./sight { Figure, sight_range }
 
 pub const reach = 150  // How far a paw reaches, in centimeters.
 pub const max_steps = 20 * steps_per_second
+pub const swerve_steps = 10
 const spent_strength = 10 * percent
 
 pub table Side | sign: Int {
@@ -84,16 +85,26 @@ pub fn Chase.note_swerve(edit self, side: Side) {
   @swerves.push(Swerve { step, side })
 }
 
+// An order to the same side during a swerve only holds that swerve for longer.
+fn Swerve.is_held_by(self, later: Swerve) -> Bool {
+  later.side == @side and 0 < later.step - @step < swerve_steps
+}
+
 fn swerves_made(ordered: [Swerve], fixes: [Fix]) -> List<Swerve> {
   claim every swerve in result { ordered.has(swerve) and was_made(swerve, fixes) }
   claim every swerve in ordered {
-    if was_made(swerve, fixes) { result.has(swerve) }
+    if was_made(swerve, fixes) {
+      result.has(swerve)
+        or ordered.any(earlier => was_made(earlier, fixes) and earlier.is_held_by(swerve))
+    }
   }
 
-  ordered.filter(swerve => {
+  made = ordered.filter(swerve => {
     next = fixes.get(swerve.step + 1) else return false
     turn_between(fixes[swerve.step].prey.heading, next.prey.heading).sign() == swerve.side.sign
   })
+
+  made.filter(swerve => not made.any(earlier => earlier.is_held_by(swerve)))
 }
 
 // Call this once both animals have taken the same step.

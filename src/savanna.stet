@@ -149,10 +149,9 @@ fn Savanna.leap(edit self, at: Size, wanted: Height, edit events: List<Event>) {
 fn Savanna.swerve(edit self, at: Size, side: Side) {
   edit animal = @animals[at]
   if animal.move is some(:leaping) { fail Refusal.in_the_air }
-  is_new = not (animal.move is some(:swerving(current, _)) and current == side)
   is_prey = animal.body.species is :gazelle
   animal.move = :swerving(side, if is_prey { 2 } else { 1 })
-  if is_prey and is_new { @chases[@index_of_chase(animal.tag)].note_swerve(side) }
+  if is_prey { @chases[@index_of_chase(animal.tag)].note_swerve(side) }
 }
 
 // ## Chases

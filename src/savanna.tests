@@ -161,7 +161,7 @@ test "a held swerve counts once, and none starts in the air" {
     _ = savanna.run(1)
   }
 
-  expect savanna.chases[0].swerves.map(swerve => (swerve.step, swerve.side))
+  expect savanna.chases[0].give_up().swerves.map(swerve => (swerve.step, swerve.side))
     == [(0, Side.left), (10, Side.right)]
   savanna.tell(2, :leap(50))
   expect savanna.tell(2, :swerve(:left)) fails Refusal.in_the_air
@@ -171,11 +171,13 @@ type Dodge = left | right | leap
 type Dodges = List<Dodge> where it.size <= 4
 type DodgesByBeat = List<Dodges> where 1 <= it.size <= 8
 
-// The gazelle gives these orders, a list for each beat. In the last, the cheetah gives up.
+// The gazelle gives these orders, a list for each beat. In the last, the cheetah gives up,
+// unless it has caught the gazelle by then.
 fn track_after(beats: [Dodges]) -> Track {
   var savanna = chase_begun(80, 70), events = List<Event>()
   for beat, dodges in beats {
     if beat > 0 { savanna.run_beat(edit events) }
+    if savanna.chases.is_empty() { break }
     for dodge in dodges {
       order = if Side.from_name(dodge.name) is some(side) { Order.swerve(side) } else { :leap(10) }
       savanna.obey(2, order, edit events) catch :in_the_air {}
@@ -192,14 +194,16 @@ fn swerves_after(beats: List<Dodges>) -> List<(Int, Side)> {
 }
 
 test swerves_after {
-  [[:left], []]                => [(0, :left)]
-  [[:left, :right], []]        => [(0, :right)]
-  [[:left, :right, :left], []] => [(0, :left)]
-  [[:left, :leap], []]         => []
-  [[:leap, :left], []]         => []
-  [[:left], [:leap], []]       => [(0, :left)]
-  [[:left], [:right]]          => [(0, :left)]
-  [[:left]]                    => []
+  [[:left], []]                  => [(0, :left)]
+  [[:left, :right], []]          => [(0, :right)]
+  [[:left, :right, :left], []]   => [(0, :left)]
+  [[:left, :leap], []]           => []
+  [[:leap, :left], []]           => []
+  [[:left], [:leap], []]         => [(0, :left)]
+  [[:left], [:right]]            => [(0, :left)]
+  [[:left], [:right, :left], []] => [(0, :left)]
+  [[:left], [], [:left], []]     => [(0, :left), (10, :left)]
+  [[:left]]                      => []
 }
 
 test "a swerve far ahead of the cheetah isn't called a miss" {
@@ -207,26 +211,58 @@ test "a swerve far ahead of the cheetah isn't called a miss" {
     == "The cheetah wasn't close enough to strike."
 }
 
-// Which way the path bends in the beat after this step, from its places alone.
-fn bend_after(track: Track, step: Int) -> Side? {
-  [start, middle, end] = [0, 1, steps_per_beat].map(ahead => track.fixes[step + ahead].prey.place)
-    else panic("there are three")
-  (a, b) = (start.offset_to(middle), middle.offset_to(end))
-  cross = a.east * b.north - a.north * b.east
+test "a swerve isn't credited with what the next one did" {
+  track = track_after([[], [], [], [], [], [], [], [], [:left], [:right], [], []])
+  closest = track.fixes.find_min_by(fix => fix.gap()) else panic("no fixes")
+  expect closest > 45 and verdict.deciding_swerve(track)?.side == Side.right
+}
+
+test "the turn that's described is all to the side that's named" (beats: DodgesByBeat) {
+  track = track_after(beats)
+  swerve = verdict.deciding_swerve(track) else return
+  var angle = 0
+  for step in swerve.step..min(swerve.step + 10, track.fixes.size - 1) {
+    turn = plain.turn_between(track.fixes[step].prey.heading, track.fixes[step + 1].prey.heading)
+    if turn * swerve.side.sign < 0 { break }
+    angle += turn.abs()
+  }
+
+  lines = verdict.explanation(track)
+  expect lines[0].contains("swerved {swerve.side.name}")
+  expect lines[1].contains("turned {angle / plain.degree} degrees")
+}
+
+// Which side of its line the gazelle ended up on in the beat after this step, from its places.
+fn drift_after(track: Track, step: Int) -> Side? {
+  start = track.fixes[step].prey
+  line = start.place.offset_to(start.place.moved(start.heading, 100 * meter))
+  end = track.fixes[min(step + steps_per_beat, track.fixes.size - 1)].prey
+  way = start.place.offset_to(end.place)
+  cross = line.east * way.north - line.north * way.east
   if cross > 0 { :left } else if cross < 0 { :right } else { none }
 }
 
-test "a track has the swerves that the gazelle made, and no others" (beats: DodgesByBeat) {
+fn expect_just_the_swerves_made(beats: [Dodges]) {
   track = track_after(beats)
   for swerve in track.swerves {
     dodges = beats[swerve.step / steps_per_beat]
     expect not dodges.has(:leap) and dodges.last()?.name == swerve.side.name
-    expect bend_after(track, swerve.step) == swerve.side
+    expect drift_after(track, swerve.step) == swerve.side
   }
 
-  for beat, dodges in beats[..beats.size - 1] {
-    if dodges.is_empty() or dodges.has(:leap) { continue }
-    latest = track.swerves.last_where(swerve => swerve.step <= beat * steps_per_beat)
-    expect latest?.side.name == dodges.last()?.name
+  for beat, dodges in beats {
+    step = beat * steps_per_beat
+    if step >= track.fixes.size - 1 or dodges.is_empty() or dodges.has(:leap) { continue }
+    expect track.swerves.last_where(swerve => swerve.step <= step)?.side.name == dodges.last()?.name
   }
+}
+
+test "a track has the swerves that the gazelle made, and no others" (beats: DodgesByBeat) {
+  expect_just_the_swerves_made(beats)
+}
+
+test "so does the track of a gazelle that wheels round into the cheetah" {
+  beats: List<Dodges> = [[], [:right], [:leap], [:leap], [:right], [], [:leap], [:leap]]
+  expect track_after(beats).ending == :caught
+  expect_just_the_swerves_made(beats)
 }

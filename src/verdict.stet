@@ -1,9 +1,7 @@
 // Reads a track, to find the swerve that decided it and say why.
-import ./chase { Fix, Print, Swerve, Track, was_made }
+import ./chase { Fix, Print, Swerve, swerve_steps, Track, was_made }
 import ./plain { degree, meter, turn_between }
 import ./words { km_per_hour, meters, seconds }
-
-const swerve_steps = 10
 
 // Whether a swerve has worked is clear within this many steps.
 const steps_to_tell = 15
@@ -17,8 +15,10 @@ pub fn deciding_swerve(track: Track) -> Swerve? {
   track.swerves.min_by(swerve => narrowest_gap(track, swerve))
 }
 
-fn fixes_from(track: Track, swerve: Swerve, steps: Size) -> [Fix] {
-  track.fixes[swerve.step..].first_items(steps + 1)
+// The fixes from a swerve on. They stop where the next one begins, which may turn the other way.
+fn fixes_from(track: Track, swerve: Swerve, max_steps: Size) -> [Fix] {
+  next = track.swerves.first_where(later => later.step > swerve.step)?.step else track.fixes.size
+  track.fixes[swerve.step..].first_items(min(max_steps, next - swerve.step) + 1)
 }
 
 fn narrowest_gap(track: Track, swerve: Swerve) -> Int {
