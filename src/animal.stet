@@ -1,6 +1,7 @@
 // An animal on the plain, and what it's doing.
 import ./body { Body, Height }
 import ./chase { Side }
+import ./fairness { learned_nothing }
 import ./plain { Point }
 import ./player { Name }
 import ./reflexes { Pace }
@@ -28,7 +29,7 @@ pub fn Animal.is_in_chase(self) -> Bool { @goal is :race(_) }
 pub fn Animal.figure(self) -> Figure { Figure(@tag, @player, @body, @is_in_chase()) }
 
 pub fn Animal.pass_beat(edit self) {
-  claim @body == old @body
+  claim @body == old @body and learned_nothing(old self, self)
 
   @memory.pass_beat()
   if @winded_beats > 0 { @winded_beats -= 1 }

@@ -106,19 +106,37 @@ pub data Effort { turn: Turn, speed: Speed }
 pub fn Body.top_speed(self) -> Speed { @species.top_speed.at(@strength) }
 
 // The turn needed no more grip than the body had, at its speed before the step or after it, and the
-// body moved only along its new heading, no faster than its strength allowed.
+// body moved only along its new heading, no faster than its strength allowed. It gained no more
+// strength than a step's rest gives, and none if it ran.
 pub spec fn is_fair_step(before: Body, after: Body) -> Bool {
   turn = turn_between(before.heading, after.heading).abs()
   turn * max(before.speed, after.speed) <= 57 * before.species.grip.at(before.strength)
     and turn <= 45 * degree
     and after.speed <= before.species.top_speed.at(before.strength)
     and after.place == before.place.moved(after.heading, after.speed / 10)
+    and after.speed <= before.speed + before.species.pickup
+    and after.strength
+      <= before.strength
+        + if after.speed > before.species.trot { 0 } else { before.species.recovery }
+    and after.species == before.species
+}
+
+// The body is where it was, moving as it was, and no stronger.
+pub spec fn is_no_better(before: Body, after: Body) -> Bool {
+  after.species == before.species
+    and after.place == before.place
+    and after.heading == before.heading
+    and after.speed == before.speed
+    and after.strength <= before.strength
 }
 
 // Takes one step, as near to `effort` as the body can.
 pub fn Body.step(edit self, effort: Effort) {
   claim is_fair_step(old self, self)
   claim @species == old @species and @peak == old @peak
+
+  // However weak or fast it is, it turns a little to the side that it tries to.
+  claim turn_between(old @heading, @heading).sign() == effort.turn.sign()
 
   // Running is never free.
   claim if @speed > @species.trot { @strength < old @strength or @strength == 0 }

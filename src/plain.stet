@@ -56,12 +56,20 @@ pub fn heading_of(east: F64, north: F64) -> Heading {
   nearest(east.atan2(north) / tau * F64(full_turn)).floor_mod(full_turn)
 }
 
-pub fn Point.moved(self, heading: Heading, distance: Int) -> Point {
+pub fn Point.moved(self, heading: Heading, distance: Shift) -> Point {
+  claim never panics
+
   angle = radians(heading)
   Point {
-    east: (@east + nearest(angle.sin() * F64(distance))).floor_mod(width),
-    north: (@north + nearest(angle.cos() * F64(distance))).floor_mod(width),
+    east: (@east + part_of(distance, angle.sin())).floor_mod(width),
+    north: (@north + part_of(distance, angle.cos())).floor_mod(width),
   }
+}
+
+// A sine or a cosine is never beyond 1, so the clamp changes nothing. The prover can't see that,
+// and claims about steps need to know that a move can't panic.
+fn part_of(distance: Shift, share: F64) -> Shift {
+  (share * F64(distance)).round().to_int_clamped(-distance.abs(), distance.abs())
 }
 
 pub fn radians(heading: Heading) -> F64 { F64(heading) / F64(full_turn) * tau }

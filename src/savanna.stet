@@ -4,6 +4,7 @@ import server/store
 import ./animal { Animal, Order, Refusal }
 import ./body { Body, Effort, Height, is_fair_step, percent }
 import ./chase { Chase, Side, Track }
+import ./fairness { all_ran, all_stayed, all_stepped, leaps_in }
 import ./plain { are_within }
 import ./player { Name }
 import ./reflexes
@@ -41,6 +42,11 @@ pub type Savanna {
   pub readonly chases: List<Chase> = [],
   last_tag: Tag = 0,
 }
+  // A tag stands for one animal.
+  // allow(slow-guard): it's only tested on loading, and the plain holds a few hundred animals.
+  claim every i in 0..@animals.size {
+    every j in 0..i { @animals[i].tag != @animals[j].tag }
+  }
 
 pub Savanna is store.Row
 
@@ -49,6 +55,8 @@ pub fn Savanna.new() -> Savanna { Savanna {} }
 pub fn Savanna.has(self, tag: Tag) -> Bool { @animals.any(animal => animal.tag == tag) }
 
 fn Savanna.index_of(self, tag: Tag) -> Size {
+  claim result < @animals.size and @animals[result].tag == tag
+
   @animals.find_where(animal => animal.tag == tag) else panic("no animal has that tag")
 }
 
@@ -83,6 +91,8 @@ pub fn Savanna.admit(edit self, player: Name?, body: Body) -> Tag {
 
 // Tags are kept short to type, and taken in turn so that one isn't reused at once.
 fn Savanna.free_tag(self) -> Tag {
+  claim not @has(result)
+
   for ahead in 0..short_tags {
     tag = (@last_tag + ahead) % short_tags + 1
     if not @has(tag) { return tag }
@@ -105,6 +115,8 @@ pub fn Savanna.release(edit self, tag: Tag) -> Body? {
 }
 
 fn Savanna.remove(edit self, tag: Tag) -> Body {
+  claim all_stayed(old @animals, @animals)
+
   leaver = @animals.remove(@index_of(tag))
   for edit animal in @animals { animal.memory.forget(tag) }
   leaver.body
@@ -182,6 +194,8 @@ fn Savanna.begin_chase(edit self, hunter_tag: Tag, prey_tag: Tag, edit events: L
 }
 
 fn Savanna.advance_chases(edit self, edit events: List<Event>) {
+  claim all_stayed(old @animals, @animals) and leaps_in(events) == leaps_in(old events)
+
   chases = replace(edit @chases, [])
   for chase in take chases {
     hunter = @animal(chase.hunter.tag).body
@@ -199,6 +213,8 @@ fn Savanna.end_chase(edit self, take track: Track, edit events: List<Event>) {
   proved require if track.ending is :caught {
     are_within(@animal(track.hunter.tag).body.place, @animal(track.prey.tag).body.place, 150)
   }
+
+  claim all_stayed(old @animals, @animals) and leaps_in(events) == leaps_in(old events)
 
   is_caught = track.ending is :caught
   edit hunter = @animals[@index_of(track.hunter.tag)]
@@ -218,7 +234,13 @@ fn Savanna.end_chase(edit self, take track: Track, edit events: List<Event>) {
 // ## Time
 
 pub fn Savanna.run_beat(edit self, edit events: List<Event>) {
-  for _ in 0..steps_per_beat { @run_step(edit events) }
+  claim all_ran(old @animals, @animals, 5) and leaps_in(events) == leaps_in(old events)
+
+  for done in 0..steps_per_beat {
+    invariant all_ran(old @animals, @animals, done) and leaps_in(events) == leaps_in(old events)
+
+    @run_step(edit events)
+  }
 
   @beats += 1
   for edit animal in @animals {
@@ -230,6 +252,8 @@ pub fn Savanna.run_beat(edit self, edit events: List<Event>) {
 }
 
 fn Savanna.run_step(edit self, edit events: List<Event>) {
+  claim all_stepped(old @animals, @animals) and leaps_in(events) == leaps_in(old events)
+
   efforts = @animals.map(animal => @effort_of(animal))
   move_everyone(edit @animals, efforts)
 
@@ -261,6 +285,9 @@ fn move_everyone(edit animals: [Animal], efforts: [Effort]) {
 
   // Whatever it tries, each animal takes one step that its condition and speed allow.
   claim every i in 0..animals.size { is_fair_step((old animals)[i].body, animals[i].body) }
+  claim every i in 0..animals.size {
+    identical(animals[i], Animal { ..(old animals)[i], body: animals[i].body })
+  }
 
   for i in 0..animals.size { animals[i].body.step(efforts[i]) }
 }

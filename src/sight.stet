@@ -67,6 +67,10 @@ pub Memory is store.Row
 
 pub fn Memory.new() -> Memory { Memory {} }
 
+pub spec fn Memory.holds(self, tag: Tag, height: Height) -> Bool {
+  any leap in @leaps { leap.tag == tag and leap.height == height }
+}
+
 pub fn Memory.witness(edit self, watcher: Figure, leaper: Figure, height: Height) {
   // A leap is remembered as it was, and only by those who were near enough to see it.
   spec is_seen = are_within(watcher.place, leaper.place, 100 * meter)
@@ -83,6 +87,8 @@ pub fn Memory.witness(edit self, watcher: Figure, leaper: Figure, height: Height
 pub fn Memory.forget(edit self, tag: Tag) { @leaps.retain(leap => leap.tag != tag) }
 
 pub fn Memory.pass_beat(edit self) {
+  claim every leap in @leaps { (old self).holds(leap.tag, leap.height) }
+
   for edit leap in @leaps { leap.beats_ago += 1 }
   @leaps.retain(leap => leap.beats_ago <= beats_remembered)
 }
