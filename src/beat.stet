@@ -5,8 +5,7 @@ import ./chase { Track }
 import ./drawing
 import ./grazer
 import ./player { Name }
-import ./savanna { Event }
-import ./sight { Figure }
+import ./savanna { Event, Savanna }
 import ./state { State }
 import ./verdict
 import ./wildlife
@@ -24,20 +23,16 @@ pub data NumberedTrack { number: Int, track: Track }
 pub data Outcome { answers: List<Answer>, events: List<Event>, tracks: List<NumberedTrack> }
 
 pub fn run(edit state: State, input: Input, edit rng: Rng) -> Outcome {
-  var answers = List<Answer>(), events = List<Event>(), tracks = List<NumberedTrack>()
-  for (name, request) in input.requests {
-    match (request, state.player(name).whereabouts) {
-      (:order(order), :on_plain(tag)) => {
-        var refusal: Refusal? = none
-        state.savanna.obey(tag, order, edit events) catch reason { refusal = reason }
-        answers.push(Answer { name, order, refusal })
-      }
-      (:again, :caught) => state.player_to_edit(name).whereabouts = :unborn
-      else => {}  // It was overtaken, as by a catch, while it waited for this beat.
+  // A player who is here has their animal to themselves: it gets only the orders that they gave.
+  claim before Savanna.obey(savanna, tag, order, _) {
+    if savanna.animal(tag).player is some(name) and input.present.has(name) {
+      input.requests.has((name, Request.order(order)))
     }
   }
 
-  act_for_the_absent(edit state, input.present, edit rng, edit events)
+  var events = List<Event>(), tracks = List<NumberedTrack>()
+  answers = carry_out(edit state, input.requests, edit events)
+  act_for_the_absent(edit state.savanna, input.present, edit rng, edit events)
   state.wildlife.act(edit state.savanna, edit rng, edit events)
   state.savanna.run_beat(edit events)
   for event in events {
@@ -52,25 +47,58 @@ pub fn run(edit state: State, input: Input, edit rng: Rng) -> Outcome {
   Outcome { answers, events, tracks }
 }
 
-fn absentees(state: State, present: [Name]) -> List<Figure> {
-  state.savanna.animals
-    .filter(animal => animal.player is some(name) and not present.has(name))
-    .map(animal => animal.figure())
+fn carry_out(
+  edit state: State,
+  requests: [(Name, Request)],
+  edit events: List<Event>,
+) -> List<Answer> {
+  // A player's order goes to their own animal, and to no other.
+  claim before Savanna.obey(savanna, tag, order, _) {
+    savanna.animal(tag).player is some(name) and requests.has((name, Request.order(order)))
+  }
+
+  var answers = List<Answer>()
+  for (name, request) in requests {
+    match request {
+      :order(order) => {
+        // It may have been overtaken, as by a catch, while it waited for this beat.
+        tag = state.savanna.tag_of(name) else continue
+        var refusal: Refusal? = none
+        state.savanna.obey(tag, order, edit events) catch reason { refusal = reason }
+        answers.push(Answer { name, order, refusal })
+      }
+      :again => if state.player(name).whereabouts is :caught {
+        state.player_to_edit(name).whereabouts = :unborn
+      }
+    }
+  }
+
+  answers
+}
+
+fn absentees(savanna: Savanna, present: [Name]) -> List<Name> {
+  savanna.animals.filter_map(animal => animal.player).filter(name => not present.has(name))
 }
 
 // If its player leaves in a chase, a cheetah gives up, and a gazelle runs on instinct.
-fn act_for_the_absent(edit state: State, present: [Name], edit rng: Rng, edit events: List<Event>) {
-  for absentee in absentees(state, present) {
-    view = state.savanna.view(absentee.tag)
+fn act_for_the_absent(
+  edit savanna: Savanna,
+  present: [Name],
+  edit rng: Rng,
+  edit events: List<Event>,
+) {
+  for name in absentees(savanna, present) {
+    tag = savanna.tag_of(name) else panic("no order takes an animal off the plain")
+    view = savanna.view(tag)
     rival = view.rival else continue
-    order = if absentee.species is :cheetah { :stop } else { grazer.dodge(view, rival, edit rng) }
-    wildlife.attempt(edit state.savanna, absentee.tag, order, edit events)
+    order = if view.me.species is :cheetah { :stop } else { grazer.dodge(view, rival, edit rng) }
+    wildlife.attempt(edit savanna, tag, order, edit events)
   }
 }
 
 fn send_home_the_absent(edit state: State, present: [Name]) {
-  for absentee in absentees(state, present) {
-    if absentee.player is some(name) and state.savanna.release(absentee.tag) is some(body) {
+  for name in absentees(state.savanna, present) {
+    if state.savanna.tag_of(name) is some(tag) and state.savanna.release(tag) is some(body) {
       state.player_to_edit(name).whereabouts = :in_den(body)
     }
   }

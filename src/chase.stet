@@ -2,7 +2,7 @@
 import server/store
 import ./body { Body, percent, Speed, steps_per_second }
 import ./plain { are_within, Heading, meter, Point, turn_between }
-import ./sight { Figure, sight_range }
+import ./sight { Figure, sight_range, Tag }
 
 pub const reach = 150  // How far a paw reaches, in centimeters.
 pub const max_steps = 20 * steps_per_second
@@ -75,6 +75,8 @@ pub type Progress = going(Chase) | ended(Track)
 pub fn Chase.new(hunter: Figure, prey: Figure) -> Chase {
   Chase { hunter, prey, fixes: [Fix { hunter: print_of(hunter), prey: print_of(prey) }] }
 }
+
+pub fn Chase.involves(self, tag: Tag) -> Bool { @hunter.tag == tag or @prey.tag == tag }
 
 pub fn Chase.latest(self) -> Fix { @fixes[@fixes.size - 1] }
 

@@ -6,7 +6,7 @@ import server/rate
 import server/rules
 import ./body { Species }
 import ./player { max_name_size, Name, Player }
-import ./state { database, JoinRefusal }
+import ./state { database, JoinRefusal, State }
 
 pub const max_line_size = 256
 
@@ -20,6 +20,12 @@ const how_to_enter = """
 
 // Returns the player's name, or none if the connection has to end.
 pub fn sign_in(edit connection: listener.Connection) -> Name? {
+  // A connection only gets a name that it has just registered, or whose key it gave.
+  claim if succeeds and result is some(name) {
+    (any State.join(_, joined, _) returned _ { joined == name })
+      or (any State.accepts_key(_, asked, _) returned is_right { is_right and asked == name })
+  }
+
   connection.send("THE HONEST LEAP\n{how_to_enter}\n")
   loop {
     connection.mark_idle()

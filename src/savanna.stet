@@ -62,6 +62,14 @@ fn Savanna.index_of(self, tag: Tag) -> Size {
 
 pub fn Savanna.animal(self, tag: Tag) -> read Animal { @animals[@index_of(tag)] }
 
+// Returns none unless the player's animal is on the plain.
+pub fn Savanna.tag_of(self, name: Name) -> Tag? {
+  claim if result is some(tag) { @animal(tag).player == name }
+  claim (result is none) == not @animals.any(animal => animal.player == name)
+
+  @animals.first_where(animal => animal.player == name)?.tag
+}
+
 pub fn Savanna.view(self, tag: Tag) -> View {
   // A view has the animal's own body and memory, and of the others only figures that are in sight.
   claim result.body == @animal(tag).body and result.memory == @animal(tag).memory
@@ -76,8 +84,7 @@ pub fn Savanna.view(self, tag: Tag) -> View {
 }
 
 fn Savanna.index_of_chase(self, tag: Tag) -> Size {
-  @chases.find_where(chase => chase.hunter.tag == tag or chase.prey.tag == tag)
-    else panic("that animal isn't in a chase")
+  @chases.find_where(chase => chase.involves(tag)) else panic("that animal isn't in a chase")
 }
 
 // ## Coming and going
@@ -125,6 +132,21 @@ fn Savanna.remove(edit self, tag: Tag) -> Body {
 // ## Orders
 
 pub fn Savanna.obey(edit self, tag: Tag, order: Order, edit events: List<Event>) {
+  claim if fails { identical(self, old self) and events == old events }
+
+  // No other animal carries out the order. One may see the leap, be chased, or be let go.
+  claim @animals.size == old @animals.size
+  claim every i, was in old @animals {
+    now = @animals[i]
+    was.tag == tag or match order {
+      :leap(_) => now == Animal { ..was, memory: now.memory }
+      :chase(prey) if succeeds and prey == was.tag => now == Animal { ..was, goal: :race(tag) }
+      :stop =>
+        now == was or (old @chases).any(chase => chase.involves(tag) and chase.involves(was.tag))
+      else => now == was
+    }
+  }
+
   at = @index_of(tag)
   is_in_chase = @animals[at].is_in_chase()
   match order {

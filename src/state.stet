@@ -32,6 +32,8 @@ fn keeps_key(was: Player?, now: Player?) -> Bool { was is none or now?.key_hash 
 pub type JoinRefusal = name_taken | no_room
 
 pub fn State.join(edit self, name: Name, player: Player) {
+  claim if (old @players).has(name) { fails }
+
   if @players.has(name) { fail JoinRefusal.name_taken }
   if @players.size() >= max_players { fail JoinRefusal.no_room }
   @players.insert(name, player)
@@ -52,6 +54,8 @@ pub fn State.player_to_edit(edit self, name: Name) -> edit Player {
 
 // Returns none unless the player's animal is on the plain.
 pub fn State.view_of(self, name: Name) -> View? {
-  :on_plain(tag) = @player(name).whereabouts else return none
-  @savanna.view(tag)
+  // A player is only ever shown their own animal's view.
+  claim if result is some(view) { view.me.player == name }
+
+  @savanna.view(try @savanna.tag_of(name))
 }

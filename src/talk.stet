@@ -21,6 +21,12 @@ pub const options: listener.Options = listener.Options {
 }
 
 pub fn handle_connection(edit connection: listener.Connection) {
+  // A connection plays and asks only under the name that it signed in with.
+  claim before lobby.sit(seated) { last gate.sign_in returned signed_in and signed_in == seated }
+  claim before commands.read(_, asker, _) {
+    last gate.sign_in returned signed_in and signed_in == asker
+  }
+
   name = gate.sign_in(edit connection) else return
   ticket = lobby.sit(name)
   connection.idle_timeout = players_idle_timeout

@@ -7,7 +7,7 @@ import ./grazer
 import ./hunter { Plan }
 import ./plain { meter, Pasture }
 import ./savanna { Event, Savanna }
-import ./sight { Tag }
+import ./sight { Tag, View }
 
 const herd_size = 8
 const hunter_count = 5
@@ -67,13 +67,25 @@ pub fn Wildlife.starting_pasture(self, savanna: Savanna) -> Pasture {
 
 pub fn Wildlife.act(edit self, edit savanna: Savanna, edit rng: Rng, edit events: List<Event>) {
   for tag, home in @homes {
-    attempt(edit savanna, tag, grazer.decide(savanna.view(tag), home, edit rng), edit events)
+    attempt(
+      edit savanna,
+      tag,
+      grazer.decide(view_of_wild(savanna, tag), home, edit rng),
+      edit events,
+    )
   }
 
   for tag in @plans.keys() {
-    order = hunter.decide(savanna.view(tag), edit @plans[tag], edit rng)
+    order = hunter.decide(view_of_wild(savanna, tag), edit @plans[tag], edit rng)
     attempt(edit savanna, tag, order, edit events)
   }
+}
+
+// Tags are given out again, so one that was kept too long could have become a player's.
+fn view_of_wild(savanna: Savanna, tag: Tag) -> View {
+  require savanna.animal(tag).player is none
+
+  savanna.view(tag)
 }
 
 pub fn attempt(edit savanna: Savanna, tag: Tag, order: Order?, edit events: List<Event>) {
