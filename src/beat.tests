@@ -1,4 +1,5 @@
 import ./body { Body, percent }
+import ./improvise { cast }
 import ./plain { Point }
 import ./player { Player }
 import ./stage { Stage }
@@ -112,4 +113,39 @@ test "whatever players do, each is in one place and no strength comes from nowhe
       }
     }
   }
+}
+
+test "in any game, each player's record matches the plain, and their orders reach their animal" (
+  seed: Int,
+  is_crowded: Bool,
+) {
+  improvise.play(seed, 60, is_crowded, played => {
+    for (name, species) in cast {
+      own = played.after.savanna.animals.filter(animal => animal.player == name)
+      if played.after.player(name).whereabouts is :on_plain(tag) {
+        expect own.map(animal => (animal.tag, animal.body.species)) == [(tag, species)]
+      } else {
+        expect own.is_empty()
+      }
+    }
+
+    given = played.input.requests.filter(((name, request)) => {
+      request is :order(_) and played.before.player(name).whereabouts is :on_plain(_)
+    })
+
+    expect played.outcome.answers.map(answer => (answer.name, Request.order(answer.order))) == given
+  })
+}
+
+test "a late order from a caught gazelle doesn't reach the one that has its tag now" {
+  var stage = Stage(35)
+  tag = stage.tag("ann")
+  _ = stage.play(stage.chase_ann())
+  stage.wait(15)
+  far_off = Body(:gazelle, Point { east: 0, north: 200 * plain.meter }, 0, 80 * percent)
+  while not stage.state.savanna.has(tag) { _ = stage.state.savanna.admit(none, far_off) }
+
+  expect stage.play([("ann", :order(:leap(100)))]).answers.is_empty()
+  expect stage.state.savanna.animal(tag).body == far_off
+  expect stage.state.view_of("ann") is none
 }

@@ -15,3 +15,11 @@ test "a connection that was replaced can give no more orders" {
   expect not first.request(:order(:leap(200))) and second.request(:order(:stop))
   expect take_input(["ann"]).requests == [("ann", Request.order(:stop))]
 }
+
+test "each request is passed on under the name of the player who made it" {
+  (ann, bo) = (sit("ann"), sit("bo"))
+  expect ann.request(:order(:leap(1))) and bo.request(:order(:stop)) and ann.request(:again)
+  expect take_input(["bo", "ann"]).requests
+    == [("bo", Request.order(:stop)), ("ann", Request.order(:leap(1))), ("ann", Request.again)]
+  expect take_input(["bo", "ann"]).requests.is_empty()
+}
