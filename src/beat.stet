@@ -3,6 +3,7 @@ import random { Rng }
 import ./animal { Order, Refusal }
 import ./chase { Track }
 import ./drawing
+import ./fairness { is_fair_order }
 import ./grazer
 import ./player { Name }
 import ./savanna { Event, Savanna }
@@ -52,6 +53,8 @@ fn carry_out(
   requests: [(Name, Request)],
   edit events: List<Event>,
 ) -> List<Answer> {
+  claim is_fair_order(old state.savanna, old events, state.savanna, events)
+
   // A player's order goes to their own animal, and to no other.
   claim before Savanna.obey(savanna, tag, order, _) {
     savanna.animal(tag).player is some(name) and requests.has((name, Request.order(order)))
@@ -87,6 +90,8 @@ fn act_for_the_absent(
   edit rng: Rng,
   edit events: List<Event>,
 ) {
+  claim is_fair_order(old savanna, old events, savanna, events)
+
   for name in absentees(savanna, present) {
     tag = savanna.tag_of(name) else panic("no order takes an animal off the plain")
     view = savanna.view(tag)

@@ -1,11 +1,86 @@
 // What a beat may do to the animals. These are the terms that claims use, and none of it is built.
 import ./animal { Animal }
-import ./body { Body, is_fair_step, is_no_better }
-import ./savanna { Event }
+import ./body { Body, highest_leap, is_fair_step, is_no_better }
+import ./plain { are_within }
+import ./savanna { Event, Savanna }
+import ./sight { Leap, Tag }
 
 pub spec fn is_same_animal(a: Animal, b: Animal) -> Bool { a.tag == b.tag and a.player == b.player }
 
 pub spec fn leaps_in(events: [Event]) -> [Event] { events.filter(event => event is :leapt(_, _)) }
+
+// ## While orders are given
+
+// All that an animal is said to have leapt, in centimeters.
+pub spec fn height_told(leaps: [Event], tag: Tag) -> Int {
+  claim result >= 0
+
+  leaps.sum(event => if event is :leapt(leaper, height) and leaper.tag == tag {
+    Int(height)
+  } else {
+    0
+  })
+}
+
+// Each leap is told of a gazelle that was in that place, and could leap that high.
+pub spec fn are_honest(leaps: [Event], animals: [Animal]) -> Bool {
+  every event in leaps {
+    if event is :leapt(leaper, height) {
+      any animal in animals {
+        body = animal.body
+        animal.tag == leaper.tag
+          and body.species is :gazelle
+          and body.place == leaper.place
+          and height <= highest_leap(body.strength, body.speed)
+      }
+    }
+  }
+}
+
+// The body hasn't moved, and has lost at least the price of leaping that high.
+pub spec fn has_paid(before: Body, after: Body, height: Int) -> Bool {
+  is_no_better(before, after) and after.strength <= before.strength - 4 * height
+}
+
+pub spec fn could_see(watcher: Animal, leap: Leap, leaps: [Event]) -> Bool {
+  any event in leaps {
+    event is :leapt(leaper, height)
+      and leaper.tag == leap.tag
+      and height == leap.height
+      and are_within(watcher.body.place, leaper.place, 10_000)
+  }
+}
+
+// Whatever is new in its memory is one of these leaps, at its real height, from within 100 m.
+pub spec fn learned_only(was: Animal, now: Animal, leaps: [Event]) -> Bool {
+  every leap in now.memory.leaps {
+    was.memory.holds(leap.tag, leap.height) or could_see(was, leap, leaps)
+  }
+}
+
+// The animals are as they were at the start of the beat, but for these leaps and a loss of peak.
+pub spec fn all_obeyed(start: [Animal], animals: [Animal], leaps: [Event]) -> Bool {
+  animals.size == start.size and are_honest(leaps, start) and every i, was in start {
+    now = animals[i]
+    is_same_animal(was, now)
+      and has_paid(was.body, now.body, height_told(leaps, was.tag))
+      and learned_only(was, now, leaps)
+  }
+}
+
+// Whatever the beat started from, if its orders were fair before this change, then they still are.
+pub spec fn is_fair_order(
+  before: Savanna,
+  earlier: [Event],
+  after: Savanna,
+  events: [Event],
+) -> Bool {
+  every start: Savanna {
+    if all_obeyed(start.animals, before.animals, leaps_in(earlier)) {
+      all_obeyed(start.animals, after.animals, leaps_in(events))
+    }
+  }
+}
 
 // ## While time passes
 

@@ -2,9 +2,9 @@
 // the same for players and for the computer.
 import server/store
 import ./animal { Animal, Order, Refusal }
-import ./body { Body, Effort, Height, is_fair_step, percent }
+import ./body { Body, Effort, Height, highest_leap, is_fair_step, percent }
 import ./chase { Chase, Side, Track }
-import ./fairness { all_ran, all_stayed, all_stepped, leaps_in }
+import ./fairness { all_ran, all_stayed, all_stepped, is_fair_order, leaps_in }
 import ./plain { are_within }
 import ./player { Name }
 import ./reflexes
@@ -133,6 +133,7 @@ fn Savanna.remove(edit self, tag: Tag) -> Body {
 
 pub fn Savanna.obey(edit self, tag: Tag, order: Order, edit events: List<Event>) {
   claim if fails { identical(self, old self) and events == old events }
+  claim is_fair_order(old self, old events, self, events)
 
   // No other animal carries out the order. One may see the leap, be chased, or be let go.
   claim @animals.size == old @animals.size
@@ -151,9 +152,7 @@ pub fn Savanna.obey(edit self, tag: Tag, order: Order, edit events: List<Event>)
   is_in_chase = @animals[at].is_in_chase()
   match order {
     :leap(wanted) => @leap(at, wanted, edit events)
-    :stop if is_in_chase and @animals[at].body.species is :cheetah => {
-      @end_chase(@chases.remove(@index_of_chase(tag)).give_up(), edit events)
-    }
+    :stop if is_in_chase and @animals[at].body.species is :cheetah => @give_up(tag, edit events)
     :stop | :go(_) | :chase(_) if is_in_chase => fail Refusal.in_a_chase
     :swerve(_) | :pace(_) if not is_in_chase => fail Refusal.not_in_a_chase
     :stop => @animals[at].goal = :rest
@@ -168,6 +167,22 @@ pub fn Savanna.obey(edit self, tag: Tag, order: Order, edit events: List<Event>)
 }
 
 fn Savanna.leap(edit self, at: Size, wanted: Height, edit events: List<Event>) {
+  claim is_fair_order(old self, old events, self, events)
+
+  // The height that's told is exactly the one that was paid for, and all who are in sight remember
+  // it.
+  claim if succeeds {
+    (was, now) = ((old @animals)[at], @animals[at])
+    height = min(wanted, highest_leap(was.body.strength, was.body.speed))
+    events == old events + [Event.leapt(now.figure(), height)]
+      and now.body.strength == was.body.strength - 4 * height
+      and every watcher in @animals {
+        if are_within(watcher.body.place, was.body.place, 10_000) {
+          watcher.memory.holds(was.tag, height)
+        }
+      }
+  }
+
   edit gazelle = @animals[at]
   if gazelle.body.species is not :gazelle { fail Refusal.not_a_gazelle }
   if gazelle.move is some(:leaping) { fail Refusal.in_the_air }
@@ -213,6 +228,17 @@ fn Savanna.begin_chase(edit self, hunter_tag: Tag, prey_tag: Tag, edit events: L
   @animals[@index_of(prey_tag)].goal = :race(hunter_tag)
   @chases.push(Chase(view.me, prey))
   events.push(:chase_began(view.me, prey))
+}
+
+fn Savanna.give_up(edit self, tag: Tag, edit events: List<Event>) {
+  claim is_fair_order(old self, old events, self, events)
+  claim @animals.size == old @animals.size
+  claim every i, was in old @animals {
+    @animals[i] == was
+      or (old @chases).any(chase => chase.involves(tag) and chase.involves(was.tag))
+  }
+
+  @end_chase(@chases.remove(@index_of_chase(tag)).give_up(), edit events)
 }
 
 fn Savanna.advance_chases(edit self, edit events: List<Event>) {

@@ -3,6 +3,7 @@ import random { Rng }
 import server/store
 import ./animal { Order }
 import ./body { Body, full_strength, percent, Species }
+import ./fairness { is_fair_order }
 import ./grazer
 import ./hunter { Plan }
 import ./plain { meter, Pasture }
@@ -66,6 +67,8 @@ pub fn Wildlife.starting_pasture(self, savanna: Savanna) -> Pasture {
 }
 
 pub fn Wildlife.act(edit self, edit savanna: Savanna, edit rng: Rng, edit events: List<Event>) {
+  claim is_fair_order(old savanna, old events, savanna, events)
+
   for tag, home in @homes {
     attempt(
       edit savanna,
@@ -89,6 +92,8 @@ fn view_of_wild(savanna: Savanna, tag: Tag) -> View {
 }
 
 pub fn attempt(edit savanna: Savanna, tag: Tag, order: Order?, edit events: List<Event>) {
+  claim is_fair_order(old savanna, old events, savanna, events)
+
   // A refused order changes nothing, and the animal thinks again at the next beat.
   savanna.obey(tag, order else return, edit events) catch _ {}
 }
