@@ -3,9 +3,11 @@ import random { Rng }
 import ./animal { Order, Refusal }
 import ./chase { Track }
 import ./drawing
-import ./fairness { is_fair_order }
+import ./fairness {
+  are_honest, has_arrived, has_gone_home, has_only_forgotten, has_played, is_fair_order, leaps_in,
+}
 import ./grazer
-import ./player { Name }
+import ./player { Name, Whereabouts }
 import ./savanna { Event, Savanna }
 import ./state { State }
 import ./verdict
@@ -31,21 +33,55 @@ pub fn run(edit state: State, input: Input, edit rng: Rng) -> Outcome {
     }
   }
 
-  var events = List<Event>(), tracks = List<NumberedTrack>()
-  answers = carry_out(edit state, input.requests, edit events)
-  act_for_the_absent(edit state.savanna, input.present, edit rng, edit events)
-  state.wildlife.act(edit state.savanna, edit rng, edit events)
-  state.savanna.run_beat(edit events)
-  for event in events {
-    if event is :chase_ended(track) {
-      tracks.push(NumberedTrack { number: record(edit state, track), track })
+  // Every leap that's told of was possible, and every animal has either played fair or just
+  // arrived.
+  claim are_honest(leaps_in(result.events), old state.savanna.animals)
+  claim every now in state.savanna.animals {
+    has_played(old state.savanna.animals, now, leaps_in(result.events))
+      or has_arrived(old state, now)
+  }
+
+  // An animal goes into its den just as the beat left it, and nothing changes it there.
+  claim every name: Name {
+    if state.whereabouts(name) is some(:in_den(body)) {
+      (old state).whereabouts(name) == Whereabouts.in_den(body)
+        or has_gone_home(old state.savanna.animals, name, body, leaps_in(result.events))
     }
   }
 
+  var events = List<Event>()
+  answers = play(edit state, input, edit rng, edit events)
+  tracks = record_all(edit state, events)
   state.wildlife.restock(edit state.savanna, edit rng)
   send_home_the_absent(edit state, input.present)
-  for name in input.present { bring_out(edit state, name, edit rng) }
+  bring_out_the_present(edit state, input.present, edit rng)
   Outcome { answers, events, tracks }
+}
+
+// Takes everyone's orders, and then lets the beat's time pass.
+fn play(edit state: State, input: Input, edit rng: Rng, edit events: List<Event>) -> List<Answer> {
+  proved require events.is_empty()
+
+  claim are_honest(leaps_in(events), old state.savanna.animals)
+  claim every now in state.savanna.animals {
+    has_played(old state.savanna.animals, now, leaps_in(events))
+  }
+
+  claim only_the_caught_start_again(old state, state)
+
+  answers = carry_out(edit state, input.requests, edit events)
+  act_for_the_absent(edit state.savanna, input.present, edit rng, edit events)
+  state.wildlife.act(edit state.savanna, edit rng, edit events)
+  prove fairness.all_obeyed(old state.savanna.animals, state.savanna.animals, leaps_in(events))
+  state.savanna.run_beat(edit events)
+  answers
+}
+
+spec fn only_the_caught_start_again(before: State, after: State) -> Bool {
+  every name: Name {
+    (was, now) = (before.whereabouts(name), after.whereabouts(name))
+    now == was or (was == Whereabouts.caught and now == Whereabouts.unborn)
+  }
 }
 
 fn carry_out(
@@ -54,6 +90,7 @@ fn carry_out(
   edit events: List<Event>,
 ) -> List<Answer> {
   claim is_fair_order(old state.savanna, old events, state.savanna, events)
+  claim only_the_caught_start_again(old state, state)
 
   // A player's order goes to their own animal, and to no other.
   claim before Savanna.obey(savanna, tag, order, _) {
@@ -71,7 +108,7 @@ fn carry_out(
         answers.push(Answer { name, order, refusal })
       }
       :again => if state.player(name).whereabouts is :caught {
-        state.player_to_edit(name).whereabouts = :unborn
+        state.set_whereabouts(name, :unborn)
       }
     }
   }
@@ -102,11 +139,40 @@ fn act_for_the_absent(
 }
 
 fn send_home_the_absent(edit state: State, present: [Name]) {
+  claim every now in state.savanna.animals {
+    (old state.savanna.animals).any(was => has_only_forgotten(was, now))
+  }
+
+  claim every name: Name {
+    now = state.whereabouts(name)
+    now == (old state).whereabouts(name)
+      or (not present.has(name)
+        and now is some(:in_den(body))
+        and any was in old state.savanna.animals { was.player == name and was.body == body })
+  }
+
   for name in absentees(state.savanna, present) {
     if state.savanna.tag_of(name) is some(tag) and state.savanna.release(tag) is some(body) {
-      state.player_to_edit(name).whereabouts = :in_den(body)
+      state.set_whereabouts(name, :in_den(body))
     }
   }
+}
+
+fn bring_out_the_present(edit state: State, present: [Name], edit rng: Rng) {
+  claim every now in state.savanna.animals {
+    (old state.savanna.animals).has(now)
+      or (now.player is some(name)
+        and present.has(name)
+        and (old state).whereabouts(name) != Whereabouts.caught
+        and has_arrived(old state, now))
+  }
+
+  claim every name: Name {
+    state.whereabouts(name) == (old state).whereabouts(name)
+      or state.whereabouts(name) is some(:on_plain(_))
+  }
+
+  for name in present { bring_out(edit state, name, edit rng) }
 }
 
 fn bring_out(edit state: State, name: Name, edit rng: Rng) {
@@ -120,7 +186,24 @@ fn bring_out(edit state: State, name: Name, edit rng: Rng) {
   }
 
   tag = state.savanna.admit(name, body)
-  state.player_to_edit(name).whereabouts = :on_plain(tag)
+  state.set_whereabouts(name, :on_plain(tag))
+}
+
+fn record_all(edit state: State, events: [Event]) -> List<NumberedTrack> {
+  claim identical(state.savanna, old state.savanna)
+  claim every name: Name {
+    state.whereabouts(name) == (old state).whereabouts(name)
+      or state.whereabouts(name) == Whereabouts.caught
+  }
+
+  var tracks = List<NumberedTrack>()
+  for event in events {
+    if event is :chase_ended(track) {
+      tracks.push(NumberedTrack { number: record(edit state, track), track })
+    }
+  }
+
+  tracks
 }
 
 // Saves the drawing and the scores, and returns the track's number.
@@ -133,10 +216,8 @@ fn record(edit state: State, track: Track) -> Int {
   is_caught = track.ending is :caught
   for (figure, has_won) in [(track.hunter, is_caught), (track.prey, not is_caught)] {
     name = figure.player else continue
-    edit player = state.player_to_edit(name)
-    player.last_track = number
-    if has_won { player.wins += 1 } else { player.losses += 1 }
-    if is_caught and not has_won { player.whereabouts = :caught }
+    state.score(name, number, has_won)
+    if is_caught and not has_won { state.set_whereabouts(name, :caught) }
   }
 
   number

@@ -2,8 +2,10 @@
 import ./animal { Animal }
 import ./body { Body, highest_leap, is_fair_step, is_no_better }
 import ./plain { are_within }
+import ./player { Name }
 import ./savanna { Event, Savanna }
 import ./sight { Leap, Tag }
+import ./state { State }
 
 pub spec fn is_same_animal(a: Animal, b: Animal) -> Bool { a.tag == b.tag and a.player == b.player }
 
@@ -121,4 +123,47 @@ pub spec fn all_stepped(before: [Animal], after: [Animal]) -> Bool {
 pub spec fn learned_nothing(was: Animal, now: Animal) -> Bool {
   is_same_animal(was, now)
     and every leap in now.memory.leaps { was.memory.holds(leap.tag, leap.height) }
+}
+
+pub spec fn has_only_forgotten(was: Animal, now: Animal) -> Bool {
+  learned_nothing(was, now) and now.body == was.body
+}
+
+// ## A whole beat
+
+// The body paid for a leap of this height where it stood, and then took five fair steps.
+pub spec fn is_fair_beat(before: Body, after: Body, height: Int) -> Bool {
+  any ready: Body {
+    has_paid(before, ready, height) and is_fair_run(ready, after, 5)
+  }
+}
+
+// This is one of the animals that began the beat, and nothing unfair has happened to it.
+pub spec fn has_played(start: [Animal], now: Animal, leaps: [Event]) -> Bool {
+  any was in start {
+    is_same_animal(was, now)
+      and learned_only(was, now, leaps)
+      and is_fair_beat(was.body, now.body, height_told(leaps, was.tag))
+  }
+}
+
+// This animal has just come onto the plain, knowing nothing. If it's a player's, either it's just
+// as it was in its den, or the player had no living animal.
+pub spec fn has_arrived(start: State, now: Animal) -> Bool {
+  if not now.memory.leaps.is_empty() { return false }
+  name = now.player else return is_newborn(now.body)
+  match start.whereabouts(name) {
+    some(:in_den(body)) => now.body == body
+    some(:unborn | :caught) => is_newborn(now.body)
+    some(:on_plain(_)) | none => false
+  }
+}
+
+pub spec fn is_newborn(body: Body) -> Bool { body.speed == 0 and body.strength == body.peak }
+
+// This body is the one that the player's animal was left with, after a fair beat on the plain.
+pub spec fn has_gone_home(start: [Animal], name: Name, body: Body, leaps: [Event]) -> Bool {
+  any was in start {
+    was.player == name and is_fair_beat(was.body, body, height_told(leaps, was.tag))
+  }
 }

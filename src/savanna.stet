@@ -4,7 +4,7 @@ import server/store
 import ./animal { Animal, Order, Refusal }
 import ./body { Body, Effort, Height, highest_leap, is_fair_step, percent }
 import ./chase { Chase, Side, Track }
-import ./fairness { all_ran, all_stayed, all_stepped, is_fair_order, leaps_in }
+import ./fairness { all_ran, all_stayed, all_stepped, has_only_forgotten, is_fair_order, leaps_in }
 import ./plain { are_within }
 import ./player { Name }
 import ./reflexes
@@ -122,7 +122,8 @@ pub fn Savanna.release(edit self, tag: Tag) -> Body? {
 }
 
 fn Savanna.remove(edit self, tag: Tag) -> Body {
-  claim all_stayed(old @animals, @animals)
+  claim result == old @animal(tag).body
+  claim every now in @animals { (old @animals).any(was => has_only_forgotten(was, now)) }
 
   leaver = @animals.remove(@index_of(tag))
   for edit animal in @animals { animal.memory.forget(tag) }

@@ -1,7 +1,7 @@
 // Everything that's saved.
 import server/saved_state
 import server/store
-import ./player { Name, Player }
+import ./player { Name, Player, Whereabouts }
 import ./savanna { Savanna }
 import ./sight { View }
 import ./wildlife { Wildlife }
@@ -47,9 +47,25 @@ pub fn State.player(self, name: Name) -> Player {
   @players.get(name) else panic("a player is never removed")
 }
 
-pub fn State.player_to_edit(edit self, name: Name) -> edit Player {
-  edit player = @players.get_to_edit(name) else panic("a player is never removed")
-  player
+pub spec fn State.whereabouts(self, name: Name) -> Whereabouts? { @players.get(name)?.whereabouts }
+
+pub fn State.set_whereabouts(edit self, name: Name, whereabouts: Whereabouts) {
+  claim identical(self, State { ..old self, players: @players })
+  claim every other: Name {
+    @whereabouts(other) == if other == name { whereabouts } else { (old self).whereabouts(other) }
+  }
+
+  @players.put(name, Player { ..@player(name), whereabouts })
+}
+
+pub fn State.score(edit self, name: Name, track_number: Int, has_won: Bool) {
+  claim identical(self, State { ..old self, players: @players })
+  claim every other: Name { @whereabouts(other) == (old self).whereabouts(other) }
+
+  var player = @player(name)
+  player.last_track = track_number
+  if has_won { player.wins += 1 } else { player.losses += 1 }
+  @players.put(name, player)
 }
 
 // Returns none unless the player's animal is on the plain.

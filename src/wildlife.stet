@@ -3,7 +3,7 @@ import random { Rng }
 import server/store
 import ./animal { Order }
 import ./body { Body, full_strength, percent, Species }
-import ./fairness { is_fair_order }
+import ./fairness { is_fair_order, is_newborn }
 import ./grazer
 import ./hunter { Plan }
 import ./plain { meter, Pasture }
@@ -31,6 +31,11 @@ pub fn newcomer(species: Species, pasture: Pasture, edit rng: Rng) -> Body {
 
 // Call this after each beat, before a tag can be given out again.
 pub fn Wildlife.restock(edit self, edit savanna: Savanna, edit rng: Rng) {
+  claim every now in savanna.animals {
+    (old savanna.animals).has(now)
+      or (now.player is none and now.memory.leaps.is_empty() and is_newborn(now.body))
+  }
+
   @homes.retain((tag, _) => savanna.has(tag))
   is_first_day = @plans.is_empty()
   for pasture in Pasture.all {
