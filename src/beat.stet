@@ -4,7 +4,8 @@ import ./animal { Order, Refusal }
 import ./chase { Track }
 import ./drawing
 import ./fairness {
-  are_honest, has_arrived, has_gone_home, has_only_forgotten, has_played, is_fair_order, leaps_in,
+  all_only_forgot, all_played_or_arrived, all_went_on, are_honest, has_gone_home, has_played,
+  is_fair_order, leaps_in, may_come_out, only_the_caught_are_gone, player_was_caught,
 }
 import ./grazer
 import ./player { Name, Whereabouts }
@@ -33,13 +34,9 @@ pub fn run(edit state: State, input: Input, edit rng: Rng) -> Outcome {
     }
   }
 
-  // Every leap that's told of was possible, and every animal has either played fair or just
-  // arrived.
+  // Every leap that's told of was possible, and every animal has played fair or just arrived.
   claim are_honest(leaps_in(result.events), old state.savanna.animals)
-  claim every now in state.savanna.animals {
-    has_played(old state.savanna.animals, now, leaps_in(result.events))
-      or has_arrived(old state, now)
-  }
+  claim all_played_or_arrived(old state, state, result.events)
 
   // An animal goes into its den just as the beat left it, and nothing changes it there.
   claim every name: Name {
@@ -49,11 +46,28 @@ pub fn run(edit state: State, input: Input, edit rng: Rng) -> Outcome {
     }
   }
 
+  // Each chase takes all five steps or ends, and each that ends has its track.
+  claim all_went_on(old state.savanna.chases, state.savanna.chases, result.events, 5)
+  claim every event in result.events {
+    if event is :chase_ended(track) { result.tracks.any(numbered => numbered.track == track) }
+  }
+
+  // A player is only counted as caught if a track shows it.
+  claim every name: Name {
+    if state.whereabouts(name) == Whereabouts.caught {
+      (old state).whereabouts(name) == Whereabouts.caught or player_was_caught(result.events, name)
+    }
+  }
+
   var events = List<Event>()
   answers = play(edit state, input, edit rng, edit events)
   tracks = record_all(edit state, events)
   state.wildlife.restock(edit state.savanna, edit rng)
+
+  // These steps keep the proof quick, by taking the rule past one change at a time.
+  prove all_played_or_arrived(old state, state, events)
   send_home_the_absent(edit state, input.present)
+  prove all_played_or_arrived(old state, state, events)
   bring_out_the_present(edit state, input.present, edit rng)
   Outcome { answers, events, tracks }
 }
@@ -68,6 +82,8 @@ fn play(edit state: State, input: Input, edit rng: Rng, edit events: List<Event>
   }
 
   claim only_the_caught_start_again(old state, state)
+  claim only_the_caught_are_gone(old state.savanna.animals, state.savanna.animals, events)
+  claim all_went_on(old state.savanna.chases, state.savanna.chases, events, 5)
 
   answers = carry_out(edit state, input.requests, edit events)
   act_for_the_absent(edit state.savanna, input.present, edit rng, edit events)
@@ -139,10 +155,7 @@ fn act_for_the_absent(
 }
 
 fn send_home_the_absent(edit state: State, present: [Name]) {
-  claim every now in state.savanna.animals {
-    (old state.savanna.animals).any(was => has_only_forgotten(was, now))
-  }
-
+  claim all_only_forgot(old state.savanna.animals, state.savanna.animals)
   claim every name: Name {
     now = state.whereabouts(name)
     now == (old state).whereabouts(name)
@@ -152,6 +165,9 @@ fn send_home_the_absent(edit state: State, present: [Name]) {
   }
 
   for name in absentees(state.savanna, present) {
+    // This keeps the proof quick.
+    invariant all_only_forgot(old state.savanna.animals, state.savanna.animals)
+
     if state.savanna.tag_of(name) is some(tag) and state.savanna.release(tag) is some(body) {
       state.set_whereabouts(name, :in_den(body))
     }
@@ -164,7 +180,8 @@ fn bring_out_the_present(edit state: State, present: [Name], edit rng: Rng) {
       or (now.player is some(name)
         and present.has(name)
         and (old state).whereabouts(name) != Whereabouts.caught
-        and has_arrived(old state, now))
+        and now.memory.leaps.is_empty()
+        and may_come_out((old state).whereabouts(name), now.body))
   }
 
   claim every name: Name {
@@ -193,7 +210,11 @@ fn record_all(edit state: State, events: [Event]) -> List<NumberedTrack> {
   claim identical(state.savanna, old state.savanna)
   claim every name: Name {
     state.whereabouts(name) == (old state).whereabouts(name)
-      or state.whereabouts(name) == Whereabouts.caught
+      or (state.whereabouts(name) == Whereabouts.caught and player_was_caught(events, name))
+  }
+
+  claim every event in events {
+    if event is :chase_ended(track) { result.any(numbered => numbered.track == track) }
   }
 
   var tracks = List<NumberedTrack>()

@@ -1,8 +1,9 @@
 // What a beat may do to the animals. These are the terms that claims use, and none of it is built.
 import ./animal { Animal }
 import ./body { Body, highest_leap, is_fair_step, is_no_better }
+import ./chase { Chase }
 import ./plain { are_within }
-import ./player { Name }
+import ./player { Name, Whereabouts }
 import ./savanna { Event, Savanna }
 import ./sight { Leap, Tag }
 import ./state { State }
@@ -71,17 +72,20 @@ pub spec fn all_obeyed(start: [Animal], animals: [Animal], leaps: [Event]) -> Bo
 }
 
 // Whatever the beat started from, if its orders were fair before this change, then they still are.
+// No event or chase is lost.
 pub spec fn is_fair_order(
   before: Savanna,
   earlier: [Event],
   after: Savanna,
   events: [Event],
 ) -> Bool {
-  every start: Savanna {
-    if all_obeyed(start.animals, before.animals, leaps_in(earlier)) {
-      all_obeyed(start.animals, after.animals, leaps_in(events))
+  keeps_all(earlier, events)
+    and all_went_on(before.chases, after.chases, events, 0)
+    and every start: Savanna {
+      if all_obeyed(start.animals, before.animals, leaps_in(earlier)) {
+        all_obeyed(start.animals, after.animals, leaps_in(events))
+      }
     }
-  }
 }
 
 // ## While time passes
@@ -125,8 +129,59 @@ pub spec fn learned_nothing(was: Animal, now: Animal) -> Bool {
     and every leap in now.memory.leaps { was.memory.holds(leap.tag, leap.height) }
 }
 
-pub spec fn has_only_forgotten(was: Animal, now: Animal) -> Bool {
-  learned_nothing(was, now) and now.body == was.body
+// Some may have gone, and the rest may have forgotten leaps, but no body has changed.
+pub spec fn all_only_forgot(before: [Animal], after: [Animal]) -> Bool {
+  every now in after {
+    any was in before {
+      learned_nothing(was, now)
+        and now.memory.leaps.size <= was.memory.leaps.size
+        and now.body == was.body
+    }
+  }
+}
+
+// ## Chases
+
+pub spec fn was_caught(events: [Event], tag: Tag) -> Bool {
+  any event in events {
+    event is :chase_ended(track) and track.ending is :caught and track.prey.tag == tag
+  }
+}
+
+pub spec fn player_was_caught(events: [Event], name: Name) -> Bool {
+  any event in events {
+    event is :chase_ended(track) and track.ending is :caught and track.prey.player == name
+  }
+}
+
+// Each animal is still on the plain, unless a track shows it being caught.
+pub spec fn only_the_caught_are_gone(before: [Animal], after: [Animal], events: [Event]) -> Bool {
+  every was in before {
+    after.any(now => now.tag == was.tag) or was_caught(events, was.tag)
+  }
+}
+
+pub spec fn has_ended(chase: Chase, events: [Event]) -> Bool {
+  any event in events {
+    event is :chase_ended(track) and track.hunter == chase.hunter and track.prey == chase.prey
+  }
+}
+
+pub spec fn has_gone_on(chase: Chase, later: [Chase], steps: Int) -> Bool {
+  any longer in later {
+    longer.hunter == chase.hunter
+      and longer.prey == chase.prey
+      and longer.fixes.size == chase.fixes.size + steps
+  }
+}
+
+// Each chase has taken this many more steps, or has ended with a track.
+pub spec fn all_went_on(before: [Chase], after: [Chase], events: [Event], steps: Int) -> Bool {
+  every chase in before { has_gone_on(chase, after, steps) or has_ended(chase, events) }
+}
+
+pub spec fn keeps_all(earlier: [Event], events: [Event]) -> Bool {
+  every event in earlier { events.has(event) }
 }
 
 // ## A whole beat
@@ -147,19 +202,29 @@ pub spec fn has_played(start: [Animal], now: Animal, leaps: [Event]) -> Bool {
   }
 }
 
-// This animal has just come onto the plain, knowing nothing. If it's a player's, either it's just
-// as it was in its den, or the player had no living animal.
-pub spec fn has_arrived(start: State, now: Animal) -> Bool {
+// This animal has just come onto the plain, knowing nothing, and isn't one that was there already.
+pub spec fn has_arrived(start: State, now: Animal, events: [Event]) -> Bool {
   if not now.memory.leaps.is_empty() { return false }
-  name = now.player else return is_newborn(now.body)
-  match start.whereabouts(name) {
-    some(:in_den(body)) => now.body == body
-    some(:unborn | :caught) => is_newborn(now.body)
+  if now.player is some(name) { return may_come_out(start.whereabouts(name), now.body) }
+  is_newborn(now.body) and (not start.savanna.has(now.tag) or was_caught(events, now.tag))
+}
+
+// A player comes back just as they left. They only get a new body if they have no living animal.
+pub spec fn may_come_out(from: Whereabouts?, body: Body) -> Bool {
+  match from {
+    some(:in_den(waiting)) => body == waiting
+    some(:unborn | :caught) => is_newborn(body)
     some(:on_plain(_)) | none => false
   }
 }
 
 pub spec fn is_newborn(body: Body) -> Bool { body.speed == 0 and body.strength == body.peak }
+
+pub spec fn all_played_or_arrived(start: State, end: State, events: [Event]) -> Bool {
+  every now in end.savanna.animals {
+    has_played(start.savanna.animals, now, leaps_in(events)) or has_arrived(start, now, events)
+  }
+}
 
 // This body is the one that the player's animal was left with, after a fair beat on the plain.
 pub spec fn has_gone_home(start: [Animal], name: Name, body: Body, leaps: [Event]) -> Bool {

@@ -4,7 +4,10 @@ import server/store
 import ./animal { Animal, Order, Refusal }
 import ./body { Body, Effort, Height, highest_leap, is_fair_step, percent }
 import ./chase { Chase, Side, Track }
-import ./fairness { all_ran, all_stayed, all_stepped, has_only_forgotten, is_fair_order, leaps_in }
+import ./fairness {
+  all_only_forgot, all_ran, all_stayed, all_stepped, all_went_on, is_fair_order, keeps_all,
+  leaps_in, only_the_caught_are_gone,
+}
 import ./plain { are_within }
 import ./player { Name }
 import ./reflexes
@@ -115,6 +118,7 @@ pub fn Savanna.release(edit self, tag: Tag) -> Body? {
   // Nobody gets out of a chase by leaving, and leaving changes nobody's condition.
   claim if old @animal(tag).is_in_chase() { result is none }
   claim if result is some(body) { body == old @animal(tag).body } else { identical(self, old self) }
+  claim all_only_forgot(old @animals, @animals)
 
   animal = @animal(tag)
   if animal.is_in_chase() or animal.winded_beats > 0 { return none }
@@ -123,7 +127,9 @@ pub fn Savanna.release(edit self, tag: Tag) -> Body? {
 
 fn Savanna.remove(edit self, tag: Tag) -> Body {
   claim result == old @animal(tag).body
-  claim every now in @animals { (old @animals).any(was => has_only_forgotten(was, now)) }
+  claim all_only_forgot(old @animals, @animals)
+  claim every was in old @animals { was.tag == tag or @has(was.tag) }
+  claim @chases == old @chases
 
   leaver = @animals.remove(@index_of(tag))
   for edit animal in @animals { animal.memory.forget(tag) }
@@ -244,9 +250,13 @@ fn Savanna.give_up(edit self, tag: Tag, edit events: List<Event>) {
 
 fn Savanna.advance_chases(edit self, edit events: List<Event>) {
   claim all_stayed(old @animals, @animals) and leaps_in(events) == leaps_in(old events)
+  claim only_the_caught_are_gone(old @animals, @animals, events) and keeps_all(old events, events)
+  claim all_went_on(old @chases, @chases, events, 1)
 
   chases = replace(edit @chases, [])
-  for chase in take chases {
+  for done, chase in take chases {
+    invariant all_went_on((old @chases)[..done], @chases, events, 1)
+
     hunter = @animal(chase.hunter.tag).body
     prey = @animal(chase.prey.tag).body
     match chase.advance(hunter, prey) {
@@ -264,6 +274,8 @@ fn Savanna.end_chase(edit self, take track: Track, edit events: List<Event>) {
   }
 
   claim all_stayed(old @animals, @animals) and leaps_in(events) == leaps_in(old events)
+  claim only_the_caught_are_gone(old @animals, @animals, events) and keeps_all(old events, events)
+  claim @chases == old @chases and events == old events + [Event.chase_ended(old track)]
 
   is_caught = track.ending is :caught
   edit hunter = @animals[@index_of(track.hunter.tag)]
@@ -284,9 +296,15 @@ fn Savanna.end_chase(edit self, take track: Track, edit events: List<Event>) {
 
 pub fn Savanna.run_beat(edit self, edit events: List<Event>) {
   claim all_ran(old @animals, @animals, 5) and leaps_in(events) == leaps_in(old events)
+  claim only_the_caught_are_gone(old @animals, @animals, events) and keeps_all(old events, events)
+  claim all_went_on(old @chases, @chases, events, 5)
 
   for done in 0..steps_per_beat {
     invariant all_ran(old @animals, @animals, done) and leaps_in(events) == leaps_in(old events)
+
+    invariant only_the_caught_are_gone(old @animals, @animals, events)
+      and keeps_all(old events, events)
+    invariant all_went_on(old @chases, @chases, events, done)
 
     @run_step(edit events)
   }
@@ -302,6 +320,8 @@ pub fn Savanna.run_beat(edit self, edit events: List<Event>) {
 
 fn Savanna.run_step(edit self, edit events: List<Event>) {
   claim all_stepped(old @animals, @animals) and leaps_in(events) == leaps_in(old events)
+  claim only_the_caught_are_gone(old @animals, @animals, events) and keeps_all(old events, events)
+  claim all_went_on(old @chases, @chases, events, 1)
 
   efforts = @animals.map(animal => @effort_of(animal))
   move_everyone(edit @animals, efforts)

@@ -33,7 +33,10 @@ pub fn newcomer(species: Species, pasture: Pasture, edit rng: Rng) -> Body {
 pub fn Wildlife.restock(edit self, edit savanna: Savanna, edit rng: Rng) {
   claim every now in savanna.animals {
     (old savanna.animals).has(now)
-      or (now.player is none and now.memory.leaps.is_empty() and is_newborn(now.body))
+      or (now.player is none
+        and not (old savanna).has(now.tag)
+        and now.memory.leaps.is_empty()
+        and is_newborn(now.body))
   }
 
   @homes.retain((tag, _) => savanna.has(tag))
