@@ -137,6 +137,23 @@ test "in any game, each player's record matches the plain, and their orders reac
   })
 }
 
+test "in any game, the two in a chase are each other's rivals, and nobody else has one" (
+  seed: Int,
+) {
+  improvise.play(seed, 60, false, played => {
+    savanna = played.after.savanna
+    expect savanna.animals.count(animal => animal.is_in_chase()) == 2 * savanna.chases.size
+    for chase in savanna.chases {
+      (hunter, prey) = (savanna.view(chase.hunter.tag), savanna.view(chase.prey.tag))
+      expect hunter.rival == prey.me and prey.rival == hunter.me
+      expect (hunter.me.species, prey.me.species) == (:cheetah, :gazelle)
+      expect (hunter.me.player, prey.me.player) == (chase.hunter.player, chase.prey.player)
+      expect chase.latest().hunter.place == hunter.me.place
+      expect chase.latest().prey.place == prey.me.place
+    }
+  })
+}
+
 test "a late order from a caught gazelle doesn't reach the one that has its tag now" {
   var stage = Stage(35)
   tag = stage.tag("ann")

@@ -115,6 +115,7 @@ pub fn Chase.advance(take self, hunter: Body, prey: Body) -> Progress {
   claim (result is :ended(track) and track.ending is :caught)
     == are_within(hunter.place, prey.place, 150)
   claim if result is :going(chase) { chase.fixes.size == (old self).fixes.size + 1 }
+  claim if result is :going(_) { are_within(hunter.place, prey.place, 100 * meter) }
   claim if result is :ended(track) { track.hunter == old @hunter and track.prey == old @prey }
 
   Chase { hunter: hunter_at_start, prey: prey_at_start, fixes: earlier, swerves } = take self

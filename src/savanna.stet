@@ -1,7 +1,7 @@
 // The animals on the plain, the orders that they obey, and the passing of time. The rules here are
 // the same for players and for the computer.
 import server/store
-import ./animal { Animal, Order, Refusal }
+import ./animal { Animal, Goal, Order, Refusal }
 import ./body { Body, Effort, Height, highest_leap, is_fair_step, percent }
 import ./chase { Chase, Side, Track }
 import ./fairness {
@@ -76,12 +76,25 @@ pub fn Savanna.tag_of(self, name: Name) -> Tag? {
 pub fn Savanna.view(self, tag: Tag) -> View {
   // A view has the animal's own body and memory, and of the others only figures that are in sight.
   claim result.body == @animal(tag).body and result.memory == @animal(tag).memory
-  claim every other in result.others { are_within(result.body.place, other.place, 10_000) }
+  claim every other in result.others {
+    are_within(result.body.place, other.place, 10_000) and other == @animal(other.tag).figure()
+  }
+
+  // Its rival is one of those, and is the animal that it's in a chase with.
+  claim (result.rival is none) == not @animal(tag).is_in_chase()
+  claim if result.rival is some(rival) {
+    result.others.has(rival) and @animal(tag).goal == Goal.race(rival.tag)
+  }
 
   animal = @animal(tag)
   me = animal.figure()
   others = me.sightings(@animals.map(each => each.figure()))
-  rival = if animal.goal is :race(other) { @animal(other).figure() } else { none }
+  rival: Figure? = if animal.goal is :race(other) {
+    others.first_where(each => each.tag == other) else panic("a chase ends when sight is lost")
+  } else {
+    none
+  }
+
   is_swerving = animal.move is some(:swerving(_, _))
   View { me, body: animal.body, is_swerving, memory: animal.memory, others, rival }
 }

@@ -266,3 +266,11 @@ test "so does the track of a gazelle that wheels round into the cheetah" {
   expect track_after(beats).ending == :caught
   expect_just_the_swerves_made(beats)
 }
+
+test "a chase at the very edge of sight has its rival in view, or is over" {
+  var savanna = chase_begun(100, 100)
+  expect savanna.view(1).rival?.tag == 2 and savanna.view(2).rival?.tag == 1
+  savanna.tell(1, :swerve(:left))
+  expect endings(savanna.run(1)) == [chase.Ending.lost_sight]
+  expect savanna.view(1).rival is none and savanna.view(2).rival is none
+}

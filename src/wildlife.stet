@@ -77,6 +77,14 @@ pub fn Wildlife.starting_pasture(self, savanna: Savanna) -> Pasture {
 pub fn Wildlife.act(edit self, edit savanna: Savanna, edit rng: Rng, edit events: List<Event>) {
   claim is_fair_order(old savanna, old events, savanna, events)
 
+  // Each animal decides from the view that the savanna gave it, and does just what it decided.
+  claim before hunter.decide(seen, _, _) { last Savanna.view returned view and view == seen }
+  claim before grazer.decide(seen, _, _) { last Savanna.view returned view and view == seen }
+  claim before Savanna.obey(_, tag, order, _) {
+    (last hunter.decide(seen, _, _) returned wish and seen.me.tag == tag and wish == order)
+      or (last grazer.decide(seen, _, _) returned wish and seen.me.tag == tag and wish == order)
+  }
+
   for tag, home in @homes {
     attempt(
       edit savanna,
