@@ -237,7 +237,7 @@ fn record(edit state: State, track: Track) -> Int {
   is_caught = track.ending is :caught
   for (figure, has_won) in [(track.hunter, is_caught), (track.prey, not is_caught)] {
     name = figure.player else continue
-    state.score(name, number, has_won)
+    state.count_chase(name, number, has_won)
     if is_caught and not has_won { state.set_whereabouts(name, :caught) }
   }
 

@@ -1,12 +1,13 @@
 // Reads a line from a player who has signed in. A question is answered at once from the saved
 // state, and an order waits for the next beat.
+import server/store
 import ./animal { Order }
 import ./beat { Request }
 import ./body { Height, max_leap, Species }
 import ./describe
 import ./news
 import ./plain { Compass, meter, Pasture, Point }
-import ./player { Name }
+import ./player { Name, Player }
 import ./sight { View }
 import ./state { State }
 
@@ -22,23 +23,34 @@ pub type Command = say(Text) | request(Request) | who | quit
 data Mistake { text: Text }
 
 pub fn read(state: State, name: Name, line: Str) -> Command {
-  player = state.player(name)
+  answer(line, name, state.player(name), state.view_of(name), state.tracks, state.track_count)
+}
+
+// This is given only what the player may know.
+fn answer(
+  line: Str,
+  name: Name,
+  player: Player,
+  sight: View?,
+  tracks: store.Table<Int, Text>,
+  track_count: Int,
+) -> Command {
   words = line.lower_ascii().words().map(word => copy word)
   match words {
     ["quit"] => :quit
     ["who"] => :who
     ["help"] => :say(help(player.species))
-    ["track"] => :say(track(state, player.last_track else state.track_count))
-    ["track", number] => :say(track(state, number.parse_digits(10)))
+    ["track"] => :say(track(tracks, player.last_track else track_count))
+    ["track", number] => :say(track(tracks, number.parse_digits(10)))
     ["again"] if player.whereabouts is :caught => :request(:again)
     else => {
-      view = state.view_of(name) else return :say(
+      view = sight else return :say(
         if player.whereabouts is :caught { news.after_catch } else { "You're on your way." }
       )
 
       match words {
         [] | ["look"] => :say(describe.look(view))
-        ["me"] => :say("{describe.condition(view)}\n{describe.score(name, player)}")
+        ["me"] => :say("{describe.condition(view)}\n{describe.score(player.score(name))}")
         ["again"] => :say("You haven't been caught.")
         else =>
           :request(:order(read_order(view, words) catch mistake { return :say(mistake.text) }))
@@ -96,8 +108,8 @@ fn approach(view: View, place: Point, cheetahs_margin: Int) -> Point {
   place.moved(place.bearing_to(view.me.place), cheetahs_margin)
 }
 
-fn track(state: State, number: Int?) -> Text {
-  state.tracks.get(number else return "Which track? Give its number.")
+fn track(tracks: store.Table<Int, Text>, number: Int?) -> Text {
+  tracks.get(number else return "Which track? Give its number.")
     else "There's no such track, or it has faded."
 }
 

@@ -2,7 +2,7 @@
 import unicode
 import ./body { highest_leap }
 import ./plain { Compass, Pasture, Point }
-import ./player { Name, Player }
+import ./player { Score }
 import ./sight { Figure, View }
 import ./words { km_per_hour, label, meters, percentage }
 
@@ -65,7 +65,12 @@ pub fn look(view: View) -> Text {
   ].join("\n")
 }
 
-pub fn score(name: Name, player: Player) -> Text {
+pub fn scoreboard(scores: [Score]) -> Text {
+  scores.sorted_by(each => -each.wins).map(each => score(each)).join("\n")
+}
+
+pub fn score(player: Score) -> Text {
+  name = player.name
   match player.species {
     :gazelle => "{name}, gazelle: {player.wins.with_noun("escape", "escapes")}, caught {player.losses.with_noun("time", "times")}"
     :cheetah => "{name}, cheetah: {player.wins.with_noun("catch", "catches")}, {player.losses.with_noun("miss", "misses")}"

@@ -1,4 +1,5 @@
 // What a player is told after each beat, which is only what their animal could see or feel.
+import server/store
 import ./animal { Order, Refusal }
 import ./beat { Outcome }
 import ./body { Height }
@@ -23,7 +24,17 @@ pub const after_catch = "You have been caught. Type again for a new life, or tra
 pub fn for_player(name: Name, before: State, outcome: Outcome, after: State) -> List<Text> {
   now = after.view_of(name)
   was = before.view_of(name) else return if now is some(view) { arrival(view) } else { [] }
+  report(name, was, outcome, now, after.tracks)
+}
 
+// This is given only what the player may know.
+fn report(
+  name: Name,
+  was: View,
+  outcome: Outcome,
+  now: View?,
+  tracks: store.Table<Int, Text>,
+) -> List<Text> {
   var lines = List<Text>()
   for answer in outcome.answers {
     if answer.name != name { continue }
@@ -40,7 +51,7 @@ pub fn for_player(name: Name, before: State, outcome: Outcome, after: State) -> 
   if not is_busy and leaps_seen(was, outcome.events) is some(text) { lines.push(text) }
   for ended in outcome.tracks {
     if was.me.tag == ended.track.hunter.tag or was.me.tag == ended.track.prey.tag {
-      lines.push(after.tracks.get(ended.number) else panic("a new track is kept"))
+      lines.push(tracks.get(ended.number) else panic("a new track is kept"))
       lines.push(if now is some(view) { after_chase(view) } else { after_catch })
     } else if not is_busy and saw_part_of(was, ended.track) {
       lines.push("{verdict.headline(ended.track)} (track {ended.number})")

@@ -20,6 +20,13 @@ pub data Player {
   last_track: Int? = none,
 }
 
+// What anyone may know of a player. Their record isn't, since it has the body in their den.
+pub data Score { name: Name, species: Species, wins: Int, losses: Int }
+
+pub fn Player.score(self, name: Name) -> Score {
+  Score { name, species: @species, wins: @wins, losses: @losses }
+}
+
 // A key is random and long, so a fast hash is enough to protect it on disk.
 pub fn Player.new(key: Str, species: Species) -> Player {
   Player { key_hash: sha256.sha256(key), species }

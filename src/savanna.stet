@@ -86,9 +86,14 @@ pub fn Savanna.view(self, tag: Tag) -> View {
     result.others.has(rival) and @animal(tag).goal == Goal.race(rival.tag)
   }
 
-  animal = @animal(tag)
+  view_from(@animal(tag), @figures())
+}
+
+pub fn Savanna.figures(self) -> List<Figure> { @animals.map(animal => animal.figure()) }
+
+fn view_from(animal: Animal, everyone: [Figure]) -> View {
   me = animal.figure()
-  others = me.sightings(@animals.map(each => each.figure()))
+  others = me.sightings(everyone)
   rival: Figure? = if animal.goal is :race(other) {
     others.first_where(each => each.tag == other) else panic("a chase ends when sight is lost")
   } else {
@@ -151,7 +156,38 @@ fn Savanna.remove(edit self, tag: Tag) -> Body {
 
 // ## Orders
 
+// Why an order is refused, if it is. That depends only on the animal itself and on what it sees, so
+// a refusal gives nothing away.
+spec fn refusal_for(order: Order, me: Animal, in_sight: [Figure]) -> Refusal? {
+  (is_gazelle, is_in_the_air) = (me.body.species is :gazelle, me.move is some(:leaping))
+  match order {
+    :leap(_) if not is_gazelle => :not_a_gazelle
+    :leap(_) => if is_in_the_air { :in_the_air } else { none }
+    :stop if not is_gazelle => none
+    :stop | :go(_) | :chase(_) if me.is_in_chase() => :in_a_chase
+    :stop | :go(_) => none
+    :swerve(_) | :pace(_) if not me.is_in_chase() => :not_in_a_chase
+    :swerve(_) => if is_in_the_air { :in_the_air } else { none }
+    :pace(_) => if is_gazelle { :not_a_cheetah } else { none }
+    :chase(_) if me.winded_beats > 0 => :winded
+    :chase(_) if is_gazelle => :not_a_cheetah
+    :chase(tag) => match in_sight.first_where(other => other.tag == tag) {
+      none => :not_in_sight
+      some(prey) if prey.species is :cheetah => :not_prey
+      some(prey) if prey.is_in_chase => :already_chased
+      some(_) => if me.body.strength < 30 * percent { :too_tired } else { none }
+    }
+  }
+}
+
 pub fn Savanna.obey(edit self, tag: Tag, order: Order, edit events: List<Event>) {
+  spec me = (old @animal(tag))
+  claim if refusal_for(order, me, me.figure().sightings(old @figures())) is some(reason) {
+    fails Refusal(given) and given == reason
+  } else {
+    succeeds
+  }
+
   claim if fails { identical(self, old self) and events == old events }
   claim is_fair_order(old self, old events, self, events)
 
@@ -238,6 +274,15 @@ fn check_target(view: View, tag: Tag) -> Figure {
 }
 
 fn Savanna.begin_chase(edit self, hunter_tag: Tag, prey_tag: Tag, edit events: List<Event>) {
+  spec me = (old @animal(hunter_tag))
+  claim if not me.is_in_chase() {
+    if refusal_for(:chase(prey_tag), me, me.figure().sightings(old @figures())) is some(reason) {
+      fails Refusal(given) and given == reason
+    } else {
+      succeeds
+    }
+  }
+
   if @animal(hunter_tag).winded_beats > 0 { fail Refusal.winded }
   view = @view(hunter_tag)
   prey = check_target(view, prey_tag)

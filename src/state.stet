@@ -1,7 +1,7 @@
 // Everything that's saved.
 import server/saved_state
 import server/store
-import ./player { Name, Player, Whereabouts }
+import ./player { Name, Player, Score, Whereabouts }
 import ./savanna { Savanna }
 import ./sight { View }
 import ./wildlife { Wildlife }
@@ -47,6 +47,10 @@ pub fn State.player(self, name: Name) -> Player {
   @players.get(name) else panic("a player is never removed")
 }
 
+pub fn State.scores(self, names: [Name]) -> List<Score> {
+  names.map(name => @player(name).score(name))
+}
+
 pub spec fn State.whereabouts(self, name: Name) -> Whereabouts? { @players.get(name)?.whereabouts }
 
 pub fn State.set_whereabouts(edit self, name: Name, whereabouts: Whereabouts) {
@@ -58,7 +62,7 @@ pub fn State.set_whereabouts(edit self, name: Name, whereabouts: Whereabouts) {
   @players.put(name, Player { ..@player(name), whereabouts })
 }
 
-pub fn State.score(edit self, name: Name, track_number: Int, has_won: Bool) {
+pub fn State.count_chase(edit self, name: Name, track_number: Int, has_won: Bool) {
   claim identical(self, State { ..old self, players: @players })
   claim every other: Name { @whereabouts(other) == (old self).whereabouts(other) }
 

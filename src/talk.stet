@@ -53,11 +53,7 @@ pub fn handle_connection(edit connection: listener.Connection) {
 }
 
 fn scoreboard() -> Text {
-  state = database.state()
-  lobby.present()
-    .sorted_by(name => -state.player(name).wins)
-    .map(name => describe.score(name, state.player(name)))
-    .join("\n")
+  describe.scoreboard(database.state().scores(lobby.present()))
 }
 
 fn greet(edit connection: listener.Connection, ticket: Ticket) {

@@ -1,0 +1,99 @@
+// Proofs that nobody is told another's condition. Each takes two worlds that look alike, in which
+// the other animals may have any strength, peak, memory and plans, and shows that they get the same
+// answer. Nothing here is ever run.
+import ./animal { Animal }
+import ./beat { Outcome }
+import ./commands
+import ./news
+import ./player { Name }
+import ./savanna { Savanna }
+import ./sight { Tag }
+import ./state { State }
+
+// This lists what shows, and doesn't use Figure, so that a field that's added there is caught.
+spec fn look_alike(a: Animal, b: Animal) -> Bool {
+  a.tag == b.tag
+    and a.player == b.player
+    and a.is_in_chase() == b.is_in_chase()
+    and a.body.species == b.body.species
+    and a.body.place == b.body.place
+    and a.body.heading == b.body.heading
+    and a.body.speed == b.body.speed
+}
+
+// All the animals look alike, and the one with this tag is the very same.
+spec fn look_alike_to(tag: Tag, a: Savanna, b: Savanna) -> Bool {
+  a.animals.size == b.animals.size and every i, animal in a.animals {
+    look_alike(animal, b.animals[i]) and (animal.tag != tag or animal == b.animals[i])
+  }
+}
+
+// The same for a player. The other players' records may differ too, with the bodies in their dens.
+spec fn look_alike_to_player(name: Name, a: State, b: State) -> Bool {
+  a.savanna.animals.size == b.savanna.animals.size
+    and every i, animal in a.savanna.animals {
+      other = b.savanna.animals[i]
+      look_alike(animal, other) and (animal.player != name or animal == other)
+    }
+    and a.players.get(name) == b.players.get(name)
+    and identical(a.tracks, b.tracks)
+    and a.track_count == b.track_count
+}
+
+// A view is all that the computer's animals decide by.
+pub proof fn a_view_keeps_secrets(tag: Tag, a: Savanna, b: Savanna) {
+  require look_alike_to(tag, a, b)
+
+  claim if a.view(tag) returns x and b.view(tag) returns y { x == y }
+
+  prove a.figures() == b.figures()
+  prove if a.animal(tag) returns x and b.animal(tag) returns y { x == y }
+}
+
+pub proof fn a_players_view_keeps_secrets(name: Name, a: State, b: State) {
+  require look_alike_to_player(name, a, b)
+
+  claim if a.view_of(name) returns x and b.view_of(name) returns y { x == y }
+}
+
+pub proof fn a_reply_keeps_secrets(name: Name, line: Str, a: State, b: State) {
+  require look_alike_to_player(name, a, b)
+
+  claim if commands.read(a, name, line) returns x and commands.read(b, name, line) returns y {
+    x == y
+  }
+
+  a_players_view_keeps_secrets(name, a, b)
+}
+
+pub proof fn the_news_keeps_secrets(
+  name: Name,
+  outcome: Outcome,
+  before_a: State,
+  after_a: State,
+  before_b: State,
+  after_b: State,
+) {
+  require look_alike_to_player(name, before_a, before_b),
+    look_alike_to_player(name, after_a, after_b)
+
+  claim if news.for_player(name, before_a, outcome, after_a) returns x
+      and news.for_player(name, before_b, outcome, after_b) returns y {
+    x == y
+  }
+
+  a_players_view_keeps_secrets(name, before_a, before_b)
+  a_players_view_keeps_secrets(name, after_a, after_b)
+}
+
+pub proof fn the_scores_keep_secrets(names: [Name], a: State, b: State) {
+  require every name in names {
+    a.players.get(name) is some(x)
+      and b.players.get(name) is some(y)
+      and x.species == y.species
+      and x.wins == y.wins
+      and x.losses == y.losses
+  }
+
+  claim if a.scores(names) returns x and b.scores(names) returns y { x == y }
+}
