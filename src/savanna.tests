@@ -1,6 +1,14 @@
+import random
+import ./beat { Input }
 import ./body { Species }
+import ./commands
+import ./describe
+import ./improvise { cast }
+import ./news
 import ./plain { meter, Point }
+import ./state { State }
 import ./verdict
+import ./wildlife
 
 fn spot(meters_east: Int) -> Point { Point { east: meters_east * meter, north: 0 } }
 
@@ -273,4 +281,78 @@ test "a chase at the very edge of sight has its rival in view, or is over" {
   savanna.tell(1, :swerve(:left))
   expect endings(savanna.run(1)) == [chase.Ending.lost_sight]
   expect savanna.view(1).rival is none and savanna.view(2).rival is none
+}
+
+// ## Secrets
+// These tests are here since only this module can change an animal's condition behind its back.
+
+fn weaken(edit body: Body) {
+  body.change_peak(-100 * percent)
+  body.change_peak(percent)
+}
+
+fn with_weaker(state: State, name: Name) -> State {
+  var changed = copy state
+  for edit animal in changed.savanna.animals {
+    if animal.player == name { weaken(edit animal.body) }
+  }
+
+  if changed.player(name).whereabouts is :in_den(waiting) {
+    var body = waiting
+    weaken(edit body)
+    changed.set_whereabouts(name, :in_den(body))
+  }
+
+  changed
+}
+
+// What a beat comes to for everyone but the keeper of a secret.
+data Witnessed {
+  keeper: Figure?,
+  tracks: List<Track>,
+  decisions: List<Event>,  // The leaps and chases that were begun.
+  refusals: List<Refusal?>,
+  other_animals: List<Animal>,
+  wildlife: wildlife.Wildlife,
+  told: List<Text>,
+}
+
+fn witness(before: State, input: Input, keeper: Name, seed: Int) -> Witnessed {
+  var after = copy before, rng = random.new(seed), told = List<Text>()
+  outcome = beat.run(edit after, input, edit rng)
+  names = cast.map(((name, _)) => name)
+  for name in names {
+    if name == keeper { continue }
+    told.append(news.for_player(name, before, outcome, after))
+    for line in ["look", "me", "track", "go {after.savanna.tag_of(keeper) else 0}"] {
+      told.push("{commands.read(after, name, line)}")
+    }
+  }
+
+  told.push(describe.scoreboard(after.scores(names)))
+  Witnessed {
+    keeper: after.view_of(keeper)?.me,
+    tracks: outcome.tracks.map(each => each.track),
+    decisions: outcome.events.filter(event => event is :leapt(_, _) | :chase_began(_, _)),
+    refusals: outcome.answers.map(answer => answer.refusal),
+    other_animals: after.savanna.animals.filter(animal => animal.player != keeper),
+    wildlife: after.wildlife,
+    told,
+  }
+}
+
+// Each beat of a game is played again with one player weaker, and without that player's orders.
+test "nobody, player or computer, acts on or is told a condition that hasn't shown" (seed: Int) {
+  var rng = random.stream(seed, 2)
+  improvise.play(seed, 50, false, played => {
+    keeper = cast[rng.below(cast.size)].0
+    requests = played.input.requests.filter(((name, _)) => name != keeper)
+    input = Input { ..played.input, requests }
+    actual = witness(played.before, input, keeper, seed)
+    weaker = witness(with_weaker(played.before, keeper), input, keeper, seed)
+    expect actual.decisions == weaker.decisions and actual.refusals == weaker.refusals
+
+    // Condition shows in how an animal runs. Until it has, nothing else may differ.
+    if actual.keeper == weaker.keeper and actual.tracks == weaker.tracks { expect actual == weaker }
+  })
 }
