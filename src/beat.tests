@@ -1,5 +1,5 @@
 import ./body { Body, percent }
-import ./improvise { cast }
+import ./improvise { cast, Played }
 import ./plain { Point }
 import ./player { Player }
 import ./stage { Stage }
@@ -150,6 +150,79 @@ test "in any game, the two in a chase are each other's rivals, and nobody else h
       expect (hunter.me.player, prey.me.player) == (chase.hunter.player, chase.prey.player)
       expect chase.latest().hunter.place == hunter.me.place
       expect chase.latest().prey.place == prey.me.place
+    }
+  })
+}
+
+// The body of a player's living animal, whether it's out or in its den.
+fn body_of(state: State, name: Name) -> Body? {
+  match state.player(name).whereabouts {
+    :on_plain(tag) => state.savanna.animal(tag).body
+    :in_den(body) => body
+    :unborn | :caught => none
+  }
+}
+
+// The peak that NOTES.md gives an animal after a beat on the plain, in hundredths of a percent.
+fn peak_after(played: Played, name: Name, was: Body) -> Int {
+  var peak = Int(was.peak)
+  for track in played.tracks_of(name) {
+    if was.species is :gazelle {
+      peak -= 4 * min(track.fixes.size - 1, 100)
+    } else if track.ending is :caught {
+      peak += 1500
+    } else if peak >= 7400 {
+      peak -= 400
+    }
+  }
+
+  if was.species is :gazelle and played.after.savanna.beats % 60 == 0 { peak -= 100 }
+  peak.clamp(3500, 10_000)
+}
+
+fn expect_a_beat_on_the_plain(played: Played, name: Name, was: Body) {
+  is_caught =
+    was.species is :gazelle and played.tracks_of(name).any(track => track.ending is :caught)
+  expect (played.after.player(name).whereabouts == :caught) == is_caught
+  if is_caught { return }
+
+  now = body_of(played.after, name) else panic("it has vanished")
+  leapt = played.outcome.events.sum(event => {
+    if event is :leapt(leaper, height) and leaper.player == name { Int(height) } else { 0 }
+  })
+
+  rest = if was.species is :cheetah { 80 } else { 30 }
+  expect now.peak == peak_after(played, name, was)
+  expect now.strength <= was.strength - 4 * leapt + rest
+  if was.speed == 0 and now.place == was.place and now.peak == was.peak {
+    expect now.strength == min(was.strength - 4 * leapt + rest, now.peak)
+  }
+
+  // Only a chase, or getting over one, keeps an animal out once its player has gone.
+  if played.after.savanna.tag_of(name) is some(tag) {
+    animal = played.after.savanna.animal(tag)
+    expect played.input.present.has(name) or animal.is_in_chase() or animal.winded_beats > 0
+  } else {
+    expect not played.input.present.has(name)
+  }
+}
+
+test "in any game, each player's strength and peak carry over from every beat to the next" (
+  seed: Int,
+  is_crowded: Bool,
+) {
+  improvise.play(seed, 70, is_crowded, played => {
+    for (name, _) in cast {
+      is_out = played.after.view_of(name) is not none
+      match played.before.player(name).whereabouts {
+        :on_plain(tag) =>
+          expect_a_beat_on_the_plain(played, name, played.before.savanna.animal(tag).body)
+        :in_den(left) => {
+          expect body_of(played.after, name) == left and is_out == played.input.present.has(name)
+        }
+        :caught => expect is_out == played.input.requests.has((name, :again))
+        :unborn => panic("a new life begins in the beat that it's asked for")
+      }
     }
   })
 }

@@ -180,6 +180,19 @@ test "strength that's spent stays spent through a day away and a restart" {
   })
 }
 
+test "a cheetah's lost peak stays lost through leaving and a power failure" {
+  with_server(() => {
+    (_, resume) = tasks.all(() => join("ann", "gazelle"), () => join("bo", "cheetah"))
+    tag = number_after(send("ann", "look", "Pastures"), "You are gazelle #")
+    expect answers("bo", "chase {tag}", "You burst after")
+    expect answers("bo", "quit", "Goodbye.")
+    wait(30s)
+    power_loss()
+    start([])
+    expect answers("later", resume, "peak 81%")
+  })
+}
+
 test "whatever fails, a leap that a player was told of has been paid for" {
   with_server(() => {
     resume = join("ann", "gazelle")

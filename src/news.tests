@@ -1,5 +1,6 @@
 import ./beat { Request }
 import ./body { Body, percent }
+import ./improvise { cast }
 import ./plain { Point }
 import ./stage { Stage }
 
@@ -22,6 +23,39 @@ test "a leap is told to the leaper and to those in sight, and shows in a look" {
     Pastures: acacia 262 m northeast, kopje 262 m northwest, waterhole 297 m southwest.
       gazelle #30 (ann)  30 m east  grazing  leapt 160 cm ||||||||||||||||
     """
+}
+
+test "in any game, a player is told of just the leaps in sight, at their real heights" (seed: Int) {
+  improvise.play(seed, 60, false, played => {
+    for (name, _) in cast {
+      was = played.before.view_of(name) else continue
+      told = for_player(name, played.before, played.outcome, played.after).join("\n")
+      now = played.after.view_of(name)
+      is_free = now is some(view) and view.rival is none
+      var count = 0
+      for event in played.outcome.events {
+        :leapt(leaper, height) = event else continue
+        is_near = was.me.place.is_within(100 * meter, leaper.place)
+        words = if leaper.player == name {
+          "You leap {height} cm."
+        } else if is_free and is_near {
+          "{label(leaper)} leaps {height} cm"
+        } else if not is_free and was.rival?.tag == leaper.tag {
+          "It leaps {height} cm"
+        } else {
+          continue
+        }
+
+        expect told.contains(words)
+        count += 1
+        if now?.find(leaper.tag) is some(seen) and seen.player == leaper.player {
+          expect now?.memory.leap_of(leaper.tag)?.height == height
+        }
+      }
+
+      expect told.count("You leap ") + told.count(" leaps ") == count
+    }
+  })
 }
 
 // Returns the last lines that ann is told, in a chase in which she does just what they say.
