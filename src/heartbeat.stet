@@ -31,6 +31,11 @@ pub fn run(period: Duration) {
 }
 
 fn run_beat() {
+  // Each player is sent the news that was made for them.
+  claim before lobby.tell(name, lines) {
+    last news.for_player(reader, _, _, _) returned made and reader == name and made == lines
+  }
+
   seed = Random.bytes(8).load_le64(0)
 
   // If two players want the same gazelle, chance decides, and not their names.

@@ -7,10 +7,19 @@ import system
 import tasks
 import server/listener
 import server/saved_state
+import ./beat
 import ./heartbeat
 import ./lobby { Lobby }
-import ./state { database }
+import ./savanna { Savanna }
+import ./state { database, State }
 import ./talk
+
+// Only a beat gives orders, passes time, or moves an animal on or off the plain.
+claim never uses Savanna.obey except [beat.run]
+claim never uses Savanna.run_beat except [beat.run]
+claim never uses Savanna.admit except [beat.run]
+claim never uses Savanna.release except [beat.run]
+claim never uses State.set_whereabouts except [beat.run]
 
 type Period = Duration where 10ms <= it <= 10s
 
