@@ -202,7 +202,7 @@ pub spec fn has_played(start: [Animal], now: Animal, leaps: [Event]) -> Bool {
   }
 }
 
-// This animal has just come onto the plain, knowing nothing, and isn't one that was there already.
+// This animal has just come onto the plain, and knows nothing. It isn't one that was already there.
 pub spec fn has_arrived(start: State, now: Animal, events: [Event]) -> Bool {
   if not now.memory.leaps.is_empty() { return false }
   if now.player is some(name) { return may_come_out(start.whereabouts(name), now.body) }

@@ -111,6 +111,9 @@ fn Savanna.index_of_chase(self, tag: Tag) -> Size {
 // ## Coming and going
 
 pub fn Savanna.admit(edit self, player: Name?, body: Body) -> Tag {
+  claim not (old self).has(result)
+  claim @animals == old @animals + [Animal { tag: result, player, body }]
+
   tag = @free_tag()
   @last_tag = tag
   @animals.push(Animal { tag, player, body })

@@ -47,7 +47,6 @@ pub proof fn a_view_keeps_secrets(tag: Tag, a: Savanna, b: Savanna) {
   claim if a.view(tag) returns x and b.view(tag) returns y { x == y }
 
   prove a.figures() == b.figures()
-  prove if a.animal(tag) returns x and b.animal(tag) returns y { x == y }
 }
 
 pub proof fn a_players_view_keeps_secrets(name: Name, a: State, b: State) {
@@ -82,6 +81,7 @@ pub proof fn the_news_keeps_secrets(
     x == y
   }
 
+  // The news is made from the player's views on either side of the beat.
   a_players_view_keeps_secrets(name, before_a, before_b)
   a_players_view_keeps_secrets(name, after_a, after_b)
 }

@@ -21,6 +21,8 @@ pub fn Wildlife.new() -> Wildlife { Wildlife {} }
 
 // A gazelle starts among its herd, and a cheetah just within sight of it.
 pub fn newcomer(species: Species, pasture: Pasture, edit rng: Rng) -> Body {
+  claim is_newborn(result) and result.species == species
+
   heading = rng.below(plain.full_turn)
   match species {
     :gazelle =>
