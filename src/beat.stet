@@ -59,6 +59,13 @@ pub fn run(edit state: State, input: Input, edit rng: Rng) -> Outcome {
     }
   }
 
+  // Nobody gets a fresh start without having been caught.
+  claim every name: Name {
+    if state.whereabouts(name) == Whereabouts.unborn {
+      (old state).whereabouts(name) is some(:unborn | :caught)
+    }
+  }
+
   var events = List<Event>()
   answers = play(edit state, input, edit rng, edit events)
   tracks = record_all(edit state, events)

@@ -118,6 +118,19 @@ pub fn Chase.advance(take self, hunter: Body, prey: Body) -> Progress {
   claim if result is :going(_) { are_within(hunter.place, prey.place, 100 * meter) }
   claim if result is :ended(track) { track.hunter == old @hunter and track.prey == old @prey }
 
+  // Each step adds a fix of the two bodies as they are, and no earlier fix is changed.
+  claim {
+    fix = Fix {
+      hunter: Print { place: hunter.place, heading: hunter.heading, speed: hunter.speed },
+      prey: Print { place: prey.place, heading: prey.heading, speed: prey.speed },
+    }
+
+    match result {
+      :going(chase) => chase.fixes == (old self).fixes + [fix]
+      :ended(track) => track.fixes == (old self).fixes + [fix]
+    }
+  }
+
   Chase { hunter: hunter_at_start, prey: prey_at_start, fixes: earlier, swerves } = take self
   var fixes = earlier
   fixes.push(Fix {
@@ -141,7 +154,7 @@ fn ending_after(steps: Int, hunter: Body, prey: Body) -> Ending? {
 }
 
 pub fn Chase.give_up(self) -> Track {
-  claim result.ending is :gave_up
+  claim result.ending is :gave_up and result.fixes == @fixes
 
   swerves = swerves_made(@swerves, @fixes)
   Track { hunter: @hunter, prey: @prey, fixes: @fixes, swerves, ending: :gave_up }
