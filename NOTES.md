@@ -4,13 +4,16 @@
 - SPEC.md doesn't say how close "the same place" is. Here it's within a paw's reach, 1.5 m.
 - It doesn't say how a player proves who they are. A plain client has no encryption, so players get
   a random key and never send a password. A lost key can't be replaced.
+- It says that neither side can see the other's strength. Here strength still shows in how an animal
+  leaps, runs and turns, and a track says when a cheetah was spent, which means 10% or less. Where
+  a new player starts also depends a little on how rested the computer's hunters are.
 
 ## What must always hold
 1. Nobody leaps higher than their condition and speed allow, and every leap is paid for.
 2. Nobody turns more sharply than their condition and speed allow. Faster means wider.
 3. I'm only caught if the cheetah and I are in the same place at the same moment.
 4. Nobody else can see my strength. A computer-run hunter picks only from what it has seen.
-5. No chase lasts long, and each one ends with a drawn track. A swerve that it names was really made.
+5. No chase lasts long, and each one ends with a drawn track. A swerve that it names is real.
 6. My condition carries over. Leaving, coming back or a restart neither rests me nor saves me from
    a chase.
 7. Only I can play my animal.
@@ -36,7 +39,8 @@
   escape. A swerve is measured only until the next begins. A chase with no swerve is drawn without
   a close-up.
 - If a player leaves in a chase, or the server restarts, their cheetah gives up, and the computer
-  dodges for their gazelle. The result counts. An animal that's away neither rests nor ages.
+  dodges for their gazelle. The result counts. A cheetah stays on the plain until it stops panting.
+  An animal that's away neither rests nor ages.
 - A name keeps its species for good. Coming back ends any older connection with that name.
 - If a beat can't be saved, time stands still, and orders are lost until it moves again.
 - Before sign-in, a wrong key or a line that isn't a command ends the connection.
