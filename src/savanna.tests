@@ -181,8 +181,8 @@ type DodgesByBeat = List<Dodges> where 1 <= it.size <= 8
 
 // The gazelle gives these orders, a list for each beat. In the last, the cheetah gives up,
 // unless it has caught the gazelle by then.
-fn track_after(beats: [Dodges]) -> Track {
-  var savanna = chase_begun(80, 70), events = List<Event>()
+fn track_after(beats: [Dodges], gazelle_percent: Int = 80, meters_apart: Int = 70) -> Track {
+  var savanna = chase_begun(gazelle_percent, meters_apart), events = List<Event>()
   for beat, dodges in beats {
     if beat > 0 { savanna.run_beat(edit events) }
     if savanna.chases.is_empty() { break }
@@ -223,6 +223,12 @@ test "a swerve isn't credited with what the next one did" {
   track = track_after([[], [], [], [], [], [], [], [], [:left], [:right], [], []])
   closest = track.fixes.find_min_by(fix => fix.gap()) else panic("no fixes")
   expect closest > 45 and verdict.deciding_swerve(track)?.side == Side.right
+}
+
+test "a near miss late in a held swerve is told" {
+  track = track_after([[:left], [:left], [:left], [:left], [], [], []], 100, 30)
+  expect track.fixes.map(fix => fix.gap()).min() == 159
+  expect verdict.explanation(track).last() == "The cheetah missed by 10 cm."
 }
 
 test "the turn that's described is all to the side that's named" (beats: DodgesByBeat) {
