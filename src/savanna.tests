@@ -231,19 +231,70 @@ test "a near miss late in a held swerve is told" {
   expect verdict.explanation(track).last() == "The cheetah missed by 10 cm."
 }
 
-test "the turn that's described is all to the side that's named" (beats: DodgesByBeat) {
-  track = track_after(beats)
+// The side that these orders have the gazelle swerving to in a beat, if any.
+fn side_in(beats: [Dodges], beat: Int) -> Side? {
+  is_carried_on = beat > 0 and beats[beat].is_empty()
+  dodges = beats[if is_carried_on { beat - 1 } else { beat }]
+  if dodges.has(:leap) { none } else { Side.from_name(try dodges.last()?.name) }
+}
+
+// The fixes from a swerve's start to its end, going by the orders.
+fn fixes_during(swerve: chase.Swerve, track: Track, beats: [Dodges]) -> List<chase.Fix> {
+  var end = swerve.step + 1
+  while end < track.fixes.size - 1
+      and side_in(beats, end / steps_per_beat) == swerve.side
+      and not track.swerves.any(next => next.step == end) {
+    end += 1
+  }
+
+  copy track.fixes[swerve.step..end + 1]
+}
+
+fn expect_whole_swerves_judged(beats: [Dodges], track: Track) {
   swerve = verdict.deciding_swerve(track) else return
-  var angle = 0
-  for step in swerve.step..min(swerve.step + 10, track.fixes.size - 1) {
-    turn = plain.turn_between(track.fixes[step].prey.heading, track.fixes[step + 1].prey.heading)
-    if turn * swerve.side.sign < 0 { break }
-    angle += turn.abs()
+  turn = fixes_during(swerve, track, beats).map(fix => fix.prey)
+  var angle = 0, length = 0
+  for i in 1..turn.size {
+    angle += plain.turn_between(turn[i - 1].heading, turn[i].heading) * swerve.side.sign
+    length += turn[i - 1].place.distance_to(turn[i].place)
   }
 
   lines = verdict.explanation(track)
+  radius = plain.nearest(F64(length) / (F64(angle) / 10.0).to_radians())
   expect lines[0].contains("swerved {swerve.side.name}")
-  expect lines[1].contains("turned {angle / plain.degree} degrees")
+  expect lines[1].ends_with(
+    if angle < 5 * plain.degree {
+      "hardly turned."
+    } else {
+      "turned {angle / plain.degree} degrees on a radius of {(radius + 50) / 100} m."
+    }
+  )
+
+  // However late in a swerve the cheetah came close, the miss that's told is no wider.
+  if track.ending is :caught { return }
+  for made in track.swerves {
+    for fix in fixes_during(made, track, beats)[1..] {
+      if fix.gap() <= 6 * meter {
+        expect miss_told(track) is some(miss) and miss <= fix.gap() - 149
+      }
+    }
+  }
+}
+
+fn miss_told(track: Track) -> Int? {
+  line = try verdict.explanation(track).last()
+  (try line.strip_prefix("The cheetah missed by ")).cut(' ').0.to_int()
+}
+
+test "the turn that's described is the whole swerve, and no more" (beats: DodgesByBeat) {
+  expect_whole_swerves_judged(beats, track_after(beats))
+}
+
+test "a swerve is judged to its end, whenever it begins and however long it's held" {
+  (waits, holds) = (each(0..8), each(1..6))
+  (idle, left, last): (Dodges, Dodges, Dodges) = ([], [:left], each([], [:right], [:leap]))
+  beats = List.filled(waits, idle) + List.filled(holds, left) + [last, idle, idle]
+  expect_whole_swerves_judged(beats, track_after(beats, each(80, 100), 30))
 }
 
 // Which side of its line the gazelle ended up on in the beat after this step, from its places.
