@@ -36,8 +36,9 @@
 - A swerve that a later order in the same beat replaces, or that the chase ends before, isn't made,
   and isn't on the track. Nothing replaces a leap.
 - The deciding swerve is the last one before a catch, or the one with the narrowest miss in an
-  escape. A swerve is measured only until the next begins. A chase with no swerve is drawn without
-  a close-up.
+  escape. A swerve lasts two beats, and another order to that side in the second holds it for two
+  more. It's measured as a whole, until the next begins or a leap cuts it short. A chase with no
+  swerve is drawn without a close-up.
 - If a player leaves in a chase, or the server restarts, their cheetah gives up, and the computer
   dodges for their gazelle. The result counts. A cheetah stays on the plain until it stops panting.
   An animal that's away neither rests nor ages.

@@ -60,6 +60,7 @@ pub type Track {
   pub readonly fixes: List<Fix>,
   pub readonly swerves: List<Swerve>,
   pub readonly ending: Ending,
+  orders: List<Swerve>,  // Every order to swerve, including those that only held one.
 }
   claim @fixes.size >= 1
   // No track shows a catch unless it ends with both animals in the same place.
@@ -101,12 +102,26 @@ fn swerves_made(ordered: [Swerve], fixes: [Fix]) -> List<Swerve> {
     }
   }
 
-  made = ordered.filter(swerve => {
-    next = fixes.get(swerve.step + 1) else return false
-    turn_between(fixes[swerve.step].prey.heading, next.prey.heading).sign() == swerve.side.sign
-  })
-
+  made = ordered.filter(swerve => prey_turns(fixes, swerve.step, swerve.side))
   made.filter(swerve => not made.any(earlier => earlier.is_held_by(swerve)))
+}
+
+// Whether the gazelle turned to that side in the step after this fix.
+fn prey_turns(fixes: [Fix], step: Size, side: Side) -> Bool {
+  next = fixes.get(step + 1) else return false
+  turn_between(fixes[step].prey.heading, next.prey.heading).sign() == side.sign
+}
+
+// How many steps a swerve went on for. Later orders may hold it, and a leap cuts it short.
+pub fn Track.duration_of(self, swerve: Swerve) -> Size {
+  var end = swerve.step + 1
+  while prey_turns(@fixes, end, swerve.side)
+      and @orders.any(order => order.step <= end < order.step + swerve_steps)
+      and not @swerves.any(next => next.step == end) {
+    end += 1
+  }
+
+  end - swerve.step
 }
 
 // Call this once both animals have taken the same step.
@@ -142,7 +157,14 @@ pub fn Chase.advance(take self, hunter: Body, prey: Body) -> Progress {
     else return :going(Chase { hunter: hunter_at_start, prey: prey_at_start, fixes, swerves })
 
   made = swerves_made(swerves, fixes)
-  :ended(Track { hunter: hunter_at_start, prey: prey_at_start, fixes, swerves: made, ending })
+  :ended(Track {
+    hunter: hunter_at_start,
+    prey: prey_at_start,
+    fixes,
+    swerves: made,
+    ending,
+    orders: swerves,
+  })
 }
 
 fn ending_after(steps: Int, hunter: Body, prey: Body) -> Ending? {
@@ -157,5 +179,5 @@ pub fn Chase.give_up(self) -> Track {
   claim result.ending is :gave_up and result.fixes == @fixes
 
   swerves = swerves_made(@swerves, @fixes)
-  Track { hunter: @hunter, prey: @prey, fixes: @fixes, swerves, ending: :gave_up }
+  Track { hunter: @hunter, prey: @prey, fixes: @fixes, swerves, ending: :gave_up, orders: @swerves }
 }

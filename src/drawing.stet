@@ -7,7 +7,6 @@ import ./verdict
 const overview_rows = 9
 const close_up_rows = 12
 const steps_before_swerve = 4
-const steps_after_swerve = 15
 
 // Both animals' spots at each fix of a track.
 data Trails { hunter: List<Spot>, prey: List<Spot> }
@@ -80,7 +79,7 @@ fn overview(track: Track, swerve: Swerve?) -> List<Text> {
 
 fn close_up(track: Track, swerve: Swerve) -> List<Text> {
   first = max(swerve.step - steps_before_swerve, 0)
-  last = min(swerve.step + steps_after_swerve, track.fixes.size - 1)
+  last = min(swerve.step + verdict.steps_to_tell(track, swerve), track.fixes.size - 1)
   trails = lay_out(track, track.fixes[swerve.step].prey.heading)
   panel("the swerve that decided it", track, trails, first, last, swerve, close_up_rows)
 }

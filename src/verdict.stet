@@ -3,8 +3,11 @@ import ./chase { Fix, Print, Swerve, swerve_steps, Track, was_made }
 import ./plain { degree, meter, turn_between }
 import ./words { km_per_hour, meters, seconds }
 
-// Whether a swerve has worked is clear within this many steps.
-const steps_to_tell = 15
+// Whether a swerve has worked is clear this many steps after it begins, which is half a second more
+// than it was meant to last.
+pub fn steps_to_tell(track: Track, swerve: Swerve) -> Size {
+  max(track.duration_of(swerve), swerve_steps) + 5
+}
 
 // After a catch it's the last swerve, and after an escape the one with the narrowest miss.
 pub fn deciding_swerve(track: Track) -> Swerve? {
@@ -22,7 +25,7 @@ fn fixes_from(track: Track, swerve: Swerve, max_steps: Size) -> [Fix] {
 }
 
 fn narrowest_gap(track: Track, swerve: Swerve) -> Int {
-  fixes_from(track, swerve, steps_to_tell).map(fix => fix.gap()).min()
+  fixes_from(track, swerve, steps_to_tell(track, swerve)).map(fix => fix.gap()).min()
     else panic("a swerve begins at a fix")
 }
 
@@ -44,7 +47,7 @@ pub fn explanation(track: Track) -> List<Text> {
     return ["The gazelle never needed to swerve."]
   }
 
-  turn = fixes_from(track, swerve, swerve_steps)
+  turn = fixes_from(track, swerve, track.duration_of(swerve))
   [
     "At {seconds(swerve.step)} the gazelle swerved {swerve.side.name}, {meters(turn[0].gap())} ahead.",
     "The gazelle, {describe_turn(turn.map(fix => fix.prey))}.",
@@ -79,6 +82,9 @@ fn judge(track: Track, swerve: Swerve) -> Text {
     return "It came too early, and the cheetah cut the corner."
   }
 
-  if steps_to_catch > steps_to_tell { return "It bought time, but the cheetah closed in again." }
+  if steps_to_catch > steps_to_tell(track, swerve) {
+    return "It bought time, but the cheetah closed in again."
+  }
+
   "It wasn't sharp enough, and the cheetah stayed with it."
 }
