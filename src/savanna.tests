@@ -231,6 +231,27 @@ test "a near miss late in a held swerve is told" {
   expect verdict.explanation(track).last() == "The cheetah missed by 10 cm."
 }
 
+// The cheetah pounces just as the gazelle trots past it, this far off, and the gazelle swerves.
+fn track_of_a_pounce(bearing: plain.Heading, gap: plain.Shift, side: Side) -> Track {
+  var savanna = Savanna(), events = List<Event>()
+  gazelle = savanna.add(:gazelle, 0)
+  savanna.tell(gazelle, :go(spot(50)))
+  _ = savanna.run(4)
+  place = savanna.animal(gazelle).body.place.moved(bearing, gap)
+  cheetah = savanna.admit(none, Body(:cheetah, place, 0, 80 * percent))
+  savanna.tell(cheetah, :chase(gazelle))
+  savanna.tell(gazelle, :swerve(side))
+  savanna.run_beat(edit events)
+  savanna.obey(cheetah, :stop, edit events)
+  some(:chase_ended(track)) = events.last() else panic("the chase goes on")
+  track
+}
+
+test "a cheetah that began within reach didn't miss by less than nothing" {
+  track = track_of_a_pounce(plain.Compass.w.heading(), meter, :left)
+  expect track.ending == :gave_up and miss_told(track) is some(miss) and miss > 0
+}
+
 // The side that these orders have the gazelle swerving to in a beat, if any.
 fn side_in(beats: [Dodges], beat: Int) -> Side? {
   is_carried_on = beat > 0 and beats[beat].is_empty()
