@@ -252,6 +252,14 @@ test "a cheetah that began within reach didn't miss by less than nothing" {
   expect track.ending == :gave_up and miss_told(track) is some(miss) and miss > 0
 }
 
+test "a miss is how far short the cheetah fell at a step, from wherever it began" {
+  bearing = each(plain.Compass.all).heading()
+  track = track_of_a_pounce(bearing, each(0..16) * 20, each(Side.all))
+  if track.ending is :caught { return }
+  miss = miss_told(track) else panic("it was close enough to strike")
+  expect miss > 0 and track.fixes[1..].any(fix => fix.gap() == miss + 149)
+}
+
 // The side that these orders have the gazelle swerving to in a beat, if any.
 fn side_in(beats: [Dodges], beat: Int) -> Side? {
   is_carried_on = beat > 0 and beats[beat].is_empty()
