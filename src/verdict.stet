@@ -24,9 +24,10 @@ fn fixes_from(track: Track, swerve: Swerve, max_steps: Size) -> [Fix] {
   track.fixes[swerve.step..].first_items(min(max_steps, next - swerve.step) + 1)
 }
 
+// A cheetah only strikes at the end of a step, so the gap that the swerve began with isn't a miss.
 fn narrowest_gap(track: Track, swerve: Swerve) -> Int {
-  fixes_from(track, swerve, steps_to_tell(track, swerve)).map(fix => fix.gap()).min()
-    else panic("a swerve begins at a fix")
+  fixes_from(track, swerve, steps_to_tell(track, swerve))[1..].map(fix => fix.gap()).min()
+    else panic("a swerve takes a step")
 }
 
 pub fn headline(track: Track) -> Text {
