@@ -37,6 +37,15 @@ test "an animal trots to a place in any direction, and stops there" {
   expect savanna.animal(tag).body.place.distance_to(place) <= 4 * meter
 }
 
+test "an old gazelle gets to a place just beside its path" {
+  var savanna = Savanna()
+  tag = savanna.add(:gazelle, 0, 50)
+  savanna.tell(tag, :go(spot(100)))
+  _ = savanna.run(4)
+  savanna.tell(tag, :go(savanna.animal(tag).body.place.moved(plain.Compass.s.heading(), 5 * meter)))
+  expect savanna.run(200) == [Event.reached_goal(tag)]
+}
+
 test "a leap is seen by those in sight, and by nobody who comes later" {
   var savanna = Savanna()
   gazelle = savanna.add(:gazelle, 0)
