@@ -17,8 +17,12 @@ pub fn stand() -> Effort { Effort { turn: 0, speed: 0 } }
 // An animal in the air can't push against anything.
 pub fn fly(body: Body) -> Effort { Effort { turn: 0, speed: body.speed } }
 
+// A weak animal's turning circle has a radius of up to 9 m at a trot, so it slows down for a place
+// that's close beside it. Otherwise it could circle that for good.
 pub fn trot_toward(body: Body, place: Point) -> Effort {
-  Effort { turn: turn_to(body, place), speed: body.species.trot }
+  turn = turn_to(body, place)
+  is_close_beside = turn.abs() > 45 * degree and body.place.is_within(10 * meter, place)
+  Effort { turn, speed: if is_close_beside { body.species.trot / 2 } else { body.species.trot } }
 }
 
 // It takes about this far to stop from a trot.
