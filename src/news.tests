@@ -85,6 +85,15 @@ test "a healthy gazelle that follows its cues gets away, and is shown the track"
   expect told.contains("peak {peak - 4}%")
 }
 
+test "a gazelle that's let go by one cheetah as another starts isn't told to rest" {
+  var stage = Stage()
+  stage.add("cy", Body(:cheetah, Point { east: 0, north: 5 * meter }, 900, 90 * percent))
+  _ = stage.play(stage.chase_ann())
+  lines = stage.tell("ann", [("bo", :order(:stop)), ("cy", :order(:chase(stage.tag("ann"))))])
+  expect not lines.any(line => line.contains("Rest here"))
+  expect lines[0].starts_with("Track 1: ") and lines[1].starts_with("RUN! cheetah #32 (cy)")
+}
+
 test "the cues don't save a weak gazelle" {
   var stage = Stage(each(35..=45))
   expect follow_cues(edit stage).last() == after_catch
