@@ -94,6 +94,50 @@ test "a gazelle that's let go by one cheetah as another starts isn't told to res
   expect lines[0].starts_with("Track 1: ") and lines[1].starts_with("RUN! cheetah #32 (cy)")
 }
 
+// Whether a player who reads these lines in order is left thinking that they're in a chase, or none
+// if the lines don't say.
+fn is_left_racing(lines: [Text]) -> Bool? {
+  last = try lines.last_where(line => {
+    ["RUN!", "You burst after", "Track ", "Strength ", after_catch].any(
+      lead => line.starts_with(lead)
+    )
+  })
+
+  last.starts_with("RUN!") or last.starts_with("You burst after")
+}
+
+type Hunter = bo | cy | di
+type Whim = chase | stop
+type Whims = List<(Hunter, Whim)> where it.size <= 6
+type WhimsByBeat = List<Whims> where it.size <= 6
+
+test "however chases begin and end, the last word on a player's is the true one" (
+  beats: WhimsByBeat,
+) {
+  var stage = Stage()
+  stage.add("cy", Body(:cheetah, Point { east: 0, north: 5 * meter }, 900, 90 * percent))
+  stage.add("di", Body(:cheetah, Point { east: 28 * meter, north: 0 }, 900, 90 * percent))
+  stage.wait(1)
+  prey = stage.tag("ann")
+  for whims in beats {
+    requests: List<(Name, Request)> = whims.map(((hunter, whim)) => {
+      name: Name = hunter.name
+      (name, Request.order(if whim is :chase { :chase(prey) } else { :stop }))
+    })
+
+    before = copy stage.state
+    outcome = stage.play(requests)
+    for name in stage.present {
+      lines = for_player(name, before, outcome, stage.state)
+      was_racing = before.view_of(name)?.rival is not none
+      expect (is_left_racing(lines) else was_racing)
+        == (stage.state.view_of(name)?.rival is not none)
+      is_just_caught = before.view_of(name) is not none and stage.state.view_of(name) is none
+      expect lines.count(line => line == after_catch) == if is_just_caught { 1 } else { 0 }
+    }
+  }
+}
+
 test "the cues don't save a weak gazelle" {
   var stage = Stage(each(35..=45))
   expect follow_cues(edit stage).last() == after_catch
