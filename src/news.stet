@@ -47,15 +47,25 @@ fn report(
 
   // In a chase, there's no time to read about anyone else.
   is_busy = now is none or now?.rival is not none
-  lines.append(outcome.events.filter_map(event => event_text(was, event, is_busy)))
   if not is_busy and leaps_seen(was, outcome.events) is some(text) { lines.push(text) }
-  for ended in outcome.tracks {
-    if was.me.tag == ended.track.hunter.tag or was.me.tag == ended.track.prey.tag {
-      lines.push(tracks.get(ended.number) else panic("a new track is kept"))
-      lines.push(if now is some(view) { after_chase(view) } else { after_catch })
-    } else if not is_busy and saw_part_of(was, ended.track) {
-      lines.push("{verdict.headline(ended.track)} (track {ended.number})")
+
+  // One chase may end and another begin in the same beat, so they're told in order.
+  for event in outcome.events {
+    if event is :chase_ended(track) {
+      number = outcome.tracks.first_where(each => each.track == track)?.number
+        else panic("each chase that ends has its track")
+      if was_in(was, track) {
+        lines.push(tracks.get(number) else panic("a new track is kept"))
+      } else if not is_busy and saw_part_of(was, track) {
+        lines.push("{verdict.headline(track)} (track {number})")
+      }
+    } else if event_text(was, event, is_busy) is some(text) {
+      lines.push(text)
     }
+  }
+
+  if outcome.tracks.any(ended => was_in(was, ended.track)) and now?.rival is none {
+    lines.push(if now is some(view) { after_chase(view) } else { after_catch })
   }
 
   if now is some(view) {
@@ -134,6 +144,10 @@ fn leaps_seen(view: View, events: [Event]) -> Text? {
   }
 
   if leaps.is_empty() { none } else { "{leaps.join(", ")}." }
+}
+
+fn was_in(view: View, track: Track) -> Bool {
+  view.me.tag == track.hunter.tag or view.me.tag == track.prey.tag
 }
 
 fn saw_part_of(view: View, track: Track) -> Bool {
