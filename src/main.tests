@@ -8,8 +8,10 @@ with scenarios
 
 const digits = ascii_set("0123456789")
 
-fn with_server(scenario: fn()) {
-  scenarios.run(main, settings: ["--listen", "127.0.0.1:8090"], scenario)
+fn with_server(scenario: fn()) { with_beat("1s", scenario) }
+
+fn with_beat(period: Str, scenario: fn()) {
+  scenarios.run(main, settings: ["--listen", "127.0.0.1:8090", "--beat", period], scenario)
 }
 
 // Sends text on the named connection, and returns what arrives until `wanted` has.
@@ -100,6 +102,12 @@ test "a newcomer is shown a herd, and soon sees it show off to a cheetah" {
     expect welcome.contains("You are gazelle #30 (ann), grazing.")
       and welcome.count("  gazelle #") >= 8
     expect hears("ann", " leaps ", 60s)
+  })
+}
+
+test "an order that's typed ahead is carried out when beats are slow" {
+  with_beat("8s", () => {
+    expect answers("ann", "join ann gazelle\ngo kopje", "You trot off", 30s)
   })
 }
 
