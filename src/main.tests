@@ -111,6 +111,17 @@ test "an order that's typed ahead is carried out when beats are slow" {
   })
 }
 
+test "at any beat, a first order is carried out, for a new player or one who comes back" {
+  with_beat(each("10ms", "2s", "3s", "10s"), () => {
+    welcome = send("ann", "join ann gazelle\nleap 10", "You leap", 30s)
+    expect welcome.contains("You leap 10 cm.")
+    expect answers("ann", "quit", "Goodbye.")
+    wait(each(0s, 11s))
+    resume = line_to_resume(welcome) else panic("ann wasn't let in")
+    expect answers("later", "{resume}\nleap 20", "You leap 20 cm.", 30s)
+  })
+}
+
 test "coming back takes the animal over from an older connection" {
   with_server(() => {
     resume = join("ann", "gazelle")
