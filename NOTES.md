@@ -22,7 +22,7 @@
 - The plain is 500 m square and wraps around. It has three herds of eight, which slowly replace
   their dead, and five computer-run cheetahs. It keeps going while nobody is connected.
 - An order takes effect at the next beat. A player may give four in a beat, and more are dropped.
-  Questions are answered at once.
+  Questions are answered at once, but lines typed on signing in wait for the animal to come out.
 - A gazelle has one pursuer at a time. If two players pick it in the same beat, chance decides, and
   players go before the computer. A cheetah can only catch the gazelle that it's chasing.
 - A cheetah needs 30% strength to start a chase. It stops at 10%, or when its prey is out of sight,

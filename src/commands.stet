@@ -17,6 +17,8 @@ const compass_trip = 50 * meter
 const short_of_pasture = 50 * meter
 const short_of_gazelle = 30 * meter
 
+const not_yet_out = "You aren't on the plain yet. Try that again once you are."
+
 pub type Command = say(Text) | request(Request) | who | quit
 
 // What's wrong with an order, in words for the player.
@@ -44,9 +46,8 @@ fn answer(
     ["track", number] => :say(track(tracks, number.parse_digits(10)))
     ["again"] if player.whereabouts is :caught => :request(:again)
     else => {
-      view = sight else return :say(
-        if player.whereabouts is :caught { news.after_catch } else { "You're on your way." }
-      )
+      view = sight
+        else return :say(if player.whereabouts is :caught { news.after_catch } else { not_yet_out })
 
       match words {
         [] | ["look"] => :say(describe.look(view))

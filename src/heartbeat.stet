@@ -8,6 +8,8 @@ import ./lobby
 import ./news
 import ./state { database }
 
+pub const longest_period = 10s
+
 pub fn run(period: Duration) {
   var is_stalled = false, pause = period
   while tasks.sleep(pause) is :woke {

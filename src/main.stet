@@ -21,7 +21,7 @@ claim never uses Savanna.admit except [beat.run]
 claim never uses Savanna.release except [beat.run]
 claim never uses State.set_whereabouts except [beat.run]
 
-type Period = Duration where 10ms <= it <= 10s
+type Period = Duration where 10ms <= it <= heartbeat.longest_period
 
 data Options is cli.Cli {
   listen: net.Address,  // where players connect

@@ -1,9 +1,11 @@
 // Handles one connection.
 import net
 import server/listener
+import server/rules
 import ./commands
 import ./describe
 import ./gate
+import ./heartbeat
 import ./lobby { Ticket }
 import ./news
 import ./state { database }
@@ -57,11 +59,14 @@ fn scoreboard() -> Text {
 }
 
 fn greet(edit connection: listener.Connection, ticket: Ticket) {
+  // A beat that began before they sat down may be sending their animal home. An empty change waits
+  // for it. If that fails, it's the heartbeat's job to say so.
+  database.change(rules.no_caller(), (_, _) => {}) catch _ {}
   if situation(ticket) is some(text) { return connection.send("{text}\n") }
 
   // The next beat brings the animal out and describes it. Lines typed ahead wait for that.
   connection.flush()
-  _ = ticket.notify().wait_until(2s, () => ticket.has_mail())
+  _ = ticket.notify().wait_until(heartbeat.longest_period * 2, () => ticket.has_mail())
 }
 
 fn situation(ticket: Ticket) -> Text? {
