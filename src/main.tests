@@ -146,6 +146,15 @@ test "time stands still while the savanna can't be saved" {
   })
 }
 
+test "a player who comes back while time stands still is told so" {
+  with_server(() => {
+    resume = join("ann", "gazelle")
+    set_disk_fault(:full)
+    expect hears("ann", "time stands still", 5s)
+    expect answers("later", resume, "time stands still")
+  })
+}
+
 test "one player watches another leap, gives chase, and both are shown the track" {
   with_server(() => {
     _ = tasks.all(() => join("ann", "gazelle"), () => join("bo", "cheetah"))
