@@ -32,6 +32,11 @@ fn answers(connection: Str, line: Str, wanted: Str, patience: Duration = 5s) -> 
   send(connection, line, wanted, patience).contains(wanted)
 }
 
+// Sends a line, and returns all that arrives in the next five seconds.
+fn all_heard(connection: Str, line: Str) -> Text {
+  write_bytes_until(connection, "{line}\n", 5s, _ => false).bytes().utf8_lossy()
+}
+
 fn number_after(text: Str, lead: Str) -> Int {
   rest = text.cut_text(lead).1 else panic("that wasn't said")
   rest[..rest.bytes.skip(0, digits)].to_int() else panic("no number follows")
@@ -152,6 +157,21 @@ test "a player who comes back while time stands still is told so" {
     set_disk_fault(:full)
     expect hears("ann", "time stands still", 5s)
     expect answers("later", resume, "time stands still")
+  })
+}
+
+test "whenever a player comes back, they're told once of a stall that's on, and of its end" {
+  with_server(() => {
+    resume = join("ann", "gazelle")
+    close("ann")
+    wait(each(0s, 3s))  // Her animal is still out, or has gone home.
+    set_disk_fault(:full)
+    wait(each(0s, 1s, 3s))
+    expect all_heard("later", resume).count("time stands still") == 1
+
+    set_disk_fault(:ok)
+    expect hears("later", "Time moves again.", 30s)
+    expect not all_heard("last", resume).contains("stands still")
   })
 }
 
