@@ -67,4 +67,5 @@ fn announce(is_stalled: Bool) {
   }
 
   for name in lobby.present() { lobby.tell(name, [line]) }
+  lobby.post_notice(if is_stalled { [line] } else { [] })
 }

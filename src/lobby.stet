@@ -16,7 +16,11 @@ data Seat {
   is_behind: Bool = false,
 }
 
-pub type Seats { seats: Table<Text, Seat> = Table(), connections: Int = 0 }
+pub type Seats {
+  seats: Table<Text, Seat> = Table(),
+  connections: Int = 0,
+  notice: Text = "",  // Each connection is sent this as it sits down.
+}
 
 fn Seats.visit_tables(edit self, edit visitor: Visitor) { @seats.visit(edit visitor) }
 
@@ -36,7 +40,7 @@ pub unique type Ticket { pub readonly name: Name, connection: Int } cleanup leav
 pub fn sit(name: Name) -> Ticket {
   connection = shared_state.change(Lobby, (lobby, tx) => {
     lobby.connections += 1
-    lobby.seats.put(name, Seat { connection: lobby.connections })
+    lobby.seats.put(name, Seat { connection: lobby.connections, outbox: lobby.notice })
     tx.wake_all(output_added.derive_from_text(name))
     lobby.connections
   })
@@ -99,6 +103,11 @@ pub fn take_input(names: [Name]) -> Input {
 
     input
   })
+}
+
+// Sets the lines that those who arrive from now on are told first.
+pub fn post_notice(lines: [Text]) {
+  shared_state.change(Lobby, (lobby, _) => lobby.notice = lines.map(line => line + "\n").join(""))
 }
 
 pub fn tell(name: Str, lines: [Text]) {
