@@ -106,8 +106,8 @@ pub data Effort { turn: Turn, speed: Speed }
 pub fn Body.top_speed(self) -> Speed { @species.top_speed.at(@strength) }
 
 // The turn needed no more grip than the body had, at its speed before the step or after it, and the
-// body moved only along its new heading, no faster than its strength allowed. It gained no more
-// strength than a step's rest gives, and none if it ran.
+// body moved only along its new heading, no faster than its strength allowed. It didn't stop dead,
+// to turn on the spot. It gained no more strength than a step's rest gives, and none if it ran.
 pub spec fn is_fair_step(before: Body, after: Body) -> Bool {
   turn = turn_between(before.heading, after.heading).abs()
   turn * max(before.speed, after.speed) <= 57 * before.species.grip.at(before.strength)
@@ -115,6 +115,8 @@ pub spec fn is_fair_step(before: Body, after: Body) -> Bool {
     and after.speed <= before.species.top_speed.at(before.strength)
     and after.place == before.place.moved(after.heading, after.speed / 10)
     and after.speed <= before.speed + before.species.pickup
+    and after.speed
+      >= min(before.speed - before.species.braking, before.species.top_speed.at(before.strength))
     and after.strength
       <= before.strength
         + if after.speed > before.species.trot { 0 } else { before.species.recovery }
