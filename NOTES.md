@@ -5,8 +5,17 @@
 - It doesn't say how a player proves who they are. A plain client has no encryption, so players get
   a random key and never send a password. A lost key can't be replaced.
 - It says that neither side can see the other's strength. Here strength still shows in how an animal
-  leaps, runs and turns, and a track says when a cheetah was spent, which means 10% or less. Where
-  a new player starts also depends a little on how rested the computer's hunters are.
+  leaps, runs and turns. In a chase the gauge gives the rival's speed in km/h, and flat out that
+  gives its strength to within 2%. A track, which anyone can call up, has speeds too, and says when
+  a cheetah was spent, which means 10% or less. Where a new player starts also depends a little on
+  how rested the computer's hunters are. Should speeds be told in words, and "spent" as "gave up"?
+- Should a chase between players wait for them after a restart? Now the cheetah gives up unless its
+  player is back by the first beat, so it's charged a miss and the gazelle is saved.
+- Should a player's last track be kept for good? Now it fades after a thousand others, which takes
+  about eight hours, so someone who's cut off in a chase and returns the next day never sees it.
+  Keeping them would take about 2 KB a name.
+- Should each gazelle age by its own time on the plain? Now all age on the same beat in every 60, so
+  a player who steps out for that beat never ages. Counting it would add a field to the saved body.
 
 ## What must always hold
 1. Nobody leaps higher than their condition and speed allow, and every leap is paid for.
@@ -14,8 +23,8 @@
 3. I'm only caught if the cheetah and I are in the same place at the same moment.
 4. Nobody else can see my strength. A computer-run hunter picks only from what it has seen.
 5. No chase lasts long, and each one ends with a drawn track. A swerve that it names is real.
-6. My condition carries over. Leaving, coming back or a restart neither rests me nor saves me from
-   a chase.
+6. My condition carries over. Leaving, coming back or a restart doesn't rest me, and my leaving
+   doesn't save me from a chase.
 7. Only I can play my animal.
 
 ## Other rules that a player would notice
@@ -23,27 +32,31 @@
   their dead, and five computer-run cheetahs. It keeps going while nobody is connected.
 - An order takes effect at the next beat. A player may give four in a beat, and more are dropped.
   Questions are answered at once, but lines typed on signing in wait for the animal to come out.
+  Orders that are still waiting when their connection ends are dropped.
 - A gazelle has one pursuer at a time. If two players pick it in the same beat, chance decides, and
   players go before the computer. A cheetah can only catch the gazelle that it's chasing.
 - A cheetah needs 30% strength to start a chase. It stops at 10%, or when its prey is out of sight,
-  and then pants for 12 beats.
+  and then pants for 12 beats, even if it's "fully rested" sooner.
 - A leap takes a beat, in which the gazelle can't turn or speed up. It's remembered for 90 beats, or
   until the gazelle or the watcher leaves the plain.
 - The computer's hunters take a gazelle that they haven't seen leap to be worth 80 cm, and prefer
   nearer ones. They give up on one that leaps 150 cm on the run.
-- A meal adds 15% to a cheetah's peak, and a miss takes 4%, but not below 70%. An escape takes up to
-  4% from a gazelle's, by the length of the chase, and age takes 1% every 60 beats, down to 35%.
+- A meal adds 15% to a cheetah's peak, and a miss takes 4%, unless that would leave less than 70%.
+  An escape takes up to 4% from a gazelle's, by the length of the chase, and age takes 1% every 60
+  beats, down to 35%.
 - A swerve that a later order in the same beat replaces, or that the chase ends before, isn't made,
   and isn't on the track. Nothing replaces a leap.
 - The deciding swerve is the last one before a catch, or the one with the narrowest miss in an
   escape. A swerve lasts two beats, and another order to that side in the second holds it for two
-  more. It's measured as a whole, until the next begins or a leap cuts it short. A chase with no
-  swerve is drawn without a close-up.
+  more. It's measured as a whole, until the next begins or a leap cuts it short. A close pass at any
+  other time isn't told. A chase with no swerve is drawn without a close-up.
+- Until a player has had a chase, `track` draws the latest one on the plain.
 - If a player leaves in a chase, or the server restarts, their cheetah gives up, and the computer
   dodges for their gazelle. The result counts. A cheetah stays on the plain until it stops panting.
   An animal that's away neither rests nor ages.
 - A name keeps its species for good. Coming back ends any older connection with that name.
-- If a beat can't be saved, time stands still, and orders are lost until it moves again.
+- If a beat can't be saved, time stands still, and orders are lost until it moves again. Every
+  player is told, including one who arrives meanwhile.
 - Before sign-in, a wrong key or a line that isn't a command ends the connection.
 - The server takes 200 connections and 100,000 names, and 300 tries at a new name an hour from one
   address. Names are never freed. A line may have 256 bytes. A connection ends if it's silent for
