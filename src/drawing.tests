@@ -45,6 +45,12 @@ test "a catch with no swerve is one straight line, even across the plain's edge"
     """
 }
 
+test "a swerve is still shown when the catch comes in the same spot" {
+  track = Duel { gazelle_percent: 35, swerve_gap: 151, head_start: 154 }.run()
+  rows = draw(track).lines().filter(line => line.starts_with("|"))
+  expect rows.any(row => row.has('S')) and rows.any(row => row.has('X'))
+}
+
 type Percent = Int where 35 <= it <= 100
 type Gap = Int where 0 <= it <= 30 * meter
 
