@@ -68,6 +68,25 @@ test "any chase is drawn within its frame, with its swerve" (
   expect rows.any(row => row.has('S')) == not track.swerves.is_empty()
 }
 
+test "no mark hides another, however close the chase" {
+  duel = Duel {
+    gazelle_percent: each(35, 100),
+    swerve_gap: each(151, 200, 400, 800),
+    head_start: each(154, 210, 500, 3000),
+  }
+
+  track = duel.run()
+  swerve = verdict.deciding_swerve(track)
+  whole = overview(track, swerve)[1..].join("")
+  expect whole.count("C") == 1 and whole.count("G") == 1
+  expect if track.ending is :caught { whole.has('X') } else { whole.has('c') and whole.has('g') }
+  if swerve is some(deciding) {
+    for picture in [whole, close_up(track, deciding)[1..].join("")] {
+      expect picture.count("S") == 1 and picture.count("!") == 1
+    }
+  }
+}
+
 test "a chase that's given up before its first step can be drawn" {
   run = Duel { gazelle_percent: 80 }.run()
   var pursuit = chase.Chase(run.hunter, run.prey)
