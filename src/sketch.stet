@@ -51,15 +51,26 @@ fn Sheet.draw_path(edit self, path: Path) {
   }
 }
 
-// Returns the lines of a framed picture. A later mark covers an earlier one.
+// A later mark gets its own cell, and an earlier one that wants it takes the nearest that's free.
+fn Sheet.draw_marks(edit self, marks: [Mark]) {
+  var taken = List<(Int, Int)>()
+  for mark in reverse marks {
+    (row, wanted) = @cell(mark.spot)
+    exact = (mark.spot.right - @corner.right) / @cell_width
+    free = List.filled_by(columns, i => i).filter(each => not taken.has((row, each)))
+    column = free.min_by(each => ((each - wanted).abs(), (F64(each) - exact).abs()))
+      else panic("a row has more cells than there are marks")
+    @rows[row][column] = mark.letter
+    taken.push((row, column))
+  }
+}
+
+// Returns the lines of a framed picture.
 pub fn draw(caption: Str, paths: [Path], marks: [Mark], max_rows: Int) -> List<Text> {
   spots = paths.flat_map(path => path.spots) + marks.map(mark => mark.spot)
   var sheet = Sheet.fitted_to(spots, max_rows)
   for path in paths { sheet.draw_path(path) }
-  for mark in marks {
-    (row, column) = sheet.cell(mark.spot)
-    sheet.rows[row][column] = mark.letter
-  }
+  sheet.draw_marks(marks)
 
   across = nearest(sheet.cell_width * F64(columns))
   var lines: List<Text> = ["+-- {caption}, {across} m across ".pad_end(columns + 3, '-') + "+"]
