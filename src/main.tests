@@ -1,7 +1,8 @@
 // These tests run the real main on a simulated network, disk and clock.
 import tasks
 import server/scenarios {
-  close, move_clock, power_loss, set_disk_fault, start, wait, write_bytes, write_bytes_until,
+  close, kill, move_clock, power_loss, send_sigterm, set_disk_fault, start, wait, write_bytes,
+  write_bytes_until,
 }
 
 with scenarios
@@ -266,5 +267,75 @@ test "a chase that a power failure interrupts is still finished, scored and draw
     wait(2s)
     expect answers("later", "{resume}\ntrack", "(ann) escaped: cheetah")
     expect answers("later", "me", "1 escape,")
+  })
+}
+
+// ## A restart in a chase
+
+type Stop = signal | kill | power_loss
+
+fn restart(how: Stop) {
+  match how {
+    :signal => send_sigterm()
+    :kill => kill()
+    :power_loss => power_loss()
+  }
+
+  start([])
+}
+
+// The cheetah bo creeps up to 30 m from the gazelle ann, and chases her for two beats. Returns
+// their lines to come back with, hers first.
+fn two_beats_into_a_chase() -> (Text, Text) {
+  resumes = tasks.all(() => join("ann", "gazelle"), () => join("bo", "cheetah"))
+  tag = number_after(send("ann", "look", "Pastures"), "You are gazelle #")
+  expect answers("bo", "go {tag}", "You get there", 30s)
+  expect answers("bo", "chase {tag}", "You burst after")
+  expect hears("bo", "km/h", 2s)
+  resumes
+}
+
+// Signs in on a new connection, and returns the first line of the player's last track.
+fn last_headline(connection: Str, resume: Str) -> Text {
+  reply = send(connection, "{resume}\ntrack", "the whole chase")
+  reply.lines().first_where(line => line.starts_with("Track ")) else panic("there's no track")
+}
+
+test "a chase goes on through a restart to its own end, and counts once" {
+  with_server(() => {
+    (ann, bo) = two_beats_into_a_chase()
+    restart(each(Stop.all))
+    wait(60s)
+    headline = last_headline("bo-later", bo)
+    expect headline.contains("(ann)") and not headline.contains("gave up")
+    expect last_headline("ann-later", ann) == headline
+
+    scores = send("bo-later", "who", "bo, cheetah")
+    if headline.contains("(bo) caught") {
+      expect scores.contains("0 escapes, caught 1 time\n") and scores.contains("1 catch, 0 misses")
+    } else {
+      expect scores.contains("1 escape, caught 0 times") and scores.contains("0 catches, 1 miss\n")
+    }
+  })
+}
+
+test "a cheetah's player who is back in time takes the chase over, and can give it up" {
+  with_server(() => {
+    (_, bo) = two_beats_into_a_chase()
+    restart(each(Stop.all))
+    wait(2s)
+    expect answers("bo-back", bo, "%  you ")
+    _ = send("bo-back", each("stop", "quit"), "\n")
+    wait(2s)
+    expect last_headline("bo-later", bo).contains("(bo) gave up")
+  })
+}
+
+test "with no restart, a cheetah whose connection drops gives up at the next beat" {
+  with_server(() => {
+    (_, bo) = two_beats_into_a_chase()
+    close("bo")
+    expect hears("ann", "(bo) gave up after 1.0 s.", 1s)
+    expect answers("bo-later", "{bo}\nme", "0 catches, 1 miss\n")
   })
 }
