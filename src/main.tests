@@ -284,12 +284,12 @@ fn restart(how: Stop) {
   start([])
 }
 
-// The cheetah bo creeps up to 30 m from the gazelle ann, and chases her for two beats. Returns
-// their lines to come back with, hers first.
-fn two_beats_into_a_chase() -> (Text, Text) {
+// The cheetah bo chases the gazelle ann for two beats. He creeps up to 30 m first, unless the chase
+// has to be a long one. Returns their lines to come back with, hers first.
+fn two_beats_into_a_chase(is_long: Bool = false) -> (Text, Text) {
   resumes = tasks.all(() => join("ann", "gazelle"), () => join("bo", "cheetah"))
   tag = number_after(send("ann", "look", "Pastures"), "You are gazelle #")
-  expect answers("bo", "go {tag}", "You get there", 30s)
+  expect is_long or answers("bo", "go {tag}", "You get there", 30s)
   expect answers("bo", "chase {tag}", "You burst after")
   expect hears("bo", "km/h", 2s)
   resumes
@@ -337,5 +337,45 @@ test "with no restart, a cheetah whose connection drops gives up at the next bea
     close("bo")
     expect hears("ann", "(bo) gave up after 1.0 s.", 1s)
     expect answers("bo-later", "{bo}\nme", "0 catches, 1 miss\n")
+  })
+}
+
+// `look_in` signs in and quits in one breath, so no beat may ever find the player there.
+type Turn = restart(Stop) | come_back | look_in | quit | hang_up | ann_hangs_up | pause
+type Turns = List<Turn> where it.size <= 5
+
+test "however players and the server come and go, a cheetah gives up only if its player left" (
+  turns: Turns,
+) {
+  with_server(() => {
+    (_, bo) = two_beats_into_a_chase(is_long: true)
+    var connection: Text? = "bo", has_left = false
+    for i, turn in turns {
+      match turn {
+        :restart(how) => {
+          restart(how)
+          connection = none
+        }
+        :come_back => {
+          expect answers("bo-{i}", bo, "Type help")
+          connection = "bo-{i}"
+        }
+        :look_in => {
+          expect answers("bo-{i}", "{bo}\nquit", "Goodbye.")
+          has_left = true
+        }
+        :quit | :hang_up => if connection is some(open) {
+          if turn is :quit { expect answers(open, "quit", "Goodbye.") } else { close(open) }
+          has_left = true
+        }
+        :ann_hangs_up => close("ann")
+        :pause => wait(1s)
+      }
+
+      if has_left { break }
+    }
+
+    wait(45s)
+    expect last_headline("bo-later", bo).contains("gave up") == has_left
   })
 }
