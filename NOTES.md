@@ -9,8 +9,6 @@
   gives its strength to within 2%. A track, which anyone can call up, has speeds too, and says when
   a cheetah was spent, which means 10% or less. Where a new player starts also depends a little on
   how rested the computer's hunters are. Should speeds be told in words, and "spent" as "gave up"?
-- Should a chase between players wait for them after a restart? Now the cheetah gives up unless its
-  player is back by the first beat, so it's charged a miss and the gazelle is saved.
 - Should a player's last track be kept for good? Now it fades after a thousand others, which takes
   about eight hours, so someone who's cut off in a chase and returns the next day never sees it.
   Keeping them would take about 2 KB a name.
@@ -23,8 +21,8 @@
 3. I'm only caught if the cheetah and I are in the same place at the same moment.
 4. Nobody else can see my strength. A computer-run hunter picks only from what it has seen.
 5. No chase lasts long, and each one ends with a drawn track. A swerve that it names is real.
-6. My condition carries over. Leaving, coming back or a restart doesn't rest me, and my leaving
-   doesn't save me from a chase.
+6. My condition carries over. Leaving, coming back or a restart doesn't rest me, or save me from a
+   chase.
 7. Only I can play my animal.
 
 ## Other rules that a player would notice
@@ -51,9 +49,12 @@
   more. It's measured as a whole, until the next begins or a leap cuts it short. A close pass at any
   other time isn't told. A chase with no swerve is drawn without a close-up.
 - Until a player has had a chase, `track` draws the latest one on the plain.
-- If a player leaves in a chase, or the server restarts, their cheetah gives up, and the computer
-  dodges for their gazelle. The result counts. A cheetah stays on the plain until it stops panting.
-  An animal that's away neither rests nor ages.
+- If a player quits or is cut off in a chase, their cheetah gives up at the next beat, and the
+  computer dodges for their gazelle. The result counts. A cheetah stays on the plain until it stops
+  panting. An animal that's away neither rests nor ages.
+- A chase that's under way when the server stops, in good order or not, goes on when it starts, and
+  doesn't wait. Until its player is back, a cheetah chases by reflex at the pace that it had. That
+  includes one whose player left just before the stop, with no beat saved in between.
 - A name keeps its species for good. Coming back ends any older connection with that name.
 - If a beat can't be saved, time stands still, and orders are lost until it moves again. Every
   player is told, including one who arrives meanwhile.

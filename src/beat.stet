@@ -18,8 +18,11 @@ pub const tracks_kept = 1000
 
 pub type Request = order(Order) | again
 
-// Who is connected, and what they've asked for since the last beat.
-pub data Input { present: List<Name>, requests: List<(Name, Request)> = [] }
+pub data Input {
+  present: List<Name>,                   // Who is connected.
+  requests: List<(Name, Request)> = [],  // What they've asked for since the last beat.
+  awaited: List<Name> = [],              // Who is only away because the server stopped.
+}
 
 pub data Answer { name: Name, order: Order, refusal: Refusal? }
 pub data NumberedTrack { number: Int, track: Track }
@@ -30,6 +33,14 @@ pub fn run(edit state: State, input: Input, edit rng: Rng) -> Outcome {
   // A player who is here has their animal to themselves: it gets only the orders that they gave.
   claim before Savanna.obey(savanna, tag, order, _) {
     if savanna.animal(tag).player is some(name) and input.present.has(name) {
+      input.requests.has((name, Request.order(order)))
+    }
+  }
+
+  // So does a cheetah's player who is awaited, which means that a restart calls no chase off.
+  claim before Savanna.obey(savanna, tag, order, _) {
+    animal = savanna.animal(tag)
+    if animal.body.species is :cheetah and animal.player is some(name) and input.awaited.has(name) {
       input.requests.has((name, Request.order(order)))
     }
   }
@@ -93,7 +104,7 @@ fn play(edit state: State, input: Input, edit rng: Rng, edit events: List<Event>
   claim all_went_on(old state.savanna.chases, state.savanna.chases, events, 5)
 
   answers = carry_out(edit state, input.requests, edit events)
-  act_for_the_absent(edit state.savanna, input.present, edit rng, edit events)
+  act_for_the_absent(edit state.savanna, input, edit rng, edit events)
   state.wildlife.act(edit state.savanna, edit rng, edit events)
   prove fairness.all_obeyed(old state.savanna.animals, state.savanna.animals, leaps_in(events))
   state.savanna.run_beat(edit events)
@@ -140,23 +151,28 @@ fn carry_out(
 }
 
 fn absentees(savanna: Savanna, present: [Name]) -> List<Name> {
-  savanna.animals.filter_map(animal => animal.player).filter(name => not present.has(name))
+  savanna.players().filter(name => not present.has(name))
 }
 
-// If its player leaves in a chase, a cheetah gives up, and a gazelle runs on instinct.
+// If its player is away in a chase, a gazelle runs on instinct. A cheetah gives up, unless it was
+// the server that stopped, and then it goes on by reflex.
 fn act_for_the_absent(
   edit savanna: Savanna,
-  present: [Name],
+  input: Input,
   edit rng: Rng,
   edit events: List<Event>,
 ) {
   claim is_fair_order(old savanna, old events, savanna, events)
 
-  for name in absentees(savanna, present) {
+  for name in absentees(savanna, input.present) {
     tag = savanna.tag_of(name) else panic("no order takes an animal off the plain")
     view = savanna.view(tag)
     rival = view.rival else continue
-    order = if view.me.species is :cheetah { :stop } else { grazer.dodge(view, rival, edit rng) }
+    order: Order? = match view.me.species {
+      :gazelle => grazer.dodge(view, rival, edit rng)
+      :cheetah => if input.awaited.has(name) { none } else { :stop }
+    }
+
     wildlife.attempt(edit savanna, tag, order, edit events)
   }
 }

@@ -2,6 +2,7 @@ import ./body { Body, percent }
 import ./improvise { cast, Played }
 import ./plain { Point }
 import ./player { Player }
+import ./reflexes { Pace }
 import ./stage { Stage }
 
 test "a catch is scored and drawn, and the gazelle stays out until it asks for a new life" {
@@ -51,6 +52,19 @@ test "a cheetah that leaves gives up, and it counts" {
   stage.wait(15)
   expect stage.state.player("ann").wins == 1 and stage.state.player("bo").losses == 1
   expect stage.state.player("bo").whereabouts is :in_den(body) and body.peak == 86 * percent
+}
+
+test "after a restart, a cheetah runs the very chase that it would have, at the pace that it had" {
+  var stage = Stage(each(35, 80, 100))
+  _ = stage.play(stage.chase_ann() + [("bo", :order(:pace(each(Pace.all))))])
+  stage.wait(1)
+  var unbroken = copy stage
+  unbroken.present = ["bo"]
+  unbroken.wait(40)
+  stage.restart()
+  stage.wait(40)
+  expect stage.state.tracks.get(1) is some(track) and track.contains("(bo)")
+  expect stage.state.tracks.get(1) == unbroken.state.tracks.get(1)
 }
 
 test "when two cheetahs pick one gazelle in the same beat, the first gets it" {

@@ -1,6 +1,7 @@
 // Who is connected, what they've asked for, and what they've yet to be sent. None of this is saved.
 import shared_state { SharedState, Table, Visitor }
 import tasks
+import server/listener
 import ./beat { Input, Request }
 import ./player { Name }
 
@@ -19,14 +20,18 @@ data Seat {
 pub type Seats {
   seats: Table<Text, Seat> = Table(),
   connections: Int = 0,
-  notice: Text = "",  // Each connection is sent this as it sits down.
+  notice: Text = "",         // Each connection is sent this as it sits down.
+  awaited: List<Name> = [],  // Those who were cut off by the server's stopping, and aren't back.
 }
 
 fn Seats.visit_tables(edit self, edit visitor: Visitor) { @seats.visit(edit visitor) }
 
 pub shared port Lobby = SharedState<Seats>
 
-pub fn new() -> SharedState<Seats> { shared_state.new(Seats {}, Seats.visit_tables) }
+// `awaited` is the players whose animals were on the plain when the server last stopped.
+pub fn new(awaited: [Name]) -> SharedState<Seats> {
+  shared_state.new(Seats { awaited: copy awaited }, Seats.visit_tables)
+}
 
 fn Seats.is_held(self, name: Str, connection: Int) -> Bool {
   @seats.get(name)?.connection == connection
@@ -40,6 +45,7 @@ pub unique type Ticket { pub readonly name: Name, connection: Int } cleanup leav
 pub fn sit(name: Name) -> Ticket {
   connection = shared_state.change(Lobby, (lobby, tx) => {
     lobby.connections += 1
+    lobby.awaited.retain(other => other != name)
     lobby.seats.put(name, Seat { connection: lobby.connections, outbox: lobby.notice })
     tx.wake_all(output_added.derive_from_text(name))
     lobby.connections
@@ -48,9 +54,13 @@ pub fn sit(name: Name) -> Ticket {
   Ticket { name, connection }
 }
 
-fn leave(name: Str, connection: Int) {
+fn leave(name: Name, connection: Int) {
+  // A shutdown ends the connections first, and beats go on until the last has closed.
+  is_stopping = listener.is_stopping()
   shared_state.change(Lobby, (lobby, _) => {
-    if lobby.is_held(name, connection) { lobby.seats.remove(name) }
+    if not lobby.is_held(name, connection) { return }
+    lobby.seats.remove(name)
+    if is_stopping { lobby.awaited.push(name) }
   })
 }
 
@@ -95,7 +105,7 @@ pub fn present() -> List<Name> {
 // Takes the waiting requests. Players go in the order of `names`.
 pub fn take_input(names: [Name]) -> Input {
   shared_state.change(Lobby, (lobby, _) => {
-    var input = Input { present: copy names }
+    var input = Input { present: copy names, awaited: lobby.awaited }
     for name in names {
       edit seat = lobby.seats.get_to_edit(name) else continue
       for request in replace(edit seat.requests, []) { input.requests.push((name, request)) }

@@ -1,4 +1,4 @@
-with Lobby = new()
+with Lobby = new([])
 
 test "a player who falls too far behind is dropped, and not sent news with gaps in it" {
   ticket = sit("ann")

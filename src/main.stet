@@ -47,7 +47,9 @@ fn main() {
   system.private_file_modes()
   options = cli.read<Options>("honest-leap")
   folder: Path = options.data?.path() else "data"
-  with saved_state.Store = database.open_in(folder), Lobby = lobby.new() {
-    database.upkeep().run(() => serve(options))
+  with saved_state.Store = database.open_in(folder) {
+    with Lobby = lobby.new(awaited: database.state().savanna.players()) {
+      database.upkeep().run(() => serve(options))
+    }
   }
 }

@@ -264,7 +264,7 @@ test "a chase that a power failure interrupts is still finished, scored and draw
     expect answers("bo", "chase {tag}", "You burst after")
     power_loss()
     start([])
-    wait(2s)
+    wait(45s)
     expect answers("later", "{resume}\ntrack", "(ann) escaped: cheetah")
     expect answers("later", "me", "1 escape,")
   })
@@ -310,12 +310,13 @@ test "a chase goes on through a restart to its own end, and counts once" {
     expect headline.contains("(ann)") and not headline.contains("gave up")
     expect last_headline("ann-later", ann) == headline
 
-    scores = send("bo-later", "who", "bo, cheetah")
-    if headline.contains("(bo) caught") {
-      expect scores.contains("0 escapes, caught 1 time\n") and scores.contains("1 catch, 0 misses")
+    scores = if headline.contains("(bo) caught") {
+      "bo, cheetah: 1 catch, 0 misses\nann, gazelle: 0 escapes, caught 1 time\n"
     } else {
-      expect scores.contains("1 escape, caught 0 times") and scores.contains("0 catches, 1 miss\n")
+      "ann, gazelle: 1 escape, caught 0 times\nbo, cheetah: 0 catches, 1 miss\n"
     }
+
+    expect answers("bo-later", "who", scores)
   })
 }
 

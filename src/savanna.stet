@@ -65,6 +65,8 @@ fn Savanna.index_of(self, tag: Tag) -> Size {
 
 pub fn Savanna.animal(self, tag: Tag) -> read Animal { @animals[@index_of(tag)] }
 
+pub fn Savanna.players(self) -> List<Name> { @animals.filter_map(animal => animal.player) }
+
 // Returns none unless the player's animal is on the plain.
 pub fn Savanna.tag_of(self, name: Name) -> Tag? {
   claim if result is some(tag) { @animal(tag).player == name }

@@ -7,7 +7,12 @@ import ./player { Name, Player }
 import ./sight { Tag, View }
 import ./state { State }
 
-pub data Stage { state: State = State {}, present: List<Name> = [], rng: random.Rng }
+pub data Stage {
+  state: State = State {},
+  present: List<Name> = [],
+  awaited: List<Name> = [],
+  rng: random.Rng,
+}
 
 // The cheetah bo stands 30 m west of the gazelle ann, and both face east.
 pub fn Stage.new(gazelle_percent: Int = 80, seed: Int = 1) -> Stage {
@@ -27,11 +32,16 @@ pub fn Stage.add(edit self, name: Name, body: Body) {
 }
 
 pub fn Stage.play(edit self, requests: List<(Name, Request)> = []) -> Outcome {
-  beat.run(edit @state, Input { present: @present, requests }, edit @rng)
+  beat.run(edit @state, Input { present: @present, requests, awaited: @awaited }, edit @rng)
 }
 
 pub fn Stage.wait(edit self, beats: Int) {
   for _ in 0..beats { _ = @play() }
+}
+
+pub fn Stage.restart(edit self) {
+  @present = []
+  @awaited = @state.savanna.players()
 }
 
 pub fn Stage.view(self, name: Name) -> View { @state.view_of(name) else panic("{name} isn't here") }
