@@ -1,8 +1,11 @@
 import ./body { Body, percent }
+import ./chase { Chase }
+import ./commands
 import ./improvise { cast, Played }
 import ./plain { Point }
 import ./player { Player }
 import ./reflexes { Pace }
+import ./sight { Figure }
 import ./stage { Stage }
 
 test "a catch is scored and drawn, and the gazelle stays out until it asks for a new life" {
@@ -82,6 +85,38 @@ test "only the latest tracks are kept" {
   for number in [1, 2] { stage.state.tracks.insert(number, "old") }
   _ = stage.play(stage.chase_ann() + [("bo", :order(:stop))])
   expect stage.state.tracks.all().keys() == [2, 1001]
+}
+
+const faded = "There's no such track, or it has faded."
+
+fn Stage.ask(self, name: Name, line: Str) -> Text {
+  :say(text) = commands.read(@state, name, line) else panic("that's not a question")
+  text
+}
+
+// Records a chase that was called off at once. An animal with no name is the computer's.
+fn Stage.record_chase(edit self, hunter: Name?, prey: Name?) -> Int {
+  cheetah = Body(:cheetah, Point { east: 0, north: 0 }, 0, 90 * percent)
+  gazelle = Body(:gazelle, Point { east: 3000, north: 0 }, 0, 90 * percent)
+  track = Chase(Figure(1, hunter, cheetah, true), Figure(2, prey, gazelle, true)).give_up()
+  record(edit @state, track)
+}
+
+test "a player's last track is kept for them until their next chase ends" {
+  var stage = Stage()
+  stage.add("cy", Body(:cheetah, Point { east: 0, north: 500 }, 0, 90 * percent))
+  _ = stage.play(stage.chase_ann())
+  stage.wait(15)
+  first = stage.ask("ann", "track")
+  expect first.starts_with("Track 1: cheetah #31 (bo) caught")
+
+  for _ in 0..1001 { _ = stage.record_chase(none, none) }
+  expect stage.ask("ann", "track") == first and stage.ask("ann", "track 1") == first
+  expect stage.ask("ann", "track 2") == faded and stage.ask("cy", "track 1") == faded
+
+  _ = stage.record_chase(none, "ann")
+  expect stage.ask("ann", "track").starts_with("Track 1003: ")
+  expect stage.ask("ann", "track 1") == faded and stage.ask("bo", "track 1") == first
 }
 
 type Who = ann | bo | cy
