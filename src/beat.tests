@@ -119,6 +119,53 @@ test "a player's last track is kept for them until their next chase ends" {
   expect stage.ask("ann", "track 1") == faded and stage.ask("bo", "track 1") == first
 }
 
+table Cheetah | player: Name? {
+  wild        | none
+  bo          | "bo"
+  cy          | "cy"
+}
+
+table Gazelle | player: Name? {
+  wild        | none
+  ann         | "ann"
+  di          | "di"
+}
+
+// Two lulls add up to just short of a track's life, so the chases around them cross that edge.
+type Spell = chase(Cheetah, Gazelle) | lull
+type Spells = List<Spell> where it.size <= 10
+
+test "whoever chases whom, a player can draw their last track and the latest thousand, and no more" (
+  spells: Spells,
+) {
+  var stage = Stage(), drawings = Map<Int, Text>(), lasts = Map<Name, Int>()
+  for (name, species) in cast[2..] { stage.state.players.insert(name, Player("key", species)) }
+  for spell in [Spell.chase(:bo, :ann), :lull, :chase(:cy, :di), :lull] + spells {
+    if spell is :chase(hunter, prey) {
+      number = stage.record_chase(hunter.player, prey.player)
+      drawings[number] = stage.state.tracks.get(number) else panic("a new track is kept")
+      for player in [hunter.player, prey.player] {
+        if player is some(name) { lasts[name] = number }
+      }
+    } else {
+      for _ in 0..498 { _ = stage.record_chase(none, none) }
+    }
+
+    newest_faded = max(stage.state.track_count - 1000, 0)
+    for name, last in lasts {
+      expect stage.ask(name, "track") == drawings[last]
+      for number, drawing in drawings {
+        is_shown = number == last or number > newest_faded
+        expect stage.ask(name, "track {number}") == if is_shown { drawing } else { faded }
+      }
+    }
+
+    // Nothing is kept that nobody can draw.
+    expect Set.of(stage.state.tracks.all().through(newest_faded).keys())
+      == Set.of(lasts.values().filter(last => last <= newest_faded))
+  }
+}
+
 type Who = ann | bo | cy
 type Step = request(Who, Request) | chase_nearest(Who) | come_or_go(Who) | wait
 type Steps = List<Step> where it.size <= 30
