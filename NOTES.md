@@ -9,9 +9,6 @@
   gives its strength to within 2%. A track, which anyone can call up, has speeds too, and says when
   a cheetah was spent, which means 10% or less. Where a new player starts also depends a little on
   how rested the computer's hunters are. Should speeds be told in words, and "spent" as "gave up"?
-- Should a player's last track be kept for good? Now it fades after a thousand others, which takes
-  about eight hours, so someone who's cut off in a chase and returns the next day never sees it.
-  Keeping them would take about 2 KB a name.
 - Should each gazelle age by its own time on the plain? Now all age on the same beat in every 60, so
   a player who steps out for that beat never ages. Counting it would add a field to the saved body.
 
@@ -24,6 +21,7 @@
 6. My condition carries over. Leaving, coming back or a restart doesn't rest me, or save me from a
    chase.
 7. Only I can play my animal.
+8. I can always see the track of my last chase.
 
 ## Other rules that a player would notice
 - The plain is 500 m square and wraps around. It has three herds of eight, which slowly replace
@@ -48,7 +46,8 @@
   escape. A swerve lasts two beats, and another order to that side in the second holds it for two
   more. It's measured as a whole, until the next begins or a leap cuts it short. A close pass at any
   other time isn't told. A chase with no swerve is drawn without a close-up.
-- Until a player has had a chase, `track` draws the latest one on the plain.
+- Until a player has had a chase, `track` draws the latest one on the plain. A last track that had
+  already faded before these were kept can't be brought back.
 - If a player quits or is cut off in a chase, their cheetah gives up at the next beat, and the
   computer dodges for their gazelle. The result counts. A cheetah stays on the plain until it stops
   panting. An animal that's away neither rests nor ages.

@@ -10,11 +10,9 @@ import ./fairness {
 import ./grazer
 import ./player { Name, Whereabouts }
 import ./savanna { Event, Savanna }
-import ./state { State }
+import ./state { State, tracks_kept }
 import ./verdict
 import ./wildlife
-
-pub const tracks_kept = 1000
 
 pub type Request = order(Order) | again
 
@@ -255,7 +253,7 @@ fn record(edit state: State, track: Track) -> Int {
   state.track_count += 1
   number = state.track_count
   state.tracks.insert(number, "Track {number}: {verdict.headline(track)}\n{drawing.draw(track)}")
-  state.tracks.remove(number - tracks_kept)
+  state.drop_track_if_unwanted(number - tracks_kept)
 
   is_caught = track.ending is :caught
   for (figure, has_won) in [(track.hunter, is_caught), (track.prey, not is_caught)] {

@@ -9,7 +9,7 @@ import ./news
 import ./plain { Compass, meter, Pasture, Point }
 import ./player { Name, Player }
 import ./sight { View }
-import ./state { State }
+import ./state { has_faded, State }
 
 const compass_trip = 50 * meter
 
@@ -18,6 +18,7 @@ const short_of_pasture = 50 * meter
 const short_of_gazelle = 30 * meter
 
 const not_yet_out = "You aren't on the plain yet. Try that again once you are."
+const no_such_track = "There's no such track, or it has faded."
 
 pub type Command = say(Text) | request(Request) | who | quit
 
@@ -42,8 +43,8 @@ fn answer(
     ["quit"] => :quit
     ["who"] => :who
     ["help"] => :say(help(player.species))
-    ["track"] => :say(track(tracks, player.last_track else track_count))
-    ["track", number] => :say(track(tracks, number.parse_digits(10)))
+    ["track"] => :say(track(player.last_track else track_count, player, tracks, track_count))
+    ["track", number] => :say(track(number.parse_digits(10), player, tracks, track_count))
     ["again"] if player.whereabouts is :caught => :request(:again)
     else => {
       view = sight
@@ -109,9 +110,10 @@ fn approach(view: View, place: Point, cheetahs_margin: Int) -> Point {
   place.moved(place.bearing_to(view.me.place), cheetahs_margin)
 }
 
-fn track(tracks: store.Table<Int, Text>, number: Int?) -> Text {
-  tracks.get(number else return "Which track? Give its number.")
-    else "There's no such track, or it has faded."
+fn track(wanted: Int?, player: Player, tracks: store.Table<Int, Text>, track_count: Int) -> Text {
+  number = wanted else return "Which track? Give its number."
+  if has_faded(number, track_count) and number != player.last_track { return no_such_track }
+  tracks.get(number) else no_such_track
 }
 
 fn help(species: Species) -> Text {

@@ -7,12 +7,22 @@ import ./sight { View }
 import ./wildlife { Wildlife }
 
 const max_players = 100_000
+pub const tracks_kept = 1000
+
+pub data PlayerIndexes { last_track: store.Index<Int> }
+
+pub PlayerIndexes is store.Indexes<Name, Player> {
+  fn add_keys(edit self, _name: Name, player: Player) {
+    if player.last_track is some(number) { @last_track.add(number) }
+  }
+}
 
 pub data State {
   savanna: Savanna = Savanna(),
   wildlife: Wildlife = Wildlife(),
-  players: store.Table<Name, Player> = store.Table(max_rows: max_players),
-  tracks: store.Table<Int, Text> = store.Table(),  // The latest ones, drawn, by their numbers.
+  players: store.Table<Name, Player, store.InMemory, PlayerIndexes> =
+    store.Table(max_rows: max_players),
+  tracks: store.Table<Int, Text> = store.Table(),  // The latest and each player's last, drawn.
   track_count: Int = 0,
 }
 
@@ -63,13 +73,23 @@ pub fn State.set_whereabouts(edit self, name: Name, whereabouts: Whereabouts) {
 }
 
 pub fn State.count_chase(edit self, name: Name, track_number: Int, has_won: Bool) {
-  claim identical(self, State { ..old self, players: @players })
+  claim identical(self, State { ..old self, players: @players, tracks: @tracks })
   claim every other: Name { @whereabouts(other) == (old self).whereabouts(other) }
 
   var player = @player(name)
-  player.last_track = track_number
+  earlier_track = replace(edit player.last_track, track_number)
   if has_won { player.wins += 1 } else { player.losses += 1 }
   @players.put(name, player)
+  if earlier_track is some(number) { @drop_track_if_unwanted(number) }
+}
+
+// A track that has faded can only be drawn by a player whose last chase it was.
+pub fn has_faded(number: Int, track_count: Int) -> Bool { number <= track_count - tracks_kept }
+
+pub fn State.drop_track_if_unwanted(edit self, number: Int) {
+  if has_faded(number, @track_count) and @players.count_by(it => it.last_track, number) == 0 {
+    @tracks.remove(number)
+  }
 }
 
 // Returns none unless the player's animal is on the plain.
