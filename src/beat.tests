@@ -40,6 +40,61 @@ test "time away neither rests nor ages an animal" {
   expect stage.view("ann").body == left
 }
 
+// Ann lives this many beats on the plain, and goes home at the end of the last.
+fn Stage.visit(edit self, beats: Int) {
+  if @state.view_of("ann") is none {
+    @present = ["ann"]
+    @wait(1)
+  }
+
+  @wait(beats - 1)
+  @present = []
+  @wait(1)
+}
+
+fn Stage.anns_peak(self) -> Int {
+  body_of(@state, "ann")?.peak else panic("she has been caught")
+}
+
+test "a gazelle that steps out for one beat in every 60 still ages" {
+  var stage = Stage(76)
+  stage.visit(58)
+  for _ in 0..6 { stage.visit(59) }
+  expect stage.anns_peak() == 70 * percent
+}
+
+test "a gazelle's beats on the plain add up through leaving and a restart" {
+  var stage = Stage()
+  stage.visit(59)
+  stage.restart()
+  stage.wait(100)
+  stage.present = ["ann"]
+  stage.wait(1)
+  expect stage.anns_peak() == 80 * percent
+  stage.visit(1)
+  expect stage.anns_peak() == 79 * percent
+  for _ in 0..10 { stage.visit(54) }
+  expect stage.anns_peak() == 70 * percent
+}
+
+test "a new life counts its beats from zero" {
+  var stage = Stage()
+  stage.wait(60 + 39)
+  _ = stage.play(stage.chase_ann())
+  stage.wait(9)
+  expect stage.anns_peak() == 79 * percent
+  stage.wait(1)
+  expect stage.state.player("ann").whereabouts == :caught
+
+  _ = stage.play([("ann", :again)])
+  born_with = stage.anns_peak()
+  _ = stage.play([("ann", :order(:go(Point { east: 0, north: 0 })))])  // Away from the hunters.
+  stage.wait(58)
+  expect stage.anns_peak() == born_with
+  stage.wait(1)
+  expect stage.anns_peak() == born_with - percent
+}
+
 test "leaving doesn't save a gazelle from a chase" {
   var stage = Stage(35)
   _ = stage.play(stage.chase_ann())
