@@ -77,6 +77,23 @@ test "a gazelle's beats on the plain add up through leaving and a restart" {
   expect stage.anns_peak() == 70 * percent
 }
 
+type Percent = Int where 35 <= it <= 100
+
+test "however its visits are split, a gazelle loses 1% for each 60 beats on the plain, down to 35%" (
+  born_with: Percent,
+  seed: Int,
+) {
+  var stage = Stage(born_with), rng = random.new(seed), beats_lived = 0
+  while beats_lived < 130 {
+    beats = rng.between(1, if rng.chance(0.5) { 3 } else { 70 })
+    stage.visit(beats)
+    beats_lived += beats
+    if rng.chance(0.3) { stage.restart() }
+    stage.wait(rng.below(10))
+    expect stage.anns_peak() == max(born_with - beats_lived / 60, 35) * percent
+  }
+}
+
 test "a new life counts its beats from zero" {
   var stage = Stage()
   stage.wait(60 + 39)

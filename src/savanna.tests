@@ -159,6 +159,16 @@ test "gazelles age, and cheetahs don't" {
   expect savanna.animal(cheetah).body.peak == 80 * percent
 }
 
+test "whenever one of the computer's gazelles is born, it first ages 60 beats later" {
+  var savanna = Savanna()
+  _ = savanna.run(each(0..=60))
+  gazelle = savanna.add(:gazelle, 0)
+  _ = savanna.run(59)
+  expect savanna.animal(gazelle).body.peak == 80 * percent
+  _ = savanna.run(1)
+  expect savanna.animal(gazelle).body.peak == 79 * percent
+}
+
 test "false starts don't wear a gazelle down, and hunger has a floor" {
   var savanna = chase_begun(80)
   for _ in 0..4 {
