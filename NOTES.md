@@ -9,8 +9,6 @@
   gives its strength to within 2%. A track, which anyone can call up, has speeds too, and says when
   a cheetah was spent, which means 10% or less. Where a new player starts also depends a little on
   how rested the computer's hunters are. Should speeds be told in words, and "spent" as "gave up"?
-- Should each gazelle age by its own time on the plain? Now all age on the same beat in every 60, so
-  a player who steps out for that beat never ages. Counting it would add a field to the saved body.
 
 ## What must always hold
 1. Nobody leaps higher than their condition and speed allow, and every leap is paid for.
@@ -18,8 +16,8 @@
 3. I'm only caught if the cheetah and I are in the same place at the same moment.
 4. Nobody else can see my strength. A computer-run hunter picks only from what it has seen.
 5. No chase lasts long, and each one ends with a drawn track. A swerve that it names is real.
-6. My condition carries over. Leaving, coming back or a restart doesn't rest me, or save me from a
-   chase.
+6. My condition carries over. Leaving, coming back or a restart doesn't rest me, keep me young, or
+   save me from a chase.
 7. Only I can play my animal.
 8. I can always see the track of my last chase.
 
@@ -38,8 +36,10 @@
 - The computer's hunters take a gazelle that they haven't seen leap to be worth 80 cm, and prefer
   nearer ones. They give up on one that leaps 150 cm on the run.
 - A meal adds 15% to a cheetah's peak, and a miss takes 4%, unless that would leave less than 70%.
-  An escape takes up to 4% from a gazelle's, by the length of the chase, and age takes 1% every 60
-  beats, down to 35%.
+  An escape takes up to 4% from a gazelle's, by the length of the chase.
+- A gazelle loses 1% of its peak for every 60 beats that it has itself spent on the plain, down to
+  35%. That counts the beat at whose end it goes home, and not the one at whose end it comes out.
+  A new life counts from zero, and so does a gazelle that was saved before there was a count.
 - A swerve that a later order in the same beat replaces, or that the chase ends before, isn't made,
   and isn't on the track. Nothing replaces a leap.
 - The deciding swerve is the last one before a catch, or the one with the narrowest miss in an

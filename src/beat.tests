@@ -344,7 +344,7 @@ fn peak_after(played: Played, name: Name, was: Body) -> Int {
     }
   }
 
-  if was.species is :gazelle and played.after.savanna.beats % 60 == 0 { peak -= 100 }
+  if was.species is :gazelle and (was.age + 1) % 60 == 0 { peak -= 100 }
   peak.clamp(3500, 10_000)
 }
 
@@ -360,7 +360,7 @@ fn expect_a_beat_on_the_plain(played: Played, name: Name, was: Body) {
   })
 
   rest = if was.species is :cheetah { 80 } else { 30 }
-  expect now.peak == peak_after(played, name, was)
+  expect now.age == was.age + 1 and now.peak == peak_after(played, name, was)
   expect now.strength <= was.strength - 4 * leapt + rest
   if was.speed == 0 and now.place == was.place and now.peak == was.peak {
     expect now.strength == min(was.strength - 4 * leapt + rest, now.peak)
@@ -400,10 +400,11 @@ test "a late order from a caught gazelle doesn't reach the one that has its tag 
   tag = stage.tag("ann")
   _ = stage.play(stage.chase_ann())
   stage.wait(15)
-  far_off = Body(:gazelle, Point { east: 0, north: 200 * plain.meter }, 0, 80 * percent)
+  var far_off = Body(:gazelle, Point { east: 0, north: 200 * plain.meter }, 0, 80 * percent)
   while not stage.state.savanna.has(tag) { _ = stage.state.savanna.admit(none, far_off) }
 
   expect stage.play([("ann", :order(:leap(100)))]).answers.is_empty()
+  far_off.pass_beat()
   expect stage.state.savanna.animal(tag).body == far_off
   expect stage.state.view_of("ann") is none
 }

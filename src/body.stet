@@ -14,6 +14,7 @@ pub const max_leap = 200
 const max_speed = 3000
 const max_pivot = 45 * degree
 const strength_per_cm_leapt = 4
+const beats_per_percent_of_age = 60
 
 // Sideways acceleration is turning rate times speed. This converts cm/s² to the units of a turn
 // in one step times a speed, as a radian is 57 degrees.
@@ -48,6 +49,7 @@ pub type Body {
   pub readonly speed: Speed = 0,
   pub readonly strength: Strength,
   pub readonly peak: Peak,
+  pub readonly age: Size = 0,  // How many beats it has spent on the plain.
 } where strength <= peak
 
 pub Body is store.Row
@@ -169,4 +171,15 @@ pub fn Body.change_peak(edit self, change: Int) {
 
   peak = (@peak + change).clamp(lowest_peak, full_strength)
   self = Body { ..self, strength: min(@strength, peak), peak }
+}
+
+// A gazelle ages while it's on the plain, so every herd has its old and its young.
+pub fn Body.pass_beat(edit self) {
+  claim @age == old @age + 1
+  claim @peak
+    == if @species is :gazelle and @age % 60 == 0 { max(old @peak - 100, 3500) } else { old @peak }
+  claim is_no_better(old self, self)
+
+  @age += 1
+  if @species is :gazelle and @age % beats_per_percent_of_age == 0 { @change_peak(-percent) }
 }

@@ -24,7 +24,9 @@ pub fn play(seed: Int, beats: Int, is_crowded: Bool, check: fn(Played)) {
   var stage = Stage { rng: random.new(seed) }, rng = random.stream(seed, 1)
   for (name, species) in cast {
     place = Pasture.acacia.place.moved(rng.below(plain.full_turn), rng.below(30 * meter))
-    stage.add(name, Body(species, place, 0, rng.between(35, 100) * percent))
+    var body = Body(species, place, 0, rng.between(35, 100) * percent)
+    for _ in 0..rng.below(60) { body.pass_beat() }
+    stage.add(name, body)
   }
 
   stage.wait(1)

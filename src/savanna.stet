@@ -28,9 +28,6 @@ const wear_of_escape = -4 * percent
 // A shorter chase wears the gazelle less, or a cheetah could ruin one for free with false starts.
 const steps_for_full_wear = 100
 
-// A gazelle ages while it's on the plain, so every herd has its old and its young.
-const beats_per_percent_of_age = 60
-
 const short_tags = 99
 
 pub type Event =
@@ -375,9 +372,7 @@ pub fn Savanna.run_beat(edit self, edit events: List<Event>) {
   @beats += 1
   for edit animal in @animals {
     animal.pass_beat()
-    if animal.body.species is :gazelle and @beats % beats_per_percent_of_age == 0 {
-      animal.body.change_peak(-percent)
-    }
+    animal.body.pass_beat()
   }
 }
 
