@@ -77,6 +77,25 @@ test "a chase begins with a warning and a gauge" {
   expect lines[1] == "C----------------G  30 m   80%  you 13 km/h, it 18 km/h"
 }
 
+test "the gauge has a player's own speed and not their rival's, while the track has both" {
+  var stage = Stage(77, meters_apart: 33)
+  _ = stage.play(stage.chase_ann())
+  stage.wait(8)
+  (name, line) = each(
+    ("ann", "             C---G   6 m   72%  you 74 km/h  ON YOUR HEELS!"),
+    ("bo", "             C---G   6 m   70%  you 96 km/h  ALMOST!"),
+  )
+  expect stage.tell(name) == [line]
+
+  _ = stage.play([("ann", :order(:swerve(:left)))])
+  stage.wait(10)
+  expect stage.state.tracks.get(1) is some(track) and track.contains("""
+    At 5.0 s the gazelle swerved left, 6 m ahead.
+    The gazelle, at 74 km/h, turned 62 degrees on a radius of 16 m.
+    The cheetah, at 96 km/h, turned 24 degrees on a radius of 56 m.
+    """)
+}
+
 test "a healthy gazelle that follows its cues gets away, and is shown the track" {
   peak = each(65..=100)
   var stage = Stage(peak)

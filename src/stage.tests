@@ -14,12 +14,12 @@ pub data Stage {
   rng: random.Rng,
 }
 
-// The cheetah bo stands 30 m west of the gazelle ann, and both face east.
-pub fn Stage.new(gazelle_percent: Int = 80, seed: Int = 1) -> Stage {
+// The cheetah bo stands west of the gazelle ann, and both face east.
+pub fn Stage.new(gazelle_percent: Int = 80, seed: Int = 1, meters_apart: Int = 30) -> Stage {
   var stage = Stage { rng: random.new(seed) }
   stage.add(
     "ann",
-    Body(:gazelle, Point { east: 30 * meter, north: 0 }, 900, gazelle_percent * percent),
+    Body(:gazelle, Point { east: meters_apart * meter, north: 0 }, 900, gazelle_percent * percent),
   )
   stage.add("bo", Body(:cheetah, Point { east: 0, north: 0 }, 900, 90 * percent))
   _ = stage.play()
