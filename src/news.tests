@@ -1,6 +1,7 @@
+import random
 import ./beat { Request }
-import ./body { Body, percent }
-import ./improvise { cast }
+import ./body { Body, percent, Speed }
+import ./improvise { cast, Played }
 import ./plain { Point }
 import ./stage { Stage }
 
@@ -94,6 +95,38 @@ test "the gauge has a player's own speed and not their rival's, while the track 
     The gazelle, at 74 km/h, turned 62 degrees on a radius of 16 m.
     The cheetah, at 96 km/h, turned 24 degrees on a radius of 56 m.
     """)
+}
+
+fn with_rival_at(speed: Speed, view: View) -> View {
+  var changed = copy view
+  edit rival = changed.rival else return changed
+  rival.speed = speed
+  for edit other in changed.others {
+    if other.tag == rival.tag { other.speed = speed }
+  }
+
+  changed
+}
+
+// The digits in all that a player in a chase is told after a beat, or is shown on looking.
+fn figures_told(name: Name, played: Played, was: View, now: View) -> List<u8> {
+  lines = report(name, was, played.outcome, now, played.after.tracks) + [describe.look(now)]
+  lines.join("\n").bytes.filter(byte => byte.is_digit())
+}
+
+// That none depends on the rival's strength is proved in secrecy.stet.
+test "in any game, no figure that's told in a chase depends on the rival's speed" (seed: Int) {
+  var rng = random.stream(seed, 2)
+  improvise.play(seed, 60, false, played => {
+    for (name, _) in cast {
+      was = played.before.view_of(name) else continue
+      now = played.after.view_of(name) else continue
+      if now.rival is none { continue }
+      speed = rng.between(0, 3000)
+      expect figures_told(name, played, with_rival_at(speed, was), with_rival_at(speed, now))
+        == figures_told(name, played, was, now)
+    }
+  })
 }
 
 test "a healthy gazelle that follows its cues gets away, and is shown the track" {
