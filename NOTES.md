@@ -1,14 +1,7 @@
 # Notes
 
 ## Open questions
-- SPEC.md doesn't say how close "the same place" is. Here it's within a paw's reach, 1.5 m.
-- It doesn't say how a player proves who they are. A plain client has no encryption, so players get
-  a random key and never send a password. A lost key can't be replaced.
-- It says that neither side can see the other's strength. Here strength still shows in how an animal
-  leaps, runs and turns. In a chase the gauge gives the rival's speed in km/h, and flat out that
-  gives its strength to within 2%. A track, which anyone can call up, has speeds too, and says when
-  a cheetah was spent, which means 10% or less. Where a new player starts also depends a little on
-  how rested the computer's hunters are. Should speeds be told in words, and "spent" as "gave up"?
+None.
 
 ## What must always hold
 1. Nobody leaps higher than their condition and speed allow, and every leap is paid for.
@@ -20,6 +13,7 @@
    save me from a chase.
 7. Only I can play my animal.
 8. I can always see the track of my last chase.
+9. While my chase lasts, I'm never told my rival's speed or strength as a figure.
 
 ## Other rules that a player would notice
 - The plain is 500 m square and wraps around. It has three herds of eight, which slowly replace
@@ -27,6 +21,11 @@
 - An order takes effect at the next beat. A player may give four in a beat, and more are dropped.
   Questions are answered at once, but lines typed on signing in wait for the animal to come out.
   Orders that are still waiting when their connection ends are dropped.
+- "The same place" is within a paw's reach, which is 1.5 m.
+- Strength still shows in how an animal leaps, runs and turns. A chase's line gives the distance and
+  the player's own speed. A finished track is meant to reveal what happened, to anyone and at any
+  time, so it has both speeds and radii, and says when a cheetah was spent, which means 10% or less.
+- Where a new player starts may depend on how rested the computer's hunters are.
 - A gazelle has one pursuer at a time. If two players pick it in the same beat, chance decides, and
   players go before the computer. A cheetah can only catch the gazelle that it's chasing.
 - A cheetah needs 30% strength to start a chase. It stops at 10%, or when its prey is out of sight,
@@ -54,6 +53,8 @@
 - A chase that's under way when the server stops, in good order or not, goes on when it starts, and
   doesn't wait. Until its player is back, a cheetah chases by reflex at the pace that it had. That
   includes one whose player left just before the stop, with no beat saved in between.
+- A plain client has no encryption, so players get a random key and never send a password. A lost
+  key can't be replaced.
 - A name keeps its species for good. Coming back ends any older connection with that name.
 - If a beat can't be saved, time stands still, and orders are lost until it moves again. Every
   player is told, including one who arrives meanwhile.

@@ -154,10 +154,11 @@ fn saw_part_of(view: View, track: Track) -> Bool {
   track.fixes.any(fix => view.me.can_see(fix.prey.place))
 }
 
+// The rival's speed is left out, since flat out it would give its strength away.
 fn chase_line(was: View, view: View, rival: Figure) -> Text {
   gap = view.distance_to(rival)
   gauge = "C{"-".repeat(min(gap / chase.reach, gauge_width))}G".pad_start(gauge_width + 2)
-  speeds = "you {km_per_hour(view.me.speed)}, it {km_per_hour(rival.speed)}"
+  speed = "you {km_per_hour(view.me.speed)}"
   turn = if was.rival is some(earlier) { turn_between(earlier.heading, rival.heading) } else { 0 }
   cue = match view.me.species {
     :gazelle if grazer.is_on_heels(view, rival) => "  ON YOUR HEELS{flank(view, rival)}!"
@@ -166,7 +167,7 @@ fn chase_line(was: View, view: View, rival: Figure) -> Text {
     else => ""
   }
 
-  "{gauge} {meters(gap).pad_start(5)}  {percentage(view.body.strength).pad_start(4)}  {speeds}{cue}"
+  "{gauge} {meters(gap).pad_start(5)}  {percentage(view.body.strength).pad_start(4)}  {speed}{cue}"
 }
 
 fn flank(view: View, hunter: Figure) -> Text {

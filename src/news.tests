@@ -75,7 +75,7 @@ test "a chase begins with a warning and a gauge" {
   var stage = Stage()
   lines = stage.tell("ann", stage.chase_ann())
   expect lines[0].starts_with("RUN! cheetah #31 (bo) is after you.")
-  expect lines[1] == "C----------------G  30 m   80%  you 13 km/h, it 18 km/h"
+  expect lines[1] == "C----------------G  30 m   80%  you 13 km/h"
 }
 
 test "the gauge has a player's own speed and not their rival's, while the track has both" {
