@@ -43,7 +43,8 @@ pub fn run(edit state: State, input: Input, edit rng: Rng) -> Outcome {
     }
   }
 
-  // Every leap that's told of was possible, and every animal has played fair or just arrived.
+  // Every leap that's told of was possible, and every animal has either just arrived, or
+  // has played fair and is a beat older.
   claim are_honest(leaps_in(result.events), old state.savanna.animals)
   claim all_played_or_arrived(old state, state, result.events)
 

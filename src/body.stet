@@ -137,7 +137,7 @@ pub spec fn is_no_better(before: Body, after: Body) -> Bool {
 // Takes one step, as near to `effort` as the body can.
 pub fn Body.step(edit self, effort: Effort) {
   claim is_fair_step(old self, self)
-  claim @species == old @species and @peak == old @peak
+  claim @species == old @species and @peak == old @peak and @age == old @age
 
   // However weak or fast it is, it turns a little to the side that it tries to.
   claim turn_between(old @heading, @heading).sign() == effort.turn.sign()

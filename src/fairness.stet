@@ -42,7 +42,9 @@ pub spec fn are_honest(leaps: [Event], animals: [Animal]) -> Bool {
 
 // The body hasn't moved, and has lost at least the price of leaping that high.
 pub spec fn has_paid(before: Body, after: Body, height: Int) -> Bool {
-  is_no_better(before, after) and after.strength <= before.strength - 4 * height
+  is_no_better(before, after)
+    and after.strength <= before.strength - 4 * height
+    and after.age == before.age
 }
 
 pub spec fn could_see(watcher: Animal, leap: Leap, leaps: [Event]) -> Bool {
@@ -98,20 +100,25 @@ pub spec fn is_fair_run(before: Body, after: Body, steps: Int) -> Bool {
   }
 }
 
-// Nobody has appeared, learned of a leap, moved or gained strength.
+// Nobody has appeared, learned of a leap, moved, aged or gained strength.
 pub spec fn all_stayed(before: [Animal], after: [Animal]) -> Bool {
   every now in after {
     any was in before {
-      learned_nothing(was, now) and is_no_better(was.body, now.body)
+      learned_nothing(was, now)
+        and is_no_better(was.body, now.body)
+        and now.body.age == was.body.age
     }
   }
 }
 
-// Nobody has appeared or learned of a leap, and each has taken just this many fair steps.
-pub spec fn all_ran(before: [Animal], after: [Animal], steps: Int) -> Bool {
+// Nobody has appeared or learned of a leap. Each has taken just this many fair steps, and is just
+// this many beats older.
+pub spec fn all_ran(before: [Animal], after: [Animal], steps: Int, beats: Int) -> Bool {
   every now in after {
     any was in before {
-      learned_nothing(was, now) and is_fair_run(was.body, now.body, steps)
+      learned_nothing(was, now)
+        and is_fair_run(was.body, now.body, steps)
+        and now.body.age == was.body.age + beats
     }
   }
 }
@@ -119,7 +126,9 @@ pub spec fn all_ran(before: [Animal], after: [Animal], steps: Int) -> Bool {
 pub spec fn all_stepped(before: [Animal], after: [Animal]) -> Bool {
   every now in after {
     any was in before {
-      learned_nothing(was, now) and is_fair_step(was.body, now.body)
+      learned_nothing(was, now)
+        and is_fair_step(was.body, now.body)
+        and now.body.age == was.body.age
     }
   }
 }
@@ -186,9 +195,10 @@ pub spec fn keeps_all(earlier: [Event], events: [Event]) -> Bool {
 
 // ## A whole beat
 
-// The body paid for a leap of this height where it stood, and then took five fair steps.
+// The body paid for a leap of this height where it stood, took five fair steps, and is a beat
+// older.
 pub spec fn is_fair_beat(before: Body, after: Body, height: Int) -> Bool {
-  any ready: Body {
+  after.age == before.age + 1 and any ready: Body {
     has_paid(before, ready, height) and is_fair_run(ready, after, 5)
   }
 }
@@ -218,7 +228,9 @@ pub spec fn may_come_out(from: Whereabouts?, body: Body) -> Bool {
   }
 }
 
-pub spec fn is_newborn(body: Body) -> Bool { body.speed == 0 and body.strength == body.peak }
+pub spec fn is_newborn(body: Body) -> Bool {
+  body.speed == 0 and body.strength == body.peak and body.age == 0
+}
 
 pub spec fn all_played_or_arrived(start: State, end: State, events: [Event]) -> Bool {
   every now in end.savanna.animals {

@@ -355,12 +355,12 @@ fn Savanna.end_chase(edit self, take track: Track, edit events: List<Event>) {
 // ## Time
 
 pub fn Savanna.run_beat(edit self, edit events: List<Event>) {
-  claim all_ran(old @animals, @animals, 5) and leaps_in(events) == leaps_in(old events)
+  claim all_ran(old @animals, @animals, 5, 1) and leaps_in(events) == leaps_in(old events)
   claim only_the_caught_are_gone(old @animals, @animals, events) and keeps_all(old events, events)
   claim all_went_on(old @chases, @chases, events, 5)
 
   for done in 0..steps_per_beat {
-    invariant all_ran(old @animals, @animals, done) and leaps_in(events) == leaps_in(old events)
+    invariant all_ran(old @animals, @animals, done, 0) and leaps_in(events) == leaps_in(old events)
 
     invariant only_the_caught_are_gone(old @animals, @animals, events)
       and keeps_all(old events, events)
