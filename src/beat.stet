@@ -5,7 +5,8 @@ import ./chase { Track }
 import ./drawing
 import ./fairness {
   all_only_forgot, all_played_or_arrived, all_went_on, are_honest, has_gone_home, has_played,
-  is_fair_order, leaps_in, may_come_out, only_the_caught_are_gone, player_was_caught,
+  is_fair_order, keeps_last_tracks, leaps_in, may_come_out, only_the_caught_are_gone,
+  player_was_caught,
 }
 import ./grazer
 import ./player { Name, Whereabouts }
@@ -62,6 +63,9 @@ pub fn run(edit state: State, input: Input, edit rng: Rng) -> Outcome {
     if event is :chase_ended(track) { result.tracks.any(numbered => numbered.track == track) }
   }
 
+  // However old a track is, it isn't dropped while it's somebody's last.
+  claim keeps_last_tracks(old state, state)
+
   // A player is only counted as caught if a track shows it.
   claim every name: Name {
     if state.whereabouts(name) == Whereabouts.caught {
@@ -98,6 +102,7 @@ fn play(edit state: State, input: Input, edit rng: Rng, edit events: List<Event>
     has_played(old state.savanna.animals, now, leaps_in(events))
   }
 
+  claim keeps_last_tracks(old state, state)
   claim only_the_caught_start_again(old state, state)
   claim only_the_caught_are_gone(old state.savanna.animals, state.savanna.animals, events)
   claim all_went_on(old state.savanna.chases, state.savanna.chases, events, 5)
@@ -124,6 +129,7 @@ fn carry_out(
 ) -> List<Answer> {
   claim is_fair_order(old state.savanna, old events, state.savanna, events)
   claim only_the_caught_start_again(old state, state)
+  claim keeps_last_tracks(old state, state)
 
   // A player's order goes to their own animal, and to no other.
   claim before Savanna.obey(savanna, tag, order, _) {
@@ -177,6 +183,7 @@ fn act_for_the_absent(
 }
 
 fn send_home_the_absent(edit state: State, present: [Name]) {
+  claim keeps_last_tracks(old state, state)
   claim all_only_forgot(old state.savanna.animals, state.savanna.animals)
   claim every name: Name {
     now = state.whereabouts(name)
@@ -197,6 +204,7 @@ fn send_home_the_absent(edit state: State, present: [Name]) {
 }
 
 fn bring_out_the_present(edit state: State, present: [Name], edit rng: Rng) {
+  claim keeps_last_tracks(old state, state)
   claim every now in state.savanna.animals {
     (old state.savanna.animals).has(now)
       or (now.player is some(name)
@@ -229,7 +237,7 @@ fn bring_out(edit state: State, name: Name, edit rng: Rng) {
 }
 
 fn record_all(edit state: State, events: [Event]) -> List<NumberedTrack> {
-  claim identical(state.savanna, old state.savanna)
+  claim identical(state.savanna, old state.savanna) and keeps_last_tracks(old state, state)
   claim every name: Name {
     state.whereabouts(name) == (old state).whereabouts(name)
       or (state.whereabouts(name) == Whereabouts.caught and player_was_caught(events, name))
@@ -251,6 +259,8 @@ fn record_all(edit state: State, events: [Event]) -> List<NumberedTrack> {
 
 // Saves the drawing and the scores, and returns the track's number.
 fn record(edit state: State, track: Track) -> Int {
+  claim keeps_last_tracks(old state, state)
+
   state.track_count += 1
   number = state.track_count
   state.tracks.insert(number, "Track {number}: {verdict.headline(track)}\n{drawing.draw(track)}")

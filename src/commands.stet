@@ -111,6 +111,11 @@ fn approach(view: View, place: Point, cheetahs_margin: Int) -> Point {
 }
 
 fn track(wanted: Int?, player: Player, tracks: store.Table<Int, Text>, track_count: Int) -> Text {
+  // A player's own last track is drawn as it's saved, however old it is.
+  claim if wanted == player.last_track and wanted is some(last) and tracks.row(last) is some(text) {
+    result == text
+  }
+
   number = wanted else return "Which track? Give its number."
   if has_faded(number, track_count) and number != player.last_track { return no_such_track }
   tracks.get(number) else no_such_track

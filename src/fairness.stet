@@ -193,6 +193,19 @@ pub spec fn keeps_all(earlier: [Event], events: [Event]) -> Bool {
   every event in earlier { events.has(event) }
 }
 
+pub spec fn has_last_track(state: State, name: Name) -> Bool {
+  if state.last_track(name) is some(number) { state.tracks.row(number) is not none } else { true }
+}
+
+// Each player's last track is saved, unless it's the same one and was already gone.
+pub spec fn keeps_last_tracks(before: State, after: State) -> Bool {
+  every name: Name {
+    if has_last_track(before, name) or after.last_track(name) != before.last_track(name) {
+      has_last_track(after, name)
+    }
+  }
+}
+
 // ## A whole beat
 
 // The body paid for a leap of this height where it stood, took five fair steps, and is a beat

@@ -63,11 +63,15 @@ pub fn State.scores(self, names: [Name]) -> List<Score> {
 
 pub spec fn State.whereabouts(self, name: Name) -> Whereabouts? { @players.get(name)?.whereabouts }
 
+pub spec fn State.last_track(self, name: Name) -> Int? { @players.get(name)?.last_track }
+
 pub fn State.set_whereabouts(edit self, name: Name, whereabouts: Whereabouts) {
   claim identical(self, State { ..old self, players: @players })
   claim every other: Name {
     @whereabouts(other) == if other == name { whereabouts } else { (old self).whereabouts(other) }
   }
+
+  claim every other: Name { @last_track(other) == (old self).last_track(other) }
 
   @players.put(name, Player { ..@player(name), whereabouts })
 }
@@ -87,6 +91,15 @@ pub fn State.count_chase(edit self, name: Name, track_number: Int, has_won: Bool
 pub fn has_faded(number: Int, track_count: Int) -> Bool { number <= track_count - tracks_kept }
 
 pub fn State.drop_track_if_unwanted(edit self, number: Int) {
+  claim identical(self, State { ..old self, tracks: @tracks })
+  claim every other: Int {
+    if other != number
+        or not has_faded(number, @track_count)
+        or (any name: Name { @last_track(name) == number }) {
+      @tracks.row(other) == (old @tracks).row(other)
+    }
+  }
+
   if has_faded(number, @track_count) and @players.count_by(it => it.last_track, number) == 0 {
     @tracks.remove(number)
   }
