@@ -2,7 +2,7 @@
 import tasks
 import server/scenarios {
   close, kill, move_clock, power_loss, send_sigterm, set_disk_fault, start, wait, write_bytes,
-  write_bytes_until,
+  write_bytes_until, write_file,
 }
 
 with scenarios
@@ -378,5 +378,66 @@ test "however players and the server come and go, a cheetah gives up only if its
 
     wait(45s)
     expect last_headline("bo-later", bo).contains("gave up") == has_left
+  })
+}
+
+// ## Old data
+
+// Saved by a build that had no ages and kept no last tracks. The cheetah bo has just called off his
+// chase of the gazelle ann, who has gone home.
+const old_data = embed "../test/old_data/"
+const old_ann = "resume ann 35fdbdf799e3a9bc72d870851aa03643"
+const old_bo = "resume bo 05972520cb4fd7594b1c87b6cbda38f4"
+const old_track = """
+  Track 1: gazelle #31 (ann) escaped: cheetah #30 (bo) gave up after 0.5 s.
+  +-- the whole chase, 84 m across ----------------------------------------+
+  | Cc                                                                  Gg |
+  +------------------------------------------------------------------------+
+    C###c cheetah   G...g gazelle   = both   X the catch
+  The gazelle never needed to swerve.
+  """
+
+fn with_old_data(scenario: fn()) {
+  scenarios.run(main, autostart: false, settings: ["--listen", "127.0.0.1:8090"], () => {
+    for (name, bytes) in old_data { write_file("data/{name}", bytes) }
+    start([])
+    scenario()
+  })
+}
+
+test "old data opens with the same keys, scores and bodies" {
+  with_old_data(() => {
+    ann = send("ann", "{old_ann}\nme", "ann, gazelle")
+    expect ann.contains("Strength 79%, peak 82%. You could leap 159 cm.\nPastures: acacia 11 m ")
+    expect ann.contains("ann, gazelle: 1 escape, caught 0 times\n")
+    bo = send("bo", "{old_bo}\nme", "bo, cheetah")
+    expect bo.contains("Strength 81%, peak 81%. You could reach 100 km/h.\nPastures: acacia 78 m ")
+    expect bo.contains("bo, cheetah: 0 catches, 1 miss\n")
+  })
+}
+
+// A pack of cheetahs start chases and call them off at once, until this track has been drawn.
+fn chase_until_track(number: Int) {
+  pack = List.filled_by(26, i => "pack{Char(u8('a' + i))}")
+  _ = tasks.map(pack, name => join(name, "cheetah"))
+  while not answers(pack[0], "track {number}", "Track {number}: ", 1s) {
+    _ = tasks.map(pack, name => {
+      sight = send(name, "look", "Pastures").cut_text("Pastures").1 else panic("no answer")
+      tag = number_after(sight, "  gazelle #")
+      exchange(name, "chase {tag}\nstop\n", "Rest here", 2s)
+    })
+
+    wait(11s)
+  }
+}
+
+test "a last track in old data is still its players' after a thousand chases and a restart" {
+  with_old_data(() => {
+    chase_until_track(1002)
+    restart(:kill)
+    expect answers("ann", "{old_ann}\ntrack", old_track) and answers("ann", "track 1", old_track)
+    expect answers("ann", "track 2", "There's no such track, or it has faded.")
+    _ = join("cy", "cheetah")
+    expect answers("cy", "track 1", "There's no such track, or it has faded.")
   })
 }
