@@ -272,11 +272,17 @@ test "a chase that a power failure interrupts is still finished, scored and draw
 
 // ## A restart in a chase
 
-type Stop = signal | kill | power_loss
+type Stop = signal | slow_signal | kill | power_loss
 
 fn restart(how: Stop) {
   match how {
     :signal => send_sigterm()
+    :slow_signal => {
+      // Half a line holds the shutdown up, so beats pass after the players have been cut off.
+      _ = write_bytes("straggler", "join", 1ms)
+      send_sigterm()
+      close("straggler")
+    }
     :kill => kill()
     :power_loss => power_loss()
   }
@@ -350,7 +356,7 @@ test "however players and the server come and go, a cheetah gives up only if its
 ) {
   with_server(() => {
     (_, bo) = two_beats_into_a_chase(is_long: true)
-    var connection: Text? = "bo", has_left = false
+    var connection: Text? = "bo", has_left = false, is_ann_on = true
     for i, turn in turns {
       match turn {
         :restart(how) => {
@@ -369,7 +375,7 @@ test "however players and the server come and go, a cheetah gives up only if its
           if turn is :quit { expect answers(open, "quit", "Goodbye.") } else { close(open) }
           has_left = true
         }
-        :ann_hangs_up => close("ann")
+        :ann_hangs_up => if replace(edit is_ann_on, false) { close("ann") }
         :pause => wait(1s)
       }
 
