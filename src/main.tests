@@ -387,6 +387,26 @@ test "however players and the server come and go, a cheetah gives up only if its
   })
 }
 
+// ## Age
+
+fn peak(connection: Str) -> Int { number_after(send(connection, "me", "caught"), "peak ") }
+
+test "a gazelle's count of beats is saved, and stands still while she's away" {
+  with_server(() => {
+    resume = join("ann", "gazelle")
+    born_with = peak("ann")
+
+    // She spends about 35 beats in getting out of the hunters' way.
+    for _ in 0..3 { expect answers("ann", "go s", "You get there", 20s) }
+    expect answers("ann", "quit", "Goodbye.")
+    restart(each(Stop.all))
+    wait(100s)
+    expect answers("later", resume, "peak {born_with}%")
+    wait(30s)
+    expect peak("later") == born_with - 1
+  })
+}
+
 // ## Old data
 
 // Saved by a build that had no ages and kept no last tracks. The cheetah bo has just called off his
