@@ -23,8 +23,9 @@ None.
   Orders that are still waiting when their connection ends are dropped.
 - "The same place" is within a paw's reach, which is 1.5 m.
 - Strength still shows in how an animal leaps, runs and turns. A chase's line gives the distance and
-  the player's own speed. A finished track is meant to reveal what happened, to anyone and at any
-  time, so it has both speeds and radii, and says when a cheetah was spent, which means 10% or less.
+  the player's own speed. A finished track is meant to reveal what happened, so it has both speeds
+  and radii, and says when a cheetah was spent, which means 10% or less. It can be drawn in a later
+  chase too.
 - Where a new player starts may depend on how rested the computer's hunters are.
 - A gazelle has one pursuer at a time. If two players pick it in the same beat, chance decides, and
   players go before the computer. A cheetah can only catch the gazelle that it's chasing.
