@@ -1,19 +1,29 @@
 # Notes
 
 ## Open questions
-None.
+- Does the beat at whose end a gazelle goes home finish a mouthful? It counts toward her age, but
+  the ticket's ann leaves 3 beats into a mouthful and doesn't get it. So for now it doesn't.
+- How many fawns has a gazelle that's been caught, and hasn't typed `again`? For now 0, since that
+  life is over. Her best keeps them.
+- Is a grazing gazelle told how a chase ended, if it passed close by and ended far off? For now she
+  isn't, since she sees nothing beyond 20 m. Both animals have to end it within that.
 
 ## What must always hold
 1. Nobody leaps higher than their condition and speed allow, and every leap is paid for.
 2. Nobody turns more sharply than their condition and speed allow. Faster means wider.
 3. I'm only caught if the cheetah and I are in the same place at the same moment.
-4. Nobody else can see my strength. A computer-run hunter picks only from what it has seen.
+4. Nobody else can see my strength, or whether I carry a fawn. A computer-run hunter picks only from
+   what it has seen.
 5. No chase lasts long, and each one ends with a drawn track. A swerve that it names is real.
 6. My condition carries over. Leaving, coming back or a restart doesn't rest me, keep me young, or
    save me from a chase.
 7. Only I can play my animal.
 8. I can always see the track of my last chase.
 9. While my chase lasts, I'm never told my rival's speed or strength as a figure.
+10. Every fawn in my score was paid for in that life, with 30% of my peak and 20 mouthfuls eaten
+    head down on green grass.
+11. With my head down, I see nothing beyond 20 m.
+12. My peak never passes my prime.
 
 ## Other rules that a player would notice
 - The plain is 500 m square and wraps around. It has three herds of eight, which slowly replace
@@ -40,6 +50,23 @@ None.
 - A gazelle loses 1% of its peak for every 60 beats that it has itself spent on the plain, down to
   35%. That counts the beat at whose end it goes home, and not the one at whose end it comes out.
   A new life counts from zero, and so does a gazelle that was saved before there was a count.
+- Acacia, kopje and waterhole are green in turn, for 300 beats each, out to 40 m. The rain doesn't
+  move while the server is down. A savanna that was saved before there was rain starts at acacia.
+- Every 4 unbroken beats head down give a mouthful, and no rest. A beat ends with aging, then
+  mouthfuls, then the rain, and then heads come up that are off the green. A gazelle takes a few
+  meters to stop, and gets no mouthful if that carries it off the green.
+- `stop`, `go` and `leap` lift a head and lose a part-eaten mouthful, and so do being chased and
+  going home. A second `graze` is answered like the first, and loses nothing.
+- A player comes back from a restart with their head up. Otherwise, one who is back before a beat
+  has missed them is still grazing.
+- Players' orders are taken in a chance order, and a gazelle sees each leap or chase as its head was
+  at that moment. It keeps the leaps that it already knew, and can still ask for pastures, tracks
+  and scores.
+- A gazelle's prime is 100%, less 1% for each 60 beats of its age, down to 35%. A mouthful adds 1%
+  to its peak, up to its prime, unless it carries a fawn.
+- A fawn needs a peak of 65%, takes 30% of it, and is raised by the next 20 mouthfuls, including one
+  that was part-eaten. It's only lost to a catch. The computer's gazelles neither graze nor have any.
+- Gazelles rank by their best, then by the beat in which they first reached it, then by name.
 - A swerve that a later order in the same beat replaces, or that the chase ends before, isn't made,
   and isn't on the track. Nothing replaces a leap.
 - The deciding swerve is the last one before a catch, or the one with the narrowest miss in an
