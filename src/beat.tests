@@ -1,6 +1,5 @@
 import ./body { Body, percent }
 import ./chase { Chase }
-import ./commands
 import ./improvise { cast, Played }
 import ./plain { Point }
 import ./player { Player }
@@ -160,11 +159,6 @@ test "only the latest tracks are kept" {
 }
 
 const faded = "There's no such track, or it has faded."
-
-fn Stage.ask(self, name: Name, line: Str) -> Text {
-  :say(text) = commands.read(@state, name, line) else panic("that's not a question")
-  text
-}
 
 // Records a chase that was called off at once. An animal with no name is the computer's.
 fn Stage.record_chase(edit self, hunter: Name?, prey: Name?) -> Int {

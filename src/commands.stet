@@ -92,7 +92,12 @@ fn destination(view: View, word: Str) -> Point {
     return here.moved(point.heading(), compass_trip)
   }
 
-  pasture = if word == "herd" { Pasture.nearest(here) } else { Pasture.from_name(word) }
+  pasture = match word {
+    "herd" => Pasture.nearest(here)
+    "green" => view.rain.pasture
+    else => Pasture.from_name(word)
+  }
+
   if pasture is some(chosen) { return approach(view, chosen.place, short_of_pasture) }
 
   tag = read_tag(word)
@@ -138,7 +143,7 @@ fn help(species: Species) -> Text {
 
   shared = """
     look         see who is near, and how high you saw them leap (or just Enter)
-    go WHERE     trot to herd, acacia, kopje, waterhole, n, ne, e... or a number
+    go WHERE     trot to herd, green, acacia, kopje, waterhole, n, ne, e... or a number
     stop         stand and rest; for a cheetah, also give up a chase
     me, who      your condition and score, or everyone's scores
     track [N]    draw your last chase again, or track N

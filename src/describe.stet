@@ -38,8 +38,14 @@ fn leap_seen(view: View, figure: Figure) -> Text {
   "leapt {"{leap.height}".pad_start(3)} cm {"|".repeat(leap.height / 10)}"
 }
 
+fn way_to_pasture(view: View, pasture: Pasture) -> Text {
+  way = "{pasture.name} {way_to(view, pasture.place)}"
+  if pasture != view.rain.pasture { return way }
+  "{way} (green for {view.rain.beats_left.with_noun("beat", "beats")})"
+}
+
 pub fn look(view: View) -> Text {
-  pastures = Pasture.all.map(pasture => "{pasture.name} {way_to(view, pasture.place)}")
+  pastures = Pasture.all.map(pasture => way_to_pasture(view, pasture))
   rows = view.others
     .sorted_by(other => (Int(other.species), view.distance_to(other)))
     .map(other => {

@@ -407,6 +407,21 @@ test "a gazelle's count of beats is saved, and stands still while she's away" {
   })
 }
 
+// ## Rain
+
+test "the rain goes on with nobody connected, but not while the server is down" {
+  with_server(() => {
+    wait(199s)
+    welcome = send("bo", "join bo cheetah", "Type help")
+    expect welcome.contains("(green for 100 beats), kopje")
+    kill()
+    wait(1000s)
+    start([])
+    resume = line_to_resume(welcome) else panic("bo wasn't let in")
+    expect answers("later", resume, "(green for 100 beats), kopje")
+  })
+}
+
 // ## Old data
 
 // Saved by a build that had no ages and kept no last tracks. The cheetah bo has just called off his

@@ -131,6 +131,7 @@ fn event_text(view: View, event: Event, is_busy: Bool) -> Text? {
         if not is_busy and view.me.can_see(hunter.place) and view.me.can_see(prey.place) => {
       "{title(hunter)} bursts after {title(prey)}."
     }
+    :rain_moved(pasture) if not is_busy => "The rain moves to {pasture.name}."
     else => none
   }
 }

@@ -5,13 +5,6 @@ import ./improvise { cast, Played }
 import ./plain { Point }
 import ./stage { Stage }
 
-// Plays one beat, and returns what one player is told.
-fn Stage.tell(edit self, name: Name, requests: List<(Name, Request)> = []) -> List<Text> {
-  before = copy @state
-  outcome = @play(requests)
-  for_player(name, before, outcome, @state)
-}
-
 test "a leap is told to the leaper and to those in sight, and shows in a look" {
   var stage = Stage()
   stage.add("cy", Body(:cheetah, Point { east: 131 * meter, north: 0 }, 0, 90 * percent))
@@ -21,7 +14,7 @@ test "a leap is told to the leaper and to those in sight, and shows in a look" {
   expect stage.tell(name, [("ann", :order(:leap(200)))]).join("\n") == expected
   expect describe.look(stage.view("bo")) == """
     You are cheetah #31 (bo), lying still. Strength 90%, peak 90%. You could reach 104 km/h.
-    Pastures: acacia 262 m northeast, kopje 262 m northwest, waterhole 297 m southwest.
+    Pastures: acacia 262 m northeast (green for 297 beats), kopje 262 m northwest, waterhole 297 m southwest.
       gazelle #30 (ann)  30 m east  grazing  leapt 160 cm ||||||||||||||||
     """
 }

@@ -8,8 +8,9 @@ import ./fairness {
   all_only_forgot, all_ran, all_stayed, all_stepped, all_went_on, is_fair_order, keeps_all,
   leaps_in, only_the_caught_are_gone,
 }
-import ./plain { are_within }
+import ./plain { are_within, Pasture }
 import ./player { Name }
+import ./rain { Rain }
 import ./reflexes
 import ./sight { Figure, Tag, View }
 
@@ -35,11 +36,13 @@ pub type Event =
   | reached_goal(Tag)
   | chase_began(hunter: Figure, prey: Figure)
   | chase_ended(Track)
+  | rain_moved(Pasture)
 
 pub type Savanna {
   pub readonly beats: Int = 0,
   pub readonly animals: List<Animal> = [],
   pub readonly chases: List<Chase> = [],
+  pub readonly rain: Rain = Rain {},
   last_tag: Tag = 0,
 }
   // A tag stands for one animal.
@@ -85,12 +88,12 @@ pub fn Savanna.view(self, tag: Tag) -> View {
     result.others.has(rival) and @animal(tag).goal == Goal.race(rival.tag)
   }
 
-  view_from(@animal(tag), @figures())
+  view_from(@animal(tag), @figures(), @rain)
 }
 
 pub fn Savanna.figures(self) -> List<Figure> { @animals.map(animal => animal.figure()) }
 
-fn view_from(animal: Animal, everyone: [Figure]) -> View {
+fn view_from(animal: Animal, everyone: [Figure], rain: Rain) -> View {
   me = animal.figure()
   others = me.sightings(everyone)
   rival: Figure? = if animal.goal is :race(other) {
@@ -100,7 +103,7 @@ fn view_from(animal: Animal, everyone: [Figure]) -> View {
   }
 
   is_swerving = animal.move is some(:swerving(_, _))
-  View { me, body: animal.body, is_swerving, memory: animal.memory, others, rival }
+  View { me, body: animal.body, is_swerving, memory: animal.memory, others, rival, rain }
 }
 
 fn Savanna.index_of_chase(self, tag: Tag) -> Size {
@@ -374,6 +377,10 @@ pub fn Savanna.run_beat(edit self, edit events: List<Event>) {
     animal.pass_beat()
     animal.body.pass_beat()
   }
+
+  green = @rain.pasture
+  @rain.pass_beat()
+  if @rain.pasture != green { events.push(:rain_moved(@rain.pasture)) }
 }
 
 fn Savanna.run_step(edit self, edit events: List<Event>) {

@@ -23,7 +23,7 @@ spec fn look_alike(a: Animal, b: Animal) -> Bool {
 
 // All the animals look alike, and the one with this tag is the very same.
 spec fn look_alike_to(tag: Tag, a: Savanna, b: Savanna) -> Bool {
-  a.animals.size == b.animals.size and every i, animal in a.animals {
+  a.rain == b.rain and a.animals.size == b.animals.size and every i, animal in a.animals {
     look_alike(animal, b.animals[i]) and (animal.tag != tag or animal == b.animals[i])
   }
 }
@@ -35,6 +35,7 @@ spec fn look_alike_to_player(name: Name, a: State, b: State) -> Bool {
       other = b.savanna.animals[i]
       look_alike(animal, other) and (animal.player != name or animal == other)
     }
+    and a.savanna.rain == b.savanna.rain
     and a.players.get(name) == b.players.get(name)
     and identical(a.tracks, b.tracks)
     and a.track_count == b.track_count

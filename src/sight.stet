@@ -3,6 +3,7 @@ import server/store
 import ./body { Body, Height, Species, Speed }
 import ./plain { are_within, Heading, meter, Point }
 import ./player { Name }
+import ./rain { Rain }
 
 pub const sight_range = 100 * meter
 const beats_remembered = 90
@@ -103,6 +104,7 @@ pub data View {
   memory: Memory,
   others: List<Figure>,
   rival: Figure?,  // The other animal, in a chase.
+  rain: Rain,
 }
 
 pub fn View.distance_to(self, other: Figure) -> Int { @me.place.distance_to(other.place) }

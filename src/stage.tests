@@ -2,6 +2,8 @@
 import random
 import ./beat { Input, Outcome, Request }
 import ./body { Body, percent }
+import ./commands
+import ./news
 import ./plain { meter, Point }
 import ./player { Name, Player }
 import ./sight { Tag, View }
@@ -37,6 +39,22 @@ pub fn Stage.play(edit self, requests: List<(Name, Request)> = []) -> Outcome {
 
 pub fn Stage.wait(edit self, beats: Int) {
   for _ in 0..beats { _ = @play() }
+}
+
+pub fn Stage.wait_for_rain(edit self, beats_left: Int) {
+  @wait(@state.savanna.rain.beats_left - beats_left)
+}
+
+// Plays one beat, and returns what one player is told.
+pub fn Stage.tell(edit self, name: Name, requests: List<(Name, Request)> = []) -> List<Text> {
+  before = copy @state
+  outcome = @play(requests)
+  news.for_player(name, before, outcome, @state)
+}
+
+pub fn Stage.ask(self, name: Name, line: Str) -> Text {
+  :say(text) = commands.read(@state, name, line) else panic("that's not a question")
+  text
 }
 
 pub fn Stage.restart(edit self) {
