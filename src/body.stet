@@ -165,11 +165,17 @@ fn strength_gained(species: Species, speed: Speed, turn: Turn) -> Int {
 
 // ## Meals, wear and age
 
+// The most that its peak can be.
+pub fn Body.prime(self) -> Peak {
+  if @species is :cheetah { return full_strength }
+  max(full_strength - @age / beats_per_percent_of_age * percent, lowest_peak)
+}
+
 pub fn Body.change_peak(edit self, change: Int) {
   claim @strength <= old @strength
   claim identical(self, Body { ..old self, strength: @strength, peak: @peak })
 
-  peak = (@peak + change).clamp(lowest_peak, full_strength)
+  peak = (@peak + change).clamp(lowest_peak, @prime())
   self = Body { ..self, strength: min(@strength, peak), peak }
 }
 

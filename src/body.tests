@@ -67,3 +67,23 @@ test "a higher peak still has to be rested up to" {
   body.change_peak(-70 * percent)
   expect body.peak == lowest_peak and body.strength == lowest_peak
 }
+
+// The highest peak that an animal of this age can be raised to, in percent.
+fn best_peak(species: Species, age: Int) -> Int {
+  var body = Body(species, middle, 0, lowest_peak)
+  for _ in 0..age { body.pass_beat() }
+  body.change_peak(full_strength)
+  expect body.peak == body.prime()
+  body.peak / percent
+}
+
+test best_peak {
+  :gazelle, 0       => 100
+  :gazelle, 59      => 100
+  :gazelle, 60      => 99
+  :gazelle, 600     => 90
+  :gazelle, 3899    => 36
+  :gazelle, 3900    => 35
+  :gazelle, 100_000 => 35
+  :cheetah, 600     => 100
+}
