@@ -4,11 +4,16 @@ import ./chase { Side }
 import ./fairness { learned_nothing }
 import ./plain { Point }
 import ./player { Name }
+import ./rain { Rain }
 import ./reflexes { Pace }
 import ./sight { Figure, Memory, Tag }
 
+const beats_per_mouthful = 4
+
+type BeatsChewed = Int where 0 <= it < beats_per_mouthful
+
 // An animal keeps to its goal until it gets another.
-pub type Goal = rest | travel(Point) | race(rival: Tag)
+pub type Goal = rest | travel(Point) | race(rival: Tag) | graze(BeatsChewed)
 
 // A move takes the place of the goal for a beat or two.
 pub type Move = leaping | swerving(side: Side, beats_left: Int)
@@ -26,7 +31,9 @@ pub data Animal {
 
 pub fn Animal.is_in_chase(self) -> Bool { @goal is :race(_) }
 
-pub fn Animal.figure(self) -> Figure { Figure(@tag, @player, @body, @is_in_chase()) }
+pub fn Animal.is_grazing(self) -> Bool { @goal is :graze(_) }
+
+pub fn Animal.figure(self) -> Figure { Figure(@tag, @player, @body, @is_in_chase(), @is_grazing()) }
 
 pub fn Animal.pass_beat(edit self) {
   claim @body == old @body and learned_nothing(old self, self)
@@ -39,6 +46,21 @@ pub fn Animal.pass_beat(edit self) {
   }
 }
 
+// Counts a beat that was spent head down on green grass. Returns true if that made a mouthful.
+pub fn Animal.chew(edit self, rain: Rain) -> Bool {
+  :graze(chewed) = @goal else return false
+  if not rain.is_green_at(@body.place) { return false }
+
+  is_mouthful = chewed + 1 == beats_per_mouthful
+  @goal = :graze(if is_mouthful { 0 } else { chewed + 1 })
+  if is_mouthful { @body.eat_mouthful() }
+  is_mouthful
+}
+
+pub fn Animal.lift_head(edit self) {
+  if @is_grazing() { @goal = :rest }
+}
+
 pub fn Animal.finish_chase(edit self, change_of_peak: Int) {
   @goal = :rest
   if @move is some(:swerving(_, _)) { @move = none }
@@ -46,7 +68,7 @@ pub fn Animal.finish_chase(edit self, change_of_peak: Int) {
 }
 
 // What a player or the computer can ask of an animal.
-pub type Order = stop | go(Point) | leap(Height) | swerve(Side) | chase(Tag) | pace(Pace)
+pub type Order = stop | go(Point) | leap(Height) | swerve(Side) | chase(Tag) | pace(Pace) | graze
 
 pub type Refusal =
   | not_a_gazelle
@@ -59,3 +81,4 @@ pub type Refusal =
   | already_chased
   | too_tired
   | winded
+  | no_green_grass

@@ -23,7 +23,7 @@ pub data Input {
   awaited: List<Name> = [],              // Who is only away because the server stopped.
 }
 
-pub data Answer { name: Name, order: Order, refusal: Refusal? }
+pub data Answer { name: Name, order: Order, refusal: Refusal?, has_lifted_head: Bool }
 pub data NumberedTrack { number: Int, track: Track }
 
 pub data Outcome { answers: List<Answer>, events: List<Event>, tracks: List<NumberedTrack> }
@@ -142,9 +142,11 @@ fn carry_out(
       :order(order) => {
         // It may have been overtaken, as by a catch, while it waited for this beat.
         tag = state.savanna.tag_of(name) else continue
+        was_grazing = state.savanna.animal(tag).is_grazing()
         var refusal: Refusal? = none
         state.savanna.obey(tag, order, edit events) catch reason { refusal = reason }
-        answers.push(Answer { name, order, refusal })
+        has_lifted_head = was_grazing and not state.savanna.animal(tag).is_grazing()
+        answers.push(Answer { name, order, refusal, has_lifted_head })
       }
       :again => if state.player(name).whereabouts is :caught {
         state.set_whereabouts(name, :unborn)

@@ -103,7 +103,7 @@ pub proof fn the_weaker_or_faster_never_turns_more_sharply(a: Body, b: Body) {
 }
 
 // What an animal tries to do for one step.
-pub data Effort { turn: Turn, speed: Speed }
+pub data Effort { turn: Turn, speed: Speed, is_grazing: Bool = false }
 
 pub fn Body.top_speed(self) -> Speed { @species.top_speed.at(@strength) }
 
@@ -145,6 +145,9 @@ pub fn Body.step(edit self, effort: Effort) {
   // Running is never free.
   claim if @speed > @species.trot { @strength < old @strength or @strength == 0 }
 
+  // Grazing isn't rest.
+  claim if effort.is_grazing { @strength <= old @strength }
+
   reachable = effort.speed.clamp(@speed - @species.braking, @speed + @species.pickup)
   speed = min(reachable, @top_speed())
   sharpest = sharpest_turn(@species, @strength, max(@speed, speed))
@@ -153,7 +156,8 @@ pub fn Body.step(edit self, effort: Effort) {
   @speed = speed
   @heading = plain.turned(@heading, turn)
   @place = @place.moved(@heading, speed / steps_per_second)
-  @strength = (@strength + strength_gained(@species, speed, turn)).clamp(0, @peak)
+  gain = strength_gained(@species, speed, turn)
+  @strength = (@strength + if effort.is_grazing { min(gain, 0) } else { gain }).clamp(0, @peak)
 }
 
 // Standing restores strength, and trotting half as much. Running spends it, most of all in a turn.
@@ -178,6 +182,8 @@ pub fn Body.change_peak(edit self, change: Int) {
   peak = (@peak + change).clamp(lowest_peak, @prime())
   self = Body { ..self, strength: min(@strength, peak), peak }
 }
+
+pub fn Body.eat_mouthful(edit self) { @change_peak(percent) }
 
 // A gazelle ages while it's on the plain, so every herd has its old and its young.
 pub fn Body.pass_beat(edit self) {

@@ -63,7 +63,8 @@ fn answer(
 
 fn read_order(view: View, words: [Text]) -> Order {
   match words {
-    ["stop" | "rest" | "graze"] => :stop
+    ["stop" | "rest"] => :stop
+    ["graze"] => :graze
     ["go", where_to] => :go(destination(view, where_to))
     ["leap"] => :leap(max_leap)
     ["leap", height] => :leap(read_height(height))

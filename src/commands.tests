@@ -10,7 +10,7 @@ test order {
   "ann", " LEAP  120 " => :leap(120)
   "ann", "l"           => :swerve(:left)
   "ann", "right"       => :swerve(:right)
-  "ann", "graze"       => :stop
+  "ann", "graze"       => :graze
   "ann", "go north"    => :go(Point { east: 3000, north: 5000 })
   "ann", "go w"        => :go(Point { east: 48_000, north: 0 })
   "ann", "go kopje"    => :go(Pasture.kopje.place)

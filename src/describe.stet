@@ -27,8 +27,9 @@ fn activity(figure: Figure) -> Text {
     return if is_cheetah { "chasing" } else { "fleeing" }
   }
 
+  if figure.is_grazing { return "grazing" }
   if figure.speed > 0 { return "heading {Compass.nearest(figure.heading).word}" }
-  if is_cheetah { "lying still" } else { "grazing" }
+  if is_cheetah { "lying still" } else { "standing" }
 }
 
 // The bar has a mark for each 10 cm.

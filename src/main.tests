@@ -105,7 +105,7 @@ test "a name that can't be saved isn't given out" {
 test "a newcomer is shown a herd, and soon sees it show off to a cheetah" {
   with_server(() => {
     welcome = send("ann", "join ann gazelle", "Type help")
-    expect welcome.contains("You are gazelle #30 (ann), grazing.")
+    expect welcome.contains("You are gazelle #30 (ann), standing.")
       and welcome.count("  gazelle #") >= 8
     expect hears("ann", " leaps ", 60s)
   })

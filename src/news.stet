@@ -2,7 +2,7 @@
 import server/store
 import ./animal { Order, Refusal }
 import ./beat { Outcome }
-import ./body { Height }
+import ./body { Body, Height }
 import ./chase { Track }
 import ./describe { way_to }
 import ./grazer { showing_distance }
@@ -18,6 +18,7 @@ const creeping_distance = 38 * meter
 const pouncing_distance = 8 * meter
 const gauge_width = 16
 
+const head_lifted = "You lift your head."
 pub const after_catch = "You have been caught. Type again for a new life, or track to see why."
 
 // Returns the lines for one player, given the states on either side of a beat.
@@ -38,6 +39,7 @@ fn report(
   var lines = List<Text>()
   for answer in outcome.answers {
     if answer.name != name { continue }
+    if answer.has_lifted_head { lines.push(head_lifted) }
     if answer.refusal is some(refusal) {
       lines.push(refusal_text(refusal))
     } else if acknowledgment(was, answer.order) is some(text) {
@@ -59,6 +61,8 @@ fn report(
       } else if not is_busy and saw_part_of(was, track) {
         lines.push("{verdict.headline(track)} (track {number})")
       }
+    } else if event is :ate(tag) {
+      if tag == was.me.tag and now is some(view) { lines.push(mouthful(view.body)) }
     } else if event_text(was, event, is_busy) is some(text) {
       lines.push(text)
     }
@@ -90,6 +94,8 @@ fn after_chase(view: View) -> Text {
   "{describe.condition(view)}\nRest here, or type go herd to head back."
 }
 
+fn mouthful(now: Body) -> Text { "A mouthful. Peak {percentage(now.peak)}." }
+
 table refusal_text(refusal: Refusal) -> Text {
   :not_a_gazelle  => "Only a gazelle can do that."
   :not_a_cheetah  => "Only a cheetah can do that."
@@ -101,6 +107,7 @@ table refusal_text(refusal: Refusal) -> Text {
   :already_chased => "That one is already being chased."
   :too_tired      => "You need {percentage(strength_to_chase)} strength to start a chase."
   :winded         => "You're still panting from the last chase."
+  :no_green_grass => "There's no green grass here."
 }
 
 fn acknowledgment(view: View, order: Order) -> Text? {
@@ -110,6 +117,7 @@ fn acknowledgment(view: View, order: Order) -> Text? {
     :swerve(side) => "You swerve {side.name}!"
     :pace(:sprint) => "You sprint flat out."
     :pace(:ease) => "You ease off, ready to turn."
+    :graze => "You put your head down."
     :leap(_) | :chase(_) => none  // These have events of their own.
   }
 }
@@ -131,6 +139,7 @@ fn event_text(view: View, event: Event, is_busy: Bool) -> Text? {
         if not is_busy and view.me.can_see(hunter.place) and view.me.can_see(prey.place) => {
       "{title(hunter)} bursts after {title(prey)}."
     }
+    :left_the_green(tag) if tag == me => head_lifted
     :rain_moved(pasture) if not is_busy => "The rain moves to {pasture.name}."
     else => none
   }

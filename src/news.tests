@@ -15,7 +15,7 @@ test "a leap is told to the leaper and to those in sight, and shows in a look" {
   expect describe.look(stage.view("bo")) == """
     You are cheetah #31 (bo), lying still. Strength 90%, peak 90%. You could reach 104 km/h.
     Pastures: acacia 262 m northeast (green for 297 beats), kopje 262 m northwest, waterhole 297 m southwest.
-      gazelle #30 (ann)  30 m east  grazing  leapt 160 cm ||||||||||||||||
+      gazelle #30 (ann)  30 m east  standing  leapt 160 cm ||||||||||||||||
     """
 }
 

@@ -14,6 +14,8 @@ pub type Pace = sprint | ease
 
 pub fn stand() -> Effort { Effort { turn: 0, speed: 0 } }
 
+pub fn graze() -> Effort { Effort { ..stand(), is_grazing: true } }
+
 // An animal in the air can't push against anything.
 pub fn fly(body: Body) -> Effort { Effort { turn: 0, speed: body.speed } }
 

@@ -36,7 +36,9 @@ pub type Event =
   | reached_goal(Tag)
   | chase_began(hunter: Figure, prey: Figure)
   | chase_ended(Track)
+  | ate(Tag)
   | rain_moved(Pasture)
+  | left_the_green(Tag)  // Its head came up, since the beat ended with no green grass under it.
 
 pub type Savanna {
   pub readonly beats: Int = 0,
@@ -163,17 +165,23 @@ fn Savanna.remove(edit self, tag: Tag) -> Body {
 
 // Why an order is refused, if it is. That depends only on the animal itself and on what it sees, so
 // a refusal gives nothing away.
-spec fn refusal_for(order: Order, me: Animal, in_sight: [Figure]) -> Refusal? {
+spec fn refusal_for(order: Order, me: Animal, in_sight: [Figure], rain: Rain) -> Refusal? {
   (is_gazelle, is_in_the_air) = (me.body.species is :gazelle, me.move is some(:leaping))
   match order {
-    :leap(_) if not is_gazelle => :not_a_gazelle
+    :leap(_) | :graze if not is_gazelle => :not_a_gazelle
     :leap(_) => if is_in_the_air { :in_the_air } else { none }
     :stop if not is_gazelle => none
-    :stop | :go(_) | :chase(_) if me.is_in_chase() => :in_a_chase
+    :stop | :go(_) | :chase(_) | :graze if me.is_in_chase() => :in_a_chase
     :stop | :go(_) => none
     :swerve(_) | :pace(_) if not me.is_in_chase() => :not_in_a_chase
     :swerve(_) => if is_in_the_air { :in_the_air } else { none }
     :pace(_) => if is_gazelle { :not_a_cheetah } else { none }
+    :graze if is_in_the_air => :in_the_air
+    :graze => if are_within(me.body.place, rain.pasture.place, 4000) {
+      none
+    } else {
+      :no_green_grass
+    }
     :chase(_) if me.winded_beats > 0 => :winded
     :chase(_) if is_gazelle => :not_a_cheetah
     :chase(tag) => match in_sight.first_where(other => other.tag == tag) {
@@ -187,7 +195,8 @@ spec fn refusal_for(order: Order, me: Animal, in_sight: [Figure]) -> Refusal? {
 
 pub fn Savanna.obey(edit self, tag: Tag, order: Order, edit events: List<Event>) {
   spec me = (old @animal(tag))
-  claim if refusal_for(order, me, me.figure().sightings(old @figures())) is some(reason) {
+  claim if refusal_for(order, me, me.figure().sightings(old @figures()), old @rain)
+      is some(reason) {
     fails Refusal(given) and given == reason
   } else {
     succeeds
@@ -224,7 +233,21 @@ pub fn Savanna.obey(edit self, tag: Tag, order: Order, edit events: List<Event>)
       if @animals[at].body.species is not :cheetah { fail Refusal.not_a_cheetah }
       @animals[at].pace = pace
     }
+    :graze => @graze(at)
   }
+}
+
+fn check_gazelle_is_free(animal: Animal) {
+  if animal.body.species is not :gazelle { fail Refusal.not_a_gazelle }
+  if animal.is_in_chase() { fail Refusal.in_a_chase }
+  if animal.move is some(:leaping) { fail Refusal.in_the_air }
+}
+
+fn Savanna.graze(edit self, at: Size) {
+  edit gazelle = @animals[at]
+  check_gazelle_is_free(gazelle)
+  if not @rain.is_green_at(gazelle.body.place) { fail Refusal.no_green_grass }
+  if not gazelle.is_grazing() { gazelle.goal = :graze(0) }
 }
 
 fn Savanna.leap(edit self, at: Size, wanted: Height, edit events: List<Event>) {
@@ -248,6 +271,7 @@ fn Savanna.leap(edit self, at: Size, wanted: Height, edit events: List<Event>) {
   if gazelle.body.species is not :gazelle { fail Refusal.not_a_gazelle }
   if gazelle.move is some(:leaping) { fail Refusal.in_the_air }
 
+  gazelle.lift_head()
   height = gazelle.body.leap(wanted)
   gazelle.move = :leaping
   leaper = gazelle.figure()
@@ -281,7 +305,8 @@ fn check_target(view: View, tag: Tag) -> Figure {
 fn Savanna.begin_chase(edit self, hunter_tag: Tag, prey_tag: Tag, edit events: List<Event>) {
   spec me = (old @animal(hunter_tag))
   claim if not me.is_in_chase() {
-    if refusal_for(:chase(prey_tag), me, me.figure().sightings(old @figures())) is some(reason) {
+    if refusal_for(:chase(prey_tag), me, me.figure().sightings(old @figures()), old @rain)
+        is some(reason) {
       fails Refusal(given) and given == reason
     } else {
       succeeds
@@ -376,11 +401,22 @@ pub fn Savanna.run_beat(edit self, edit events: List<Event>) {
   for edit animal in @animals {
     animal.pass_beat()
     animal.body.pass_beat()
+    if animal.chew(@rain) { events.push(:ate(animal.tag)) }
   }
 
+  @advance_rain(edit events)
+}
+
+fn Savanna.advance_rain(edit self, edit events: List<Event>) {
   green = @rain.pasture
   @rain.pass_beat()
   if @rain.pasture != green { events.push(:rain_moved(@rain.pasture)) }
+  for edit animal in @animals {
+    if animal.is_grazing() and not @rain.is_green_at(animal.body.place) {
+      animal.lift_head()
+      events.push(:left_the_green(animal.tag))
+    }
+  }
 }
 
 fn Savanna.run_step(edit self, edit events: List<Event>) {
@@ -406,6 +442,7 @@ fn Savanna.effort_of(self, animal: Animal) -> Effort {
     (some(:leaping), _) => reflexes.fly(animal.body)
     (some(:swerving(side, _)), _) => reflexes.swerve(animal.body, side)
     (none, :rest) => reflexes.stand()
+    (none, :graze(_)) => reflexes.graze()
     (none, :travel(place)) => reflexes.trot_toward(animal.body, place)
     (none, :race(rival)) => match animal.body.species {
       :gazelle => reflexes.flee(animal.body, @animal(rival).body.place)

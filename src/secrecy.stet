@@ -15,6 +15,7 @@ spec fn look_alike(a: Animal, b: Animal) -> Bool {
   a.tag == b.tag
     and a.player == b.player
     and a.is_in_chase() == b.is_in_chase()
+    and a.is_grazing() == b.is_grazing()
     and a.body.species == b.body.species
     and a.body.place == b.body.place
     and a.body.heading == b.body.heading

@@ -20,9 +20,16 @@ pub data Figure {
   heading: Heading,
   speed: Speed,
   is_in_chase: Bool,
+  is_grazing: Bool = false,
 }
 
-pub fn Figure.new(tag: Tag, player: Name?, body: Body, is_in_chase: Bool) -> Figure {
+pub fn Figure.new(
+  tag: Tag,
+  player: Name?,
+  body: Body,
+  is_in_chase: Bool,
+  is_grazing: Bool = false,
+) -> Figure {
   Figure {
     tag,
     player,
@@ -31,13 +38,22 @@ pub fn Figure.new(tag: Tag, player: Name?, body: Body, is_in_chase: Bool) -> Fig
     heading: body.heading,
     speed: body.speed,
     is_in_chase,
+    is_grazing,
   }
 }
 
-pub proof fn condition_does_not_show(tag: Tag, player: Name?, a: Body, b: Body, is_in_chase: Bool) {
+pub proof fn condition_does_not_show(
+  tag: Tag,
+  player: Name?,
+  a: Body,
+  b: Body,
+  is_in_chase: Bool,
+  is_grazing: Bool,
+) {
   require a.species == b.species, a.place == b.place, a.heading == b.heading, a.speed == b.speed
 
-  claim Figure(tag, player, a, is_in_chase) == Figure(tag, player, b, is_in_chase)
+  claim Figure(tag, player, a, is_in_chase, is_grazing)
+    == Figure(tag, player, b, is_in_chase, is_grazing)
 }
 
 pub fn Figure.can_see(self, place: Point) -> Bool {

@@ -1,19 +1,22 @@
 // A game to play in tests, far from the computer's animals.
 import random
+import ./animal { Order }
 import ./beat { Input, Outcome, Request }
 import ./body { Body, percent }
 import ./commands
 import ./news
-import ./plain { meter, Point }
+import ./plain { meter, Pasture, Point }
 import ./player { Name, Player }
 import ./sight { Tag, View }
 import ./state { State }
+import ./wildlife { Wildlife }
 
 pub data Stage {
   state: State = State {},
   present: List<Name> = [],
   awaited: List<Name> = [],
   rng: random.Rng,
+  has_wildlife: Bool = true,
 }
 
 // The cheetah bo stands west of the gazelle ann, and both face east.
@@ -28,13 +31,36 @@ pub fn Stage.new(gazelle_percent: Int = 80, seed: Int = 1, meters_apart: Int = 3
   stage
 }
 
+pub fn east_of_acacia(distance: plain.Shift) -> Point { Pasture.acacia.place.moved(900, distance) }
+
+// Ann has the plain to herself. She faces east, on or near the first green pasture.
+pub fn Stage.at_acacia(peak_percent: Int = 80, east: plain.Shift = 0, age: Int = 0) -> Stage {
+  var stage = Stage { rng: random.new(1), has_wildlife: false }
+  var ann = Body(:gazelle, east_of_acacia(east), 900, (peak_percent + age / 60) * percent)
+  for _ in 0..age { ann.pass_beat() }
+  stage.add("ann", ann)
+  _ = stage.play()
+  stage
+}
+
 pub fn Stage.add(edit self, name: Name, body: Body) {
   @state.players.insert(name, Player { ..Player("key", body.species), whereabouts: :in_den(body) })
   @present.push(name)
 }
 
 pub fn Stage.play(edit self, requests: List<(Name, Request)> = []) -> Outcome {
-  beat.run(edit @state, Input { present: @present, requests, awaited: @awaited }, edit @rng)
+  input = Input { present: @present, requests, awaited: @awaited }
+  outcome = beat.run(edit @state, input, edit @rng)
+  if not @has_wildlife { @clear_wildlife() }
+  outcome
+}
+
+// A beat restocks the plain as it ends, so these animals never get to act.
+fn Stage.clear_wildlife(edit self) {
+  @state.wildlife = Wildlife()
+  for figure in @state.savanna.figures() {
+    if figure.player is none { _ = @state.savanna.release(figure.tag) }
+  }
 }
 
 pub fn Stage.wait(edit self, beats: Int) {
@@ -50,6 +76,18 @@ pub fn Stage.tell(edit self, name: Name, requests: List<(Name, Request)> = []) -
   before = copy @state
   outcome = @play(requests)
   news.for_player(name, before, outcome, @state)
+}
+
+// Plays one beat in which ann gives these orders, and returns what she's told.
+pub fn Stage.ann_does(edit self, orders: [Order]) -> List<Text> {
+  ann: Name = "ann"
+  @tell(ann, orders.map(order => (ann, Request.order(order))))
+}
+
+pub fn Stage.ann_waits(edit self, beats: Int) -> List<Text> {
+  var lines = List<Text>()
+  for _ in 0..beats { lines.append(@tell("ann")) }
+  lines
 }
 
 pub fn Stage.ask(self, name: Name, line: Str) -> Text {
