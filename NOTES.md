@@ -60,8 +60,8 @@
 - A player comes back from a restart with their head up. Otherwise, one who is back before a beat
   has missed them is still grazing.
 - Players' orders are taken in a chance order, and a gazelle sees each leap or chase as its head was
-  at that moment. It keeps the leaps that it already knew, and can still ask for pastures, tracks
-  and scores.
+  at that moment, from where it stood as the beat began. It keeps the leaps that it already knew,
+  and can still ask for pastures, tracks and scores.
 - A gazelle's prime is 100%, less 1% for each 60 beats of its age, down to 35%. A mouthful adds 1%
   to its peak, up to its prime, unless it carries a fawn.
 - A fawn needs a peak of 65%, takes 30% of it, and is raised by the next 20 mouthfuls, including one

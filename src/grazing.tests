@@ -1,7 +1,10 @@
 // Grazing, as a player meets it.
 import ./animal { Order }
+import ./beat { Request }
 import ./body { Body, Effort, percent }
+import ./commands
 import ./plain { meter }
+import ./player { Name }
 import ./stage { east_of_acacia, Stage }
 
 const head_down = "You put your head down."
@@ -108,4 +111,71 @@ test "neither animal in a chase can graze" {
   _ = stage.play(stage.chase_ann())
   expect stage.ann_does([:leap(10), :graze])[0] == "Not in the middle of a chase!"
   expect stage.tell("bo", [("bo", :order(:graze))])[0] == "Only a gazelle can do that."
+}
+
+// ## Sight
+
+const di_leaps: (Name, Request) = ("di", :order(:leap(90)))
+
+fn Stage.add_di(edit self, east: plain.Shift) {
+  @add("di", Body(:gazelle, east_of_acacia(east), 2700, 80 * percent))
+  @wait(1)
+}
+
+test "a grazing gazelle misses a cheetah and a leap, and is warned when she looks up" {
+  var stage = Stage.at_acacia()
+  stage.add_bo(90)
+  stage.add_di(-25 * meter)
+  _ = stage.ann_does([:graze])
+  told = stage.tell("ann", [("bo", :order(:go(east_of_acacia(43 * meter)))), di_leaps])
+    + stage.ann_waits(15)
+  expect told.all(line => line.starts_with("A mouthful."))
+  expect stage.ask("ann", "look").ends_with("Nothing but grass.")
+  expect stage.ask("bo", "look").contains("(ann)  45 m west  grazing")
+
+  expect stage.ann_does([:stop])[2].contains("(bo) is watching, 45 m east.")
+  expect stage.ask("ann", "look").ends_with("(di)  25 m west  standing     no leap seen")
+}
+
+test "head down, sight ends at 20 m for looking, going, news and memory alike" {
+  (distance, is_seen) = each((2000, true), (2001, false))
+  var stage = Stage.at_acacia()
+  stage.add_di(distance)
+  _ = stage.ann_does([:graze])
+  expect stage.tell("ann", [di_leaps]).any(line => line.contains("(di) leaps")) == is_seen
+  expect stage.ask("ann", "look").contains("(di)") == is_seen
+  expect (commands.read(stage.state, "ann", "go {stage.tag("di")}") is :request(_)) == is_seen
+  expect stage.view("ann").memory.leaps.is_empty() != is_seen
+}
+
+test "in a beat when her head moves, she sees a far leap only if it was up at that moment" {
+  (was_grazing, is_ann_first) = (each(false, true), each(false, true))
+  var stage = Stage.at_acacia()
+  stage.add_di(25 * meter)
+  if was_grazing { _ = stage.ann_does([:graze]) }
+  order = if was_grazing { each(Order.stop, :go(east_of_acacia(900)), :leap(10)) } else { :graze }
+  hers: (Name, Request) = ("ann", :order(order))
+  told = stage.tell("ann", if is_ann_first { [hers, di_leaps] } else { [di_leaps, hers] })
+
+  is_seen = was_grazing == is_ann_first
+  expect (stage.view("ann").memory.leap_of(stage.tag("di")) is not none) == is_seen
+  expect told.any(line => line.contains("(di) leaps")) == is_seen
+  expect if was_grazing { told.first() == head_up } else { told.last() == head_down }
+}
+
+test "head down, she's told of a chase's start or end only if both animals are within 20 m" {
+  (meters_to_bo, beats_run, lines_told) = each((20, 0, 2), (21, 0, 0), (20, 7, 1))
+  var stage = Stage.at_acacia()
+  stage.add_bo(meters_to_bo)
+  stage.add_di(-15 * meter)
+  _ = stage.ann_does([:graze])
+  var told = List<Text>()
+  for beat in 0..=beats_run {
+    var requests = List<(Name, Request)>()
+    if beat == 0 { requests.push(("bo", :order(:chase(stage.tag("di"))))) }
+    if beat == beats_run { requests.push(("bo", :order(:stop))) }
+    told.append(stage.tell("ann", requests))
+  }
+
+  expect told.count(line => line.contains("(bo)")) == lines_told
 }

@@ -1,11 +1,12 @@
 // What a player is told after each beat, which is only what their animal could see or feel.
 import server/store
 import ./animal { Order, Refusal }
-import ./beat { Outcome }
+import ./beat { Answer, NumberedTrack, Outcome }
 import ./body { Body, Height }
 import ./chase { Track }
 import ./describe { way_to }
 import ./grazer { showing_distance }
+import ./notice
 import ./plain { degree, meter, turn_between }
 import ./player { Name }
 import ./savanna { Event, strength_to_chase }
@@ -36,37 +37,12 @@ fn report(
   now: View?,
   tracks: store.Table<Int, Text>,
 ) -> List<Text> {
-  var lines = List<Text>()
-  for answer in outcome.answers {
-    if answer.name != name { continue }
-    if answer.has_lifted_head { lines.push(head_lifted) }
-    if answer.refusal is some(refusal) {
-      lines.push(refusal_text(refusal))
-    } else if acknowledgment(was, answer.order) is some(text) {
-      lines.push(text)
-    }
-  }
-
-  // In a chase, there's no time to read about anyone else.
-  is_busy = now is none or now?.rival is not none
-  if not is_busy and leaps_seen(was, outcome.events) is some(text) { lines.push(text) }
-
-  // One chase may end and another begin in the same beat, so they're told in order.
-  for event in outcome.events {
-    if event is :chase_ended(track) {
-      number = outcome.tracks.first_where(each => each.track == track)?.number
-        else panic("each chase that ends has its track")
-      if was_in(was, track) {
-        lines.push(tracks.get(number) else panic("a new track is kept"))
-      } else if not is_busy and saw_part_of(was, track) {
-        lines.push("{verdict.headline(track)} (track {number})")
-      }
-    } else if event is :ate(tag) {
-      if tag == was.me.tag and now is some(view) { lines.push(mouthful(view.body)) }
-    } else if event_text(was, event, is_busy) is some(text) {
-      lines.push(text)
-    }
-  }
+  // What a gazelle saw before its head went down is told before that.
+  events = notice.events_noticed(was.me, outcome.events)
+  lowered_at = events.find_where(event => event is :lowered_head(_)) else 0
+  var lines = happenings(was, events[..lowered_at], now, outcome.tracks, tracks)
+    + replies(name, was, outcome.answers)
+    + happenings(was, events[lowered_at..], now, outcome.tracks, tracks)
 
   if outcome.tracks.any(ended => was_in(was, ended.track)) and now?.rival is none {
     lines.push(if now is some(view) { after_chase(view) } else { after_catch })
@@ -76,6 +52,55 @@ fn report(
     lines.append(
       if view.rival is some(rival) { [chase_line(was, view, rival)] } else { alerts(was, view) }
     )
+  }
+
+  lines
+}
+
+fn replies(name: Name, was: View, answers: [Answer]) -> List<Text> {
+  var lines = List<Text>()
+  for answer in answers {
+    if answer.name != name { continue }
+    if answer.has_lifted_head { lines.push(head_lifted) }
+    if answer.refusal is some(refusal) {
+      lines.push(refusal_text(refusal))
+    } else if acknowledgment(was, answer.order) is some(text) {
+      lines.push(text)
+    }
+  }
+
+  lines
+}
+
+// Puts into words some of the events that the animal noticed.
+fn happenings(
+  was: View,
+  events: [Event],
+  now: View?,
+  ended: [NumberedTrack],
+  tracks: store.Table<Int, Text>,
+) -> List<Text> {
+  var lines = List<Text>()
+
+  // In a chase, there's no time to read about anyone else.
+  is_busy = now is none or now?.rival is not none
+  if not is_busy and leaps_seen(was, events) is some(text) { lines.push(text) }
+
+  // One chase may end and another begin in the same beat, so they're told in order.
+  for event in events {
+    if event is :chase_ended(track) {
+      number = ended.first_where(each => each.track == track)?.number
+        else panic("each chase that ends has its track")
+      if was_in(was, track) {
+        lines.push(tracks.get(number) else panic("a new track is kept"))
+      } else if not is_busy {
+        lines.push("{verdict.headline(track)} (track {number})")
+      }
+    } else if event is :ate(_) and now is some(view) {
+      lines.push(mouthful(view.body))
+    } else if event_text(was, event, is_busy) is some(text) {
+      lines.push(text)
+    }
   }
 
   lines
@@ -128,18 +153,15 @@ fn event_text(view: View, event: Event, is_busy: Bool) -> Text? {
     :leapt(leaper, height) if leaper.tag == me => "You leap {height} cm."
     :leapt(leaper, height) if is_busy and leaper.tag == view.rival?.tag =>
       "It leaps {height} cm as it runs."
-    :reached_goal(tag) if tag == me => "You get there, and stop."
+    :reached_goal(_) => "You get there, and stop."
     :chase_began(hunter, prey) if hunter.tag == me => {
       "You burst after {title(prey)}! Guess its swerve with l or r, or ease, or stop."
     }
     :chase_began(hunter, prey) if prey.tag == me => {
       "RUN! {title(hunter)} is after you. When it's on your heels, swerve: l or r."
     }
-    :chase_began(hunter, prey)
-        if not is_busy and view.me.can_see(hunter.place) and view.me.can_see(prey.place) => {
-      "{title(hunter)} bursts after {title(prey)}."
-    }
-    :left_the_green(tag) if tag == me => head_lifted
+    :chase_began(hunter, prey) if not is_busy => "{title(hunter)} bursts after {title(prey)}."
+    :left_the_green(_) => head_lifted
     :rain_moved(pasture) if not is_busy => "The rain moves to {pasture.name}."
     else => none
   }
@@ -148,7 +170,7 @@ fn event_text(view: View, event: Event, is_busy: Bool) -> Text? {
 fn leaps_seen(view: View, events: [Event]) -> Text? {
   var leaps = List<Text>()
   for event in events {
-    if event is :leapt(leaper, height) and view.find(leaper.tag) is not none {
+    if event is :leapt(leaper, height) and leaper.tag != view.me.tag {
       leaps.push("{label(leaper)} leaps {height} cm")
     }
   }
@@ -158,10 +180,6 @@ fn leaps_seen(view: View, events: [Event]) -> Text? {
 
 fn was_in(view: View, track: Track) -> Bool {
   view.me.tag == track.hunter.tag or view.me.tag == track.prey.tag
-}
-
-fn saw_part_of(view: View, track: Track) -> Bool {
-  track.fixes.any(fix => view.me.can_see(fix.prey.place))
 }
 
 // The rival's speed is left out, since flat out it would give its strength away.

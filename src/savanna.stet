@@ -12,7 +12,7 @@ import ./plain { are_within, Pasture }
 import ./player { Name }
 import ./rain { Rain }
 import ./reflexes
-import ./sight { Figure, Tag, View }
+import ./sight { Figure, is_in_sight, Tag, View }
 
 // Orders are given between beats. A beat is half a second of the animals' time.
 pub const steps_per_beat = 5
@@ -36,6 +36,8 @@ pub type Event =
   | reached_goal(Tag)
   | chase_began(hunter: Figure, prey: Figure)
   | chase_ended(Track)
+  | lowered_head(Tag)
+  | lifted_head(Tag)  // It was told to stop or to go. A leap or a chase has an event of its own.
   | ate(Tag)
   | rain_moved(Pasture)
   | left_the_green(Tag)  // Its head came up, since the beat ended with no green grass under it.
@@ -81,7 +83,8 @@ pub fn Savanna.view(self, tag: Tag) -> View {
   // A view has the animal's own body and memory, and of the others only figures that are in sight.
   claim result.body == @animal(tag).body and result.memory == @animal(tag).memory
   claim every other in result.others {
-    are_within(result.body.place, other.place, 10_000) and other == @animal(other.tag).figure()
+    is_in_sight(result.body.place, @animal(tag).is_grazing(), other.place)
+      and other == @animal(other.tag).figure()
   }
 
   // Its rival is one of those, and is the animal that it's in a chase with.
@@ -225,16 +228,22 @@ pub fn Savanna.obey(edit self, tag: Tag, order: Order, edit events: List<Event>)
     :stop if is_in_chase and @animals[at].body.species is :cheetah => @give_up(tag, edit events)
     :stop | :go(_) | :chase(_) if is_in_chase => fail Refusal.in_a_chase
     :swerve(_) | :pace(_) if not is_in_chase => fail Refusal.not_in_a_chase
-    :stop => @animals[at].goal = :rest
-    :go(place) => @animals[at].goal = :travel(place)
+    :stop => @set_goal(at, :rest, edit events)
+    :go(place) => @set_goal(at, :travel(place), edit events)
     :chase(prey) => @begin_chase(tag, prey, edit events)
     :swerve(side) => @swerve(at, side)
     :pace(pace) => {
       if @animals[at].body.species is not :cheetah { fail Refusal.not_a_cheetah }
       @animals[at].pace = pace
     }
-    :graze => @graze(at)
+    :graze => @graze(at, edit events)
   }
+}
+
+fn Savanna.set_goal(edit self, at: Size, goal: Goal, edit events: List<Event>) {
+  edit animal = @animals[at]
+  if animal.is_grazing() { events.push(:lifted_head(animal.tag)) }
+  animal.goal = goal
 }
 
 fn check_gazelle_is_free(animal: Animal) {
@@ -243,11 +252,14 @@ fn check_gazelle_is_free(animal: Animal) {
   if animal.move is some(:leaping) { fail Refusal.in_the_air }
 }
 
-fn Savanna.graze(edit self, at: Size) {
+fn Savanna.graze(edit self, at: Size, edit events: List<Event>) {
   edit gazelle = @animals[at]
   check_gazelle_is_free(gazelle)
   if not @rain.is_green_at(gazelle.body.place) { fail Refusal.no_green_grass }
-  if not gazelle.is_grazing() { gazelle.goal = :graze(0) }
+  if gazelle.is_grazing() { return }
+
+  gazelle.goal = :graze(0)
+  events.push(:lowered_head(gazelle.tag))
 }
 
 fn Savanna.leap(edit self, at: Size, wanted: Height, edit events: List<Event>) {
@@ -261,7 +273,7 @@ fn Savanna.leap(edit self, at: Size, wanted: Height, edit events: List<Event>) {
     events == old events + [Event.leapt(now.figure(), height)]
       and now.body.strength == was.body.strength - 4 * height
       and every watcher in @animals {
-        if are_within(watcher.body.place, was.body.place, 10_000) {
+        if is_in_sight(watcher.body.place, watcher.is_grazing(), was.body.place) {
           watcher.memory.holds(was.tag, height)
         }
       }

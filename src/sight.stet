@@ -6,6 +6,7 @@ import ./player { Name }
 import ./rain { Rain }
 
 pub const sight_range = 100 * meter
+const grazing_sight_range = 20 * meter
 const beats_remembered = 90
 
 // The number that players call an animal by.
@@ -56,20 +57,24 @@ pub proof fn condition_does_not_show(
     == Figure(tag, player, b, is_in_chase, is_grazing)
 }
 
-pub fn Figure.can_see(self, place: Point) -> Bool {
-  claim result == are_within(@place, place, 100 * meter)
+pub spec fn is_in_sight(from: Point, is_grazing: Bool, place: Point) -> Bool {
+  are_within(from, place, 100 * meter) and (not is_grazing or are_within(from, place, 20 * meter))
+}
 
-  @place.is_within(sight_range, place)
+pub fn Figure.can_see(self, place: Point) -> Bool {
+  claim result == is_in_sight(@place, @is_grazing, place)
+
+  @place.is_within(if @is_grazing { grazing_sight_range } else { sight_range }, place)
 }
 
 // The other animals that this one can see.
 pub fn Figure.sightings(self, everyone: [Figure]) -> List<Figure> {
   claim every seen in result {
-    everyone.has(seen) and seen.tag != @tag and are_within(@place, seen.place, 100 * meter)
+    everyone.has(seen) and seen.tag != @tag and is_in_sight(@place, @is_grazing, seen.place)
   }
 
   claim every other in everyone {
-    if other.tag != @tag and are_within(@place, other.place, 100 * meter) { result.has(other) }
+    if other.tag != @tag and is_in_sight(@place, @is_grazing, other.place) { result.has(other) }
   }
 
   everyone.filter(other => other.tag != @tag and @can_see(other.place))
@@ -90,7 +95,7 @@ pub spec fn Memory.holds(self, tag: Tag, height: Height) -> Bool {
 
 pub fn Memory.witness(edit self, watcher: Figure, leaper: Figure, height: Height) {
   // A leap is remembered as it was, and only by those who were near enough to see it.
-  spec is_seen = are_within(watcher.place, leaper.place, 100 * meter)
+  spec is_seen = is_in_sight(watcher.place, watcher.is_grazing, leaper.place)
   claim if is_seen { @leaps.has(Leap { tag: leaper.tag, height }) } else { @leaps == old @leaps }
   claim every leap in @leaps {
     (old @leaps).has(leap) or leap == Leap { tag: leaper.tag, height }

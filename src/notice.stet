@@ -1,0 +1,44 @@
+// Which of a beat's events an animal notices. A gazelle's head may go up or down partway through.
+import ./savanna { Event }
+import ./sight { Figure, Tag }
+
+// `start` is the animal as the beat found it.
+pub fn events_noticed(start: Figure, events: [Event]) -> List<Event> {
+  var me = copy start, noticed = List<Event>()
+  for event in events {
+    if event == Event.lowered_head(me.tag) { me.is_grazing = true }
+    if lifts_head(event, me.tag) { me.is_grazing = false }
+    if notices(me, event) { noticed.push(event) }
+  }
+
+  noticed
+}
+
+fn lifts_head(event: Event, tag: Tag) -> Bool {
+  match event {
+    :lifted_head(lifter) | :left_the_green(lifter) => lifter == tag
+    :leapt(gazelle, _) | :chase_began(_, gazelle) => gazelle.tag == tag
+    :reached_goal(_) | :chase_ended(_) | :lowered_head(_) | :ate(_) | :rain_moved(_) => false
+  }
+}
+
+fn notices(me: Figure, event: Event) -> Bool {
+  match event {
+    :rain_moved(_) => true
+    :reached_goal(tag)
+      | :lowered_head(tag)
+      | :lifted_head(tag)
+      | :ate(tag)
+      | :left_the_green(tag) => tag == me.tag
+    :leapt(leaper, _) => me.can_see(leaper.place)
+    :chase_began(hunter, prey) => me.can_see(hunter.place) and me.can_see(prey.place)
+    :chase_ended(track) if me.tag == track.hunter.tag or me.tag == track.prey.tag => true
+
+    // A chase that passed close by may have ended far off.
+    :chase_ended(track) if me.is_grazing => {
+      end = track.fixes[track.fixes.size - 1]
+      me.can_see(end.hunter.place) and me.can_see(end.prey.place)
+    }
+    :chase_ended(track) => track.fixes.any(fix => me.can_see(fix.prey.place))
+  }
+}
