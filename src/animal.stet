@@ -68,7 +68,15 @@ pub fn Animal.finish_chase(edit self, change_of_peak: Int) {
 }
 
 // What a player or the computer can ask of an animal.
-pub type Order = stop | go(Point) | leap(Height) | swerve(Side) | chase(Tag) | pace(Pace) | graze
+pub type Order =
+  | stop
+  | go(Point)
+  | leap(Height)
+  | swerve(Side)
+  | chase(Tag)
+  | pace(Pace)
+  | graze
+  | fawn
 
 pub type Refusal =
   | not_a_gazelle
@@ -82,3 +90,5 @@ pub type Refusal =
   | too_tired
   | winded
   | no_green_grass
+  | has_a_fawn
+  | peak_too_low

@@ -1,6 +1,7 @@
 // One beat of the whole game: players' orders, the computer's, movement, scores, and who is here.
 import random { Rng }
 import ./animal { Order, Refusal }
+import ./body { Peak }
 import ./chase { Track }
 import ./drawing
 import ./fairness {
@@ -23,7 +24,15 @@ pub data Input {
   awaited: List<Name> = [],              // Who is only away because the server stopped.
 }
 
-pub data Answer { name: Name, order: Order, refusal: Refusal?, has_lifted_head: Bool }
+// What came of a player's order. It's for that player alone.
+pub data Answer {
+  name: Name,
+  order: Order,
+  refusal: Refusal?,
+  has_lifted_head: Bool,
+  peak: Peak,  // As the order left it, before the rest of the beat.
+}
+
 pub data NumberedTrack { number: Int, track: Track }
 
 pub data Outcome { answers: List<Answer>, events: List<Event>, tracks: List<NumberedTrack> }
@@ -145,8 +154,9 @@ fn carry_out(
         was_grazing = state.savanna.animal(tag).is_grazing()
         var refusal: Refusal? = none
         state.savanna.obey(tag, order, edit events) catch reason { refusal = reason }
-        has_lifted_head = was_grazing and not state.savanna.animal(tag).is_grazing()
-        answers.push(Answer { name, order, refusal, has_lifted_head })
+        animal = state.savanna.animal(tag)
+        has_lifted_head = was_grazing and not animal.is_grazing()
+        answers.push(Answer { name, order, refusal, has_lifted_head, peak: animal.body.peak })
       }
       :again => if state.player(name).whereabouts is :caught {
         state.set_whereabouts(name, :unborn)

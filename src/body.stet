@@ -10,11 +10,14 @@ pub const percent = 100
 pub const full_strength = 100 * percent
 pub const lowest_peak = 35 * percent
 pub const max_leap = 200
+pub const peak_for_fawn = 65 * percent
+pub const mouthfuls_per_fawn = 20
 
 const max_speed = 3000
 const max_pivot = 45 * degree
 const strength_per_cm_leapt = 4
 const beats_per_percent_of_age = 60
+const price_of_fawn = 30 * percent
 
 // Sideways acceleration is turning rate times speed. This converts cm/s² to the units of a turn
 // in one step times a speed, as a radian is 57 degrees.
@@ -24,6 +27,7 @@ pub type Strength = Int where 0 <= it <= full_strength
 pub type Peak = Int where lowest_peak <= it <= full_strength
 pub type Speed = Int where 0 <= it <= max_speed
 pub type Height = Int where 0 <= it <= max_leap
+pub type Mouthfuls = Int where 0 <= it < mouthfuls_per_fawn
 
 // A limit that falls as strength is spent.
 pub data Limit { spent: Int, fresh: Int }
@@ -49,7 +53,9 @@ pub type Body {
   pub readonly speed: Speed = 0,
   pub readonly strength: Strength,
   pub readonly peak: Peak,
-  pub readonly age: Size = 0,  // How many beats it has spent on the plain.
+  pub readonly age: Size = 0,            // How many beats it has spent on the plain.
+  pub readonly fawn: Mouthfuls? = none,  // What the fawn that it carries has had.
+  pub readonly fawns_raised: Size = 0,
 } where strength <= peak
 
 pub Body is store.Row
@@ -183,8 +189,6 @@ pub fn Body.change_peak(edit self, change: Int) {
   self = Body { ..self, strength: min(@strength, peak), peak }
 }
 
-pub fn Body.eat_mouthful(edit self) { @change_peak(percent) }
-
 // A gazelle ages while it's on the plain, so every herd has its old and its young.
 pub fn Body.pass_beat(edit self) {
   claim @age == old @age + 1
@@ -194,4 +198,23 @@ pub fn Body.pass_beat(edit self) {
 
   @age += 1
   if @species is :gazelle and @age % beats_per_percent_of_age == 0 { @change_peak(-percent) }
+}
+
+// ## Grass and fawns
+
+pub fn Body.carry_fawn(edit self) {
+  require @fawn is none, @peak >= peak_for_fawn
+
+  @change_peak(-price_of_fawn)
+  @fawn = 0
+}
+
+pub fn Body.eat_mouthful(edit self) {
+  eaten = @fawn else return @change_peak(percent)
+  if eaten + 1 < mouthfuls_per_fawn {
+    @fawn = eaten + 1
+  } else {
+    @fawn = none
+    @fawns_raised += 1
+  }
 }

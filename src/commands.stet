@@ -52,7 +52,7 @@ fn answer(
 
       match words {
         [] | ["look"] => :say(describe.look(view))
-        ["me"] => :say("{describe.condition(view)}\n{describe.score(player.score(name))}")
+        ["me"] => :say(describe.me(view, player.score(name)))
         ["again"] => :say("You haven't been caught.")
         else =>
           :request(:order(read_order(view, words) catch mistake { return :say(mistake.text) }))
@@ -65,6 +65,7 @@ fn read_order(view: View, words: [Text]) -> Order {
   match words {
     ["stop" | "rest"] => :stop
     ["graze"] => :graze
+    ["fawn"] => :fawn
     ["go", where_to] => :go(destination(view, where_to))
     ["leap"] => :leap(max_leap)
     ["leap", height] => :leap(read_height(height))

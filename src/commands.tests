@@ -11,6 +11,7 @@ test order {
   "ann", "l"           => :swerve(:left)
   "ann", "right"       => :swerve(:right)
   "ann", "graze"       => :graze
+  "ann", "fawn"        => :fawn
   "ann", "go north"    => :go(Point { east: 3000, north: 5000 })
   "ann", "go w"        => :go(Point { east: 48_000, north: 0 })
   "ann", "go kopje"    => :go(Pasture.kopje.place)
@@ -26,7 +27,7 @@ fn reply(name: Name, line: Str) -> Text? {
 }
 
 test reply {
-  "ann", "me"                        => "Strength 80%, peak 80%. You could leap 160 cm.\nann, gazelle: 0 escapes, caught 0 times"
+  "ann", "me"                        => "Strength 80%, peak 80%. You could leap 160 cm.\nPrime 100%. You carry no fawn.\nann, gazelle: 0 escapes, caught 0 times"
   "ann", "leap 0"                    => "A leap is 1 to 200 cm."
   "ann", "leap 201"                  => "A leap is 1 to 200 cm."
   "ann", "leap 99999999999999999999" => "A leap is 1 to 200 cm."
@@ -36,6 +37,7 @@ test reply {
   "ann", "go home"                   => "Go where? Try herd, a pasture, n, se or a number."
   "ann", "track"                     => "There's no such track, or it has faded."
   "ann", "track x"                   => "Which track? Give its number."
+  "bo", "me"                         => "Strength 90%, peak 90%. You could reach 104 km/h.\nbo, cheetah: 0 catches, 0 misses"
   "bo", "chase ann"                  => "Chase which number?"
   "bo", "go 30"                      => "You're as near as you can get without scaring them."
   "bo", "dance"                      => "That isn't a command. Type help for the list."

@@ -1,6 +1,6 @@
 // What a player is shown on asking. Other animals only ever reach this module as figures.
 import unicode
-import ./body { highest_leap }
+import ./body { Body, highest_leap, mouthfuls_per_fawn }
 import ./plain { Compass, Pasture, Point }
 import ./player { Score }
 import ./sight { Figure, View }
@@ -19,6 +19,22 @@ pub fn condition(view: View) -> Text {
   }
 
   "Strength {percentage(body.strength)}, peak {percentage(body.peak)}. You could {ability}."
+}
+
+fn prime_and_fawn(body: Body) -> Text {
+  fawn = match body.fawn {
+    some(eaten) => "Your fawn has had {eaten} of {mouthfuls_per_fawn} mouthfuls."
+    none => "You carry no fawn."
+  }
+
+  "Prime {percentage(body.prime())}. {fawn}"
+}
+
+pub fn me(view: View, own: Score) -> Text {
+  match view.me.species {
+    :gazelle => "{condition(view)}\n{prime_and_fawn(view.body)}\n{score(own)}"
+    :cheetah => "{condition(view)}\n{score(own)}"
+  }
 }
 
 fn activity(figure: Figure) -> Text {

@@ -10,11 +10,6 @@ import ./stage { east_of_acacia, Stage }
 const head_down = "You put your head down."
 const head_up = "You lift your head."
 
-fn Stage.add_bo(edit self, meters_east: Int) {
-  @add("bo", Body(:cheetah, east_of_acacia(meters_east * meter), 2700, 90 * percent))
-  @wait(1)
-}
-
 test "every fourth beat head down gives a mouthful, and no rest" {
   var stage = Stage.at_acacia()
   expect stage.ann_does([:graze]) + stage.ann_waits(2) == [head_down]

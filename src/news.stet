@@ -1,8 +1,8 @@
 // What a player is told after each beat, which is only what their animal could see or feel.
 import server/store
-import ./animal { Order, Refusal }
+import ./animal { Refusal }
 import ./beat { Answer, NumberedTrack, Outcome }
-import ./body { Body, Height }
+import ./body { Body, Height, mouthfuls_per_fawn, peak_for_fawn }
 import ./chase { Track }
 import ./describe { way_to }
 import ./grazer { showing_distance }
@@ -64,7 +64,7 @@ fn replies(name: Name, was: View, answers: [Answer]) -> List<Text> {
     if answer.has_lifted_head { lines.push(head_lifted) }
     if answer.refusal is some(refusal) {
       lines.push(refusal_text(refusal))
-    } else if acknowledgment(was, answer.order) is some(text) {
+    } else if acknowledgment(was, answer) is some(text) {
       lines.push(text)
     }
   }
@@ -97,7 +97,7 @@ fn happenings(
         lines.push("{verdict.headline(track)} (track {number})")
       }
     } else if event is :ate(_) and now is some(view) {
-      lines.push(mouthful(view.body))
+      lines.push(mouthful(was.body, view.body))
     } else if event_text(was, event, is_busy) is some(text) {
       lines.push(text)
     }
@@ -119,7 +119,14 @@ fn after_chase(view: View) -> Text {
   "{describe.condition(view)}\nRest here, or type go herd to head back."
 }
 
-fn mouthful(now: Body) -> Text { "A mouthful. Peak {percentage(now.peak)}." }
+fn mouthful(was: Body, now: Body) -> Text {
+  match now.fawn {
+    some(eaten) => "A mouthful for your fawn, {eaten} of {mouthfuls_per_fawn}."
+    none if now.fawns_raised > was.fawns_raised =>
+      "Your fawn is raised, number {now.fawns_raised} of this life."
+    none => "A mouthful. Peak {percentage(now.peak)}."
+  }
+}
 
 table refusal_text(refusal: Refusal) -> Text {
   :not_a_gazelle  => "Only a gazelle can do that."
@@ -133,16 +140,19 @@ table refusal_text(refusal: Refusal) -> Text {
   :too_tired      => "You need {percentage(strength_to_chase)} strength to start a chase."
   :winded         => "You're still panting from the last chase."
   :no_green_grass => "There's no green grass here."
+  :has_a_fawn     => "You already carry a fawn."
+  :peak_too_low   => "You need a peak of {percentage(peak_for_fawn)} for that."
 }
 
-fn acknowledgment(view: View, order: Order) -> Text? {
-  match order {
+fn acknowledgment(view: View, answer: Answer) -> Text? {
+  match answer.order {
     :stop => if view.rival is none { "You stop and rest." } else { none }
     :go(place) => "You trot off, to a spot {way_to(view, place)}."
     :swerve(side) => "You swerve {side.name}!"
     :pace(:sprint) => "You sprint flat out."
     :pace(:ease) => "You ease off, ready to turn."
     :graze => "You put your head down."
+    :fawn => "You carry a fawn. Peak {percentage(answer.peak)}."
     :leap(_) | :chase(_) => none  // These have events of their own.
   }
 }

@@ -2,7 +2,7 @@
 // the same for players and for the computer.
 import server/store
 import ./animal { Animal, Goal, Order, Refusal }
-import ./body { Body, Effort, Height, highest_leap, is_fair_step, percent }
+import ./body { Body, Effort, Height, highest_leap, is_fair_step, peak_for_fawn, percent }
 import ./chase { Chase, Side, Track }
 import ./fairness {
   all_only_forgot, all_ran, all_stayed, all_stepped, all_went_on, is_fair_order, keeps_all,
@@ -171,20 +171,22 @@ fn Savanna.remove(edit self, tag: Tag) -> Body {
 spec fn refusal_for(order: Order, me: Animal, in_sight: [Figure], rain: Rain) -> Refusal? {
   (is_gazelle, is_in_the_air) = (me.body.species is :gazelle, me.move is some(:leaping))
   match order {
-    :leap(_) | :graze if not is_gazelle => :not_a_gazelle
+    :leap(_) | :graze | :fawn if not is_gazelle => :not_a_gazelle
     :leap(_) => if is_in_the_air { :in_the_air } else { none }
     :stop if not is_gazelle => none
-    :stop | :go(_) | :chase(_) | :graze if me.is_in_chase() => :in_a_chase
+    :stop | :go(_) | :chase(_) | :graze | :fawn if me.is_in_chase() => :in_a_chase
     :stop | :go(_) => none
     :swerve(_) | :pace(_) if not me.is_in_chase() => :not_in_a_chase
     :swerve(_) => if is_in_the_air { :in_the_air } else { none }
     :pace(_) => if is_gazelle { :not_a_cheetah } else { none }
-    :graze if is_in_the_air => :in_the_air
+    :graze | :fawn if is_in_the_air => :in_the_air
     :graze => if are_within(me.body.place, rain.pasture.place, 4000) {
       none
     } else {
       :no_green_grass
     }
+    :fawn if me.body.fawn is not none => :has_a_fawn
+    :fawn => if me.body.peak < 65 * percent { :peak_too_low } else { none }
     :chase(_) if me.winded_beats > 0 => :winded
     :chase(_) if is_gazelle => :not_a_cheetah
     :chase(tag) => match in_sight.first_where(other => other.tag == tag) {
@@ -237,6 +239,7 @@ pub fn Savanna.obey(edit self, tag: Tag, order: Order, edit events: List<Event>)
       @animals[at].pace = pace
     }
     :graze => @graze(at, edit events)
+    :fawn => @carry_fawn(at)
   }
 }
 
@@ -260,6 +263,14 @@ fn Savanna.graze(edit self, at: Size, edit events: List<Event>) {
 
   gazelle.goal = :graze(0)
   events.push(:lowered_head(gazelle.tag))
+}
+
+fn Savanna.carry_fawn(edit self, at: Size) {
+  edit gazelle = @animals[at]
+  check_gazelle_is_free(gazelle)
+  if gazelle.body.fawn is not none { fail Refusal.has_a_fawn }
+  if gazelle.body.peak < peak_for_fawn { fail Refusal.peak_too_low }
+  gazelle.body.carry_fawn()
 }
 
 fn Savanna.leap(edit self, at: Size, wanted: Height, edit events: List<Event>) {

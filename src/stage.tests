@@ -48,6 +48,11 @@ pub fn Stage.add(edit self, name: Name, body: Body) {
   @present.push(name)
 }
 
+pub fn Stage.add_bo(edit self, meters_east: Int) {
+  @add("bo", Body(:cheetah, east_of_acacia(meters_east * meter), 2700, 90 * percent))
+  @wait(1)
+}
+
 pub fn Stage.play(edit self, requests: List<(Name, Request)> = []) -> Outcome {
   input = Input { present: @present, requests, awaited: @awaited }
   outcome = beat.run(edit @state, input, edit @rng)

@@ -1,0 +1,86 @@
+// Carrying and raising fawns, as a player meets it.
+import ./body { percent }
+import ./plain { meter }
+import ./stage { Stage }
+
+test "a fawn takes 30% of the peak, and then twenty mouthfuls" {
+  var stage = Stage.at_acacia()
+  for _ in 0..2 { _ = stage.ann_does([:leap(132)]) }
+  expect stage.ask("ann", "me").starts_with("Strength 70%, peak 80%.")
+  expect stage.ann_does([:fawn]) == ["You carry a fawn. Peak 50%."]
+  expect stage.ask("ann", "me").starts_with("""
+    Strength 50%, peak 50%. You could leap 100 cm.
+    Prime 100%. Your fawn has had 0 of 20 mouthfuls.
+    """)
+  expect stage.ann_does([:fawn]) == ["You already carry a fawn."]
+
+  _ = stage.ann_does([:graze])
+  expect stage.ann_waits(78) == List.filled_by(19, i => "A mouthful for your fawn, {i + 1} of 20.")
+  expect stage.ann_waits(1) == ["Your fawn is raised, number 1 of this life."]
+  expect stage.view("ann").body.peak == 49 * percent
+  expect stage.ask("ann", "me").lines()[1] == "Prime 99%. You carry no fawn."
+  expect stage.ann_waits(4) == ["A mouthful. Peak 50%."]
+}
+
+test "a fawn needs a peak of 65%, and no green grass" {
+  (peak, reply) =
+    each((64, "You need a peak of 65% for that."), (65, "You carry a fawn. Peak 35%."))
+  var stage = Stage.at_acacia(peak, east: 70 * meter)
+  expect stage.ann_does([:fawn]) == [reply]
+}
+
+test "a fawn takes no strength that's below the new peak" {
+  var stage = Stage.at_acacia()
+  for _ in 0..8 { _ = stage.ann_does([:leap(200)]) }
+  tired = stage.view("ann").body.strength
+  _ = stage.ann_does([:graze, :fawn])
+  expect tired < 50 * percent and stage.view("ann").body.strength == tired
+}
+
+test "asking for a fawn leaves the head down, and the mouthful goes to the fawn" {
+  var stage = Stage.at_acacia()
+  _ = stage.ann_does([:graze]) + stage.ann_waits(2)
+  expect stage.ann_does([:fawn])
+    == ["You carry a fawn. Peak 50%.", "A mouthful for your fawn, 1 of 20."]
+}
+
+test "the peak that's told is the one that the fawn left, before that beat's aging" {
+  var stage = Stage.at_acacia(age: 59)
+  expect stage.ann_does([:fawn]) == ["You carry a fawn. Peak 50%."]
+  expect stage.view("ann").body.peak == 49 * percent
+}
+
+test "the usual refusals come first: a cheetah, then in a chase, then in the air" {
+  var stage = Stage.at_acacia(50)
+  stage.add_bo(30)
+  expect stage.ann_does([:leap(10), :fawn])[0] == "You're still in the air."
+  _ = stage.play(stage.chase_ann())
+  expect stage.ann_does([:leap(10), :fawn])[0] == "Not in the middle of a chase!"
+  expect stage.tell("bo", [("bo", :order(:fawn))])[0] == "Only a gazelle can do that."
+}
+
+test "a fawn is kept through an escape, and lost to a catch" {
+  var stage = Stage.at_acacia(age: 180)
+  stage.add_bo(30)
+  _ = stage.ann_does([:fawn, :graze]) + stage.ann_waits(30)
+  _ = stage.play(stage.chase_ann() + [("bo", :order(:stop))])
+  stage.wait(12)
+  expect stage.ask("ann", "me").lines()[1] == "Prime 97%. Your fawn has had 7 of 20 mouthfuls."
+
+  _ = stage.play(stage.chase_ann())
+  stage.wait(15)
+  _ = stage.play([("ann", :again)])
+  expect stage.ask("ann", "me").lines()[1] == "Prime 100%. You carry no fawn."
+}
+
+test "a watcher can't tell whether a gazelle is raising a fawn" {
+  var barren = Stage.at_acacia()
+  barren.add_bo(45)
+  _ = barren.ann_does([:graze])
+  var mother = copy barren
+  expect mother.tell("bo", [("ann", :order(:fawn))]) == barren.tell("bo")
+  for _ in 0..80 {
+    expect mother.tell("bo") == barren.tell("bo")
+    expect mother.ask("bo", "look") == barren.ask("bo", "look")
+  }
+}
