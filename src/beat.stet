@@ -92,6 +92,7 @@ pub fn run(edit state: State, input: Input, edit rng: Rng) -> Outcome {
   var events = List<Event>()
   answers = play(edit state, input, edit rng, edit events)
   tracks = record_all(edit state, events)
+  record_bests(edit state)
   state.wildlife.restock(edit state.savanna, edit rng)
 
   // These steps keep the proof quick, by taking the rule past one change at a time.
@@ -246,6 +247,13 @@ fn bring_out(edit state: State, name: Name, edit rng: Rng) {
 
   tag = state.savanna.admit(name, body)
   state.set_whereabouts(name, :on_plain(tag))
+}
+
+fn record_bests(edit state: State) {
+  for i in 0..state.savanna.animals.size {
+    name = state.savanna.animals[i].player else continue
+    state.count_fawns(name, state.savanna.animals[i].body.fawns_raised)
+  }
 }
 
 fn record_all(edit state: State, events: [Event]) -> List<NumberedTrack> {

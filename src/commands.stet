@@ -20,7 +20,7 @@ const short_of_gazelle = 30 * meter
 const not_yet_out = "You aren't on the plain yet. Try that again once you are."
 const no_such_track = "There's no such track, or it has faded."
 
-pub type Command = say(Text) | request(Request) | who | quit
+pub type Command = say(Text) | request(Request) | who | best | quit
 
 // What's wrong with an order, in words for the player.
 data Mistake { text: Text }
@@ -42,6 +42,7 @@ fn answer(
   match words {
     ["quit"] => :quit
     ["who"] => :who
+    ["best"] => :best
     ["help"] => :say(help(player.species))
     ["track"] => :say(track(player.last_track else track_count, player, tracks, track_count))
     ["track", number] => :say(track(number.parse_digits(10), player, tracks, track_count))
@@ -52,7 +53,7 @@ fn answer(
 
       match words {
         [] | ["look"] => :say(describe.look(view))
-        ["me"] => :say(describe.me(view, player.score(name)))
+        ["me"] => :say(describe.me(view, player.score(name, view.body)))
         ["again"] => :say("You haven't been caught.")
         else =>
           :request(:order(read_order(view, words) catch mistake { return :say(mistake.text) }))

@@ -27,7 +27,7 @@ fn reply(name: Name, line: Str) -> Text? {
 }
 
 test reply {
-  "ann", "me"                        => "Strength 80%, peak 80%. You could leap 160 cm.\nPrime 100%. You carry no fawn.\nann, gazelle: 0 escapes, caught 0 times"
+  "ann", "me"                        => "Strength 80%, peak 80%. You could leap 160 cm.\nPrime 100%. You carry no fawn.\nann, gazelle: 0 fawns, best 0, 0 escapes, caught 0 times"
   "ann", "leap 0"                    => "A leap is 1 to 200 cm."
   "ann", "leap 201"                  => "A leap is 1 to 200 cm."
   "ann", "leap 99999999999999999999" => "A leap is 1 to 200 cm."
@@ -48,13 +48,14 @@ test "a cheetah stops short of a pasture" {
   expect (place.distance_to(Pasture.acacia.place) - 50 * meter).abs() <= 1
 }
 
-test "a caught gazelle can see its track or start again, and nothing else" {
+test "a caught gazelle can see its track and the scores or start again, and nothing else" {
   var stage = Stage()
   _ = stage.play(stage.chase_ann())
   stage.wait(15)
   expect read(stage.state, "ann", each("leap", "look")) == :say(news.after_catch)
   expect read(stage.state, "ann", "track") is :say(text) and text.starts_with("Track 1: ")
   expect read(stage.state, "ann", "again") == :request(:again)
+  expect read(stage.state, "ann", "best") == :best
 }
 
 type Verb = go | leap | chase | track | help

@@ -89,13 +89,26 @@ pub fn look(view: View) -> Text {
 }
 
 pub fn scoreboard(scores: [Score]) -> Text {
-  scores.sorted_by(each => -each.wins).map(each => score(each)).join("\n")
+  gazelles = scores
+    .filter(each => each.species is :gazelle)
+    .sorted_by(each => (each.best.rank(), each.name[..]))
+  cheetahs = scores.filter(each => each.species is :cheetah).sorted_by(each => -each.wins)
+  (gazelles + cheetahs).map(each => score(each)).join("\n")
+}
+
+pub fn best(scores: [Score]) -> Text {
+  if scores.is_empty() { "No fawn has been raised yet." } else { scoreboard(scores) }
 }
 
 pub fn score(player: Score) -> Text {
   name = player.name
   match player.species {
-    :gazelle => "{name}, gazelle: {player.wins.with_noun("escape", "escapes")}, caught {player.losses.with_noun("time", "times")}"
+    :gazelle => {
+      fawns = player.fawns.with_noun("fawn", "fawns")
+      escapes = player.wins.with_noun("escape", "escapes")
+      times = player.losses.with_noun("time", "times")
+      "{name}, gazelle: {fawns}, best {player.best.fawns}, {escapes}, caught {times}"
+    }
     :cheetah => "{name}, cheetah: {player.wins.with_noun("catch", "catches")}, {player.losses.with_noun("miss", "misses")}"
   }
 }

@@ -1,7 +1,11 @@
 // Carrying and raising fawns, as a player meets it.
-import ./body { percent }
+import random
+import ./beat { Request }
+import ./body { Body, percent }
+import ./describe
 import ./plain { meter }
-import ./stage { Stage }
+import ./player { Name }
+import ./stage { east_of_acacia, Stage }
 
 test "a fawn takes 30% of the peak, and then twenty mouthfuls" {
   var stage = Stage.at_acacia()
@@ -18,7 +22,10 @@ test "a fawn takes 30% of the peak, and then twenty mouthfuls" {
   expect stage.ann_waits(78) == List.filled_by(19, i => "A mouthful for your fawn, {i + 1} of 20.")
   expect stage.ann_waits(1) == ["Your fawn is raised, number 1 of this life."]
   expect stage.view("ann").body.peak == 49 * percent
-  expect stage.ask("ann", "me").lines()[1] == "Prime 99%. You carry no fawn."
+  expect stage.ask("ann", "me").ends_with("""
+    Prime 99%. You carry no fawn.
+    ann, gazelle: 1 fawn, best 1, 0 escapes, caught 0 times
+    """)
   expect stage.ann_waits(4) == ["A mouthful. Peak 50%."]
 }
 
@@ -83,4 +90,74 @@ test "a watcher can't tell whether a gazelle is raising a fawn" {
     expect mother.tell("bo") == barren.tell("bo")
     expect mother.ask("bo", "look") == barren.ask("bo", "look")
   }
+}
+
+// ## Scores
+
+// A gazelle at acacia that's one mouthful short of having raised this many.
+fn mother_of_nearly(fawns: Int) -> Body {
+  var body = Body(:gazelle, east_of_acacia(0), 900, 65 * percent)
+  while (body.fawns_raised, body.fawn) != (fawns - 1, 19) {
+    if body.peak == 65 * percent { body.carry_fawn() }
+    body.eat_mouthful()
+  }
+
+  body
+}
+
+// These gazelles come out, and all raise the fawn with this number in the same beat.
+fn Stage.raise(edit self, names: List<Name>, number: Int) {
+  for name in names { @add(name, mother_of_nearly(number)) }
+  @wait(1)
+  _ = @play(names.map(name => (name, Request.order(:graze))))
+  @wait(3)
+}
+
+fn empty_stage() -> Stage { Stage { rng: random.new(1), has_wildlife: false } }
+
+fn Stage.best(self) -> Text { describe.best(@state.scores(@state.best_names())) }
+
+test "a best outlasts a life and an absence, and a tie goes to whoever got there first" {
+  var stage = empty_stage()
+  stage.add("aa", mother_of_nearly(1))
+  stage.add_bo(30)
+  expect stage.best() == "No fawn has been raised yet."
+
+  stage.raise(["ann"], 2)
+  _ = stage.play(stage.chase_ann())
+  stage.wait(15)
+  if each(false, true) { _ = stage.play([("ann", :again)]) }
+  stage.raise(["abe"], 2)
+  stage.raise(["cy"], 3)
+  stage.present.retain(name => name != "cy")
+  stage.wait(1)
+  expect stage.best() == """
+    cy, gazelle: 3 fawns, best 3, 0 escapes, caught 0 times
+    ann, gazelle: 0 fawns, best 2, 0 escapes, caught 1 time
+    abe, gazelle: 2 fawns, best 2, 0 escapes, caught 0 times
+    """
+  expect describe.scoreboard(stage.state.scores(stage.present)) == """
+    ann, gazelle: 0 fawns, best 2, 0 escapes, caught 1 time
+    abe, gazelle: 2 fawns, best 2, 0 escapes, caught 0 times
+    aa, gazelle: 0 fawns, best 0, 0 escapes, caught 0 times
+    bo, cheetah: 1 catch, 0 misses
+    """
+}
+
+test "only ten are listed, and a tie within one beat goes by name" {
+  var stage = empty_stage()
+  stage.raise(["zo", "jo", "ida", "hal", "gus", "flo", "eve", "di", "cyril", "cy", "abigail"], 1)
+  stage.raise(["zed"], 2)
+  expect stage.state.best_names().join(" ") == "zed abigail cy cyril di eve flo gus hal ida"
+}
+
+test "equaling a best in a later life keeps its place" {
+  var stage = empty_stage()
+  stage.raise(["cy"], 1)
+  stage.present = []
+  stage.raise(["abe"], 1)
+  stage.state.set_whereabouts("cy", :in_den(mother_of_nearly(1)))
+  stage.present.push("cy")
+  for _ in 0..5 { _ = stage.play([("cy", :order(:graze))]) }
+  expect stage.best().starts_with("cy, gazelle: 1 fawn, best 1")
 }

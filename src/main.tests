@@ -190,7 +190,7 @@ test "one player watches another leap, gives chase, and both are shown the track
     expect answers(
       "bo",
       "who",
-      "ann, gazelle: 1 escape, caught 0 times\nbo, cheetah: 0 catches, 1 miss\n",
+      "ann, gazelle: 0 fawns, best 0, 1 escape, caught 0 times\nbo, cheetah: 0 catches, 1 miss\n",
     )
   })
 }
@@ -317,9 +317,9 @@ test "a chase goes on through a restart to its own end, and counts once" {
     expect last_headline("ann-later", ann) == headline
 
     scores = if headline.contains("(bo) caught") {
-      "bo, cheetah: 1 catch, 0 misses\nann, gazelle: 0 escapes, caught 1 time\n"
+      "ann, gazelle: 0 fawns, best 0, 0 escapes, caught 1 time\nbo, cheetah: 1 catch, 0 misses\n"
     } else {
-      "ann, gazelle: 1 escape, caught 0 times\nbo, cheetah: 0 catches, 1 miss\n"
+      "ann, gazelle: 0 fawns, best 0, 1 escape, caught 0 times\nbo, cheetah: 0 catches, 1 miss\n"
     }
 
     expect answers("bo-later", "who", scores)
@@ -450,10 +450,11 @@ test "old data opens with the same keys, scores and bodies" {
   with_old_data(() => {
     ann = send("ann", "{old_ann}\nme", "ann, gazelle")
     expect ann.contains("Strength 79%, peak 82%. You could leap 159 cm.\nPastures: acacia 11 m ")
-    expect ann.contains("ann, gazelle: 1 escape, caught 0 times\n")
+    expect ann.contains("ann, gazelle: 0 fawns, best 0, 1 escape, caught 0 times\n")
     bo = send("bo", "{old_bo}\nme", "bo, cheetah")
     expect bo.contains("Strength 81%, peak 81%. You could reach 100 km/h.\nPastures: acacia 78 m ")
     expect bo.contains("bo, cheetah: 0 catches, 1 miss\n")
+    expect answers("bo", "best", "No fawn has been raised yet.\n")
   })
 }
 

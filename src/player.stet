@@ -11,6 +11,12 @@ pub type Name = Text where 2 <= it.size <= max_name_size and it.bytes.all(c => c
 // While a player is away, their animal waits in its den exactly as it was.
 pub type Whereabouts = unborn | on_plain(Tag) | in_den(Body) | caught
 
+// The most fawns that a gazelle has raised in one life, and the beat in which it first got there.
+pub data Best { fawns: Size = 0, beat: Int = 0 }
+
+// A lower rank comes first.
+pub fn Best.rank(self) -> (Int, Int) { (-@fawns, @beat) }
+
 pub data Player {
   key_hash: [u8; 32],
   species: Species,
@@ -18,13 +24,16 @@ pub data Player {
   wins: Int = 0,  // A cheetah's catches, or a gazelle's escapes.
   losses: Int = 0,
   last_track: Int? = none,
+  best: Best = Best {},
 }
 
 // What anyone may know of a player. Their record isn't, since it has the body in their den.
-pub data Score { name: Name, species: Species, wins: Int, losses: Int }
+pub data Score { name: Name, species: Species, wins: Int, losses: Int, fawns: Size, best: Best }
 
-pub fn Player.score(self, name: Name) -> Score {
-  Score { name, species: @species, wins: @wins, losses: @losses }
+// `body` is the player's living animal, if they have one.
+pub fn Player.score(self, name: Name, body: Body?) -> Score {
+  fawns = body?.fawns_raised else 0
+  Score { name, species: @species, wins: @wins, losses: @losses, fawns, best: @best }
 }
 
 // A key is random and long, so a fast hash is enough to protect it on disk.

@@ -1,19 +1,22 @@
 // Everything that's saved.
 import server/saved_state
 import server/store
-import ./player { Name, Player, Score, Whereabouts }
+import ./body { Body }
+import ./player { Best, Name, Player, Score, Whereabouts }
 import ./savanna { Savanna }
 import ./sight { View }
 import ./wildlife { Wildlife }
 
 const max_players = 100_000
 pub const tracks_kept = 1000
+const best_listed = 10
 
-pub data PlayerIndexes { last_track: store.Index<Int> }
+pub data PlayerIndexes { last_track: store.Index<Int>, rank: store.Index<(Int, Int)> }
 
 pub PlayerIndexes is store.Indexes<Name, Player> {
   fn add_keys(edit self, _name: Name, player: Player) {
     if player.last_track is some(number) { @last_track.add(number) }
+    if player.best.fawns > 0 { @rank.add(player.best.rank()) }
   }
 }
 
@@ -57,8 +60,29 @@ pub fn State.player(self, name: Name) -> Player {
   @players.get(name) else panic("a player is never removed")
 }
 
+fn State.body_of(self, name: Name) -> Body? {
+  match @player(name).whereabouts {
+    :on_plain(tag) => @savanna.animal(tag).body
+    :in_den(body) => body
+    :unborn | :caught => none
+  }
+}
+
 pub fn State.scores(self, names: [Name]) -> List<Score> {
-  names.map(name => @player(name).score(name))
+  names.map(name => @player(name).score(name, @body_of(name)))
+}
+
+// The gazelles with the highest best. Those of equal rank are in the table's order, which is by
+// name.
+pub fn State.best_names(self) -> List<Name> {
+  @players.all_by(it => it.rank).limit(best_listed).keys()
+}
+
+pub fn State.count_fawns(edit self, name: Name, fawns: Size) {
+  player = @player(name)
+  if fawns > player.best.fawns {
+    @players.put(name, Player { ..player, best: Best { fawns, beat: @savanna.beats } })
+  }
 }
 
 pub spec fn State.whereabouts(self, name: Name) -> Whereabouts? { @players.get(name)?.whereabouts }

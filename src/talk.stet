@@ -49,6 +49,7 @@ pub fn handle_connection(edit connection: listener.Connection) {
         connection.send("Too many orders at once. That one was dropped.\n")
       }
       :who => connection.send("{scoreboard()}\n")
+      :best => connection.send("{best_scores()}\n")
       :quit => return connection.send("Goodbye.\n")
     }
   }
@@ -56,6 +57,11 @@ pub fn handle_connection(edit connection: listener.Connection) {
 
 fn scoreboard() -> Text {
   describe.scoreboard(database.state().scores(lobby.present()))
+}
+
+fn best_scores() -> Text {
+  state = database.state()
+  describe.best(state.scores(state.best_names()))
 }
 
 fn greet(edit connection: listener.Connection, ticket: Ticket) {
