@@ -173,7 +173,8 @@ fn absentees(savanna: Savanna, present: [Name]) -> List<Name> {
 }
 
 // If its player is away in a chase, a gazelle runs on instinct. A cheetah gives up, unless it was
-// the server that stopped, and then it goes on by reflex.
+// the server that stopped, and then it goes on by reflex. A gazelle that was left grazing doesn't
+// finish its mouthful.
 fn act_for_the_absent(
   edit savanna: Savanna,
   input: Input,
@@ -184,6 +185,7 @@ fn act_for_the_absent(
 
   for name in absentees(savanna, input.present) {
     tag = savanna.tag_of(name) else panic("no order takes an animal off the plain")
+    savanna.drop_mouthful(tag)
     view = savanna.view(tag)
     rival = view.rival else continue
     order: Order? = match view.me.species {

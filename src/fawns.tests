@@ -80,6 +80,19 @@ test "a fawn is kept through an escape, and lost to a catch" {
   expect stage.ask("ann", "me").lines()[1] == "Prime 100%. You carry no fawn."
 }
 
+test "leaving loses a part-eaten mouthful, keeps the fawn, and is no rest" {
+  var stage = Stage.at_acacia()
+  _ = stage.ann_does([:fawn, :leap(50)]) + stage.ann_does([:graze]) + stage.ann_waits(30)
+  tired = stage.view("ann").body.strength
+  if each(false, true) { stage.restart() } else { stage.present = [] }
+  expect stage.ann_waits(5).is_empty()
+
+  stage.present = ["ann"]
+  expect stage.ann_waits(1)[0].contains("(ann), standing.")
+  expect stage.ask("ann", "me").contains("Your fawn has had 7 of 20 mouthfuls.")
+  expect stage.view("ann").body.strength == tired
+}
+
 test "a watcher can't tell whether a gazelle is raising a fawn" {
   var barren = Stage.at_acacia()
   barren.add_bo(45)

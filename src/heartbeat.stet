@@ -45,7 +45,8 @@ fn run_beat() {
   shuffler.shuffle(edit names)
   input = lobby.take_input(names)
 
-  // Nothing else changes the savanna, so these are the states on either side of this beat.
+  // Nothing else changes the savanna, except to lift the head of a player who is back from a
+  // restart. So these are the states on either side of this beat.
   before = database.state()
   outcome = database.change(rules.no_caller(), (state, _) => {
     var rng = random.new(seed)

@@ -40,18 +40,20 @@ fn Seats.is_held(self, name: Str, connection: Int) -> Bool {
 // ## For a connection
 
 // However a connection ends, its Ticket is dropped, and that frees the seat.
-pub unique type Ticket { pub readonly name: Name, connection: Int } cleanup leave(name, connection)
+pub unique type Ticket { pub readonly name: Name, pub readonly was_awaited: Bool, connection: Int }
+  cleanup leave(name, connection)
 
 pub fn sit(name: Name) -> Ticket {
-  connection = shared_state.change(Lobby, (lobby, tx) => {
+  (connection, was_awaited) = shared_state.change(Lobby, (lobby, tx) => {
     lobby.connections += 1
+    is_awaited = lobby.awaited.has(name)
     lobby.awaited.retain(other => other != name)
     lobby.seats.put(name, Seat { connection: lobby.connections, outbox: lobby.notice })
     tx.wake_all(output_added.derive_from_text(name))
-    lobby.connections
+    (lobby.connections, is_awaited)
   })
 
-  Ticket { name, connection }
+  Ticket { name, was_awaited, connection }
 }
 
 fn leave(name: Name, connection: Int) {

@@ -407,7 +407,7 @@ test "a gazelle's count of beats is saved, and stands still while she's away" {
   })
 }
 
-// ## Rain
+// ## Rain and fawns
 
 test "the rain goes on with nobody connected, but not while the server is down" {
   with_server(() => {
@@ -419,6 +419,32 @@ test "the rain goes on with nobody connected, but not while the server is down" 
     start([])
     resume = line_to_resume(welcome) else panic("bo wasn't let in")
     expect answers("later", resume, "(green for 100 beats), kopje")
+  })
+}
+
+test "however soon she's back from a restart, she has her fawn, and her head is up" {
+  with_server(() => {
+    resume = join("ann", "gazelle")
+    expect answers("ann", "fawn\ngraze", "A mouthful for your fawn, 2 of 20.", 9s)
+    (quits, how) = (each(false, true), each(Stop.all))
+    wait(3500ms)
+    expect not quits or answers("ann", "quit", "Goodbye.")
+    restart(how)
+    wait(each(0s, 3s))
+    expect answers("later", resume, "(ann), standing.")
+    wait(2s)
+
+    // A slow shutdown leaves a quiet connection open, so she's still there for the fourth beat.
+    eaten = if how is :slow_signal and not quits { 3 } else { 2 }
+    expect answers("later", "me", "Your fawn has had {eaten} of 20 mouthfuls.")
+  })
+}
+
+test "with no restart, taking over from an older connection doesn't interrupt grazing" {
+  with_server(() => {
+    resume = join("ann", "gazelle")
+    expect answers("ann", "graze", "You put your head down.")
+    expect answers("second", resume, "(ann), grazing.") and hears("second", "A mouthful.", 3500ms)
   })
 }
 

@@ -153,6 +153,16 @@ pub fn Savanna.release(edit self, tag: Tag) -> Body? {
   @remove(tag)
 }
 
+// The gazelle's head stays down, but it has to begin its mouthful again.
+pub fn Savanna.drop_mouthful(edit self, tag: Tag) {
+  edit animal = @animals[@index_of(tag)]
+  if animal.is_grazing() { animal.goal = :graze(0) }
+}
+
+pub fn Savanna.lift_head_of(edit self, name: Name) {
+  if @tag_of(name) is some(tag) { @animals[@index_of(tag)].lift_head() }
+}
+
 fn Savanna.remove(edit self, tag: Tag) -> Body {
   claim result == old @animal(tag).body
   claim all_only_forgot(old @animals, @animals)

@@ -65,9 +65,13 @@ fn best_scores() -> Text {
 }
 
 fn greet(edit connection: listener.Connection, ticket: Ticket) {
-  // A beat that began before they sat down may be sending their animal home. An empty change waits
-  // for it. If that fails, it's the heartbeat's job to say so.
-  database.change(rules.no_caller(), (_, _) => {}) catch _ {}
+  // A beat that began before they sat down may be sending their animal home. Even an empty change
+  // waits for it. If that fails, it's the heartbeat's job to say so.
+  database.change(rules.no_caller(), (state, _) => {
+    // After a restart, they may be back before any beat has sent their gazelle home.
+    if ticket.was_awaited { state.savanna.lift_head_of(ticket.name) }
+  }) catch _ {}
+
   if situation(ticket) is some(text) { return connection.send("{text}\n") }
 
   // The next beat brings the animal out and describes it. Lines typed ahead wait for that.
