@@ -464,16 +464,16 @@ const old_track = """
   The gazelle never needed to swerve.
   """
 
-fn with_old_data(scenario: fn()) {
+fn with_data(files: [(Str, [u8])], scenario: fn()) {
   scenarios.run(main, autostart: false, settings: ["--listen", "127.0.0.1:8090"], () => {
-    for (name, bytes) in old_data { write_file("data/{name}", bytes) }
+    for (name, bytes) in files { write_file("data/{name}", bytes) }
     start([])
     scenario()
   })
 }
 
 test "old data opens with the same keys, scores and bodies" {
-  with_old_data(() => {
+  with_data(old_data, () => {
     ann = send("ann", "{old_ann}\nme", "ann, gazelle")
     expect ann.contains("Strength 79%, peak 82%. You could leap 159 cm.\nPastures: acacia 11 m ")
     expect ann.contains("ann, gazelle: 0 fawns, best 0, 1 escape, caught 0 times\n")
@@ -500,12 +500,32 @@ fn chase_until_track(number: Int) {
 }
 
 test "a last track in old data is still its players' after a thousand chases and a restart" {
-  with_old_data(() => {
+  with_data(old_data, () => {
     chase_until_track(1002)
     restart(:kill)
     expect answers("ann", "{old_ann}\ntrack", old_track) and answers("ann", "track 1", old_track)
     expect answers("ann", "track 2", "There's no such track, or it has faded.")
     _ = join("cy", "cheetah")
     expect answers("cy", "track 1", "There's no such track, or it has faded.")
+  })
+}
+
+// Saved by the last build that had no rain. The gazelle ann escaped from the cheetah bo, and went
+// home a little over 130 beats old.
+const data_before_rain = embed "../test/data_before_rain/"
+
+test "data from before the rain opens at acacia's first beat, with a prime that goes by age" {
+  with_data(data_before_rain, () => {
+    ann = send("ann", "resume ann bc7d1ad97a40a541de46c205e38d5d5c\nme", "ann, gazelle")
+
+    // It took a beat to bring her out.
+    expect ann.contains("Pastures: acacia 144 m north (green for 299 beats), kopje")
+    expect ann.contains("""
+      Strength 64%, peak 64%. You could leap 129 cm.
+      Prime 98%. You carry no fawn.
+      ann, gazelle: 0 fawns, best 0, 1 escape, caught 0 times
+      """)
+    expect answers("ann", "track", "Track 1: gazelle #30 (ann) escaped: cheetah #31 (bo) gave up")
+    expect answers("ann", "best", "No fawn has been raised yet.\n")
   })
 }
