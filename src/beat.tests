@@ -1,6 +1,6 @@
 import ./body { Body, percent }
 import ./chase { Chase }
-import ./improvise { cast, Played }
+import ./improvise { cast, is_green, Played }
 import ./plain { Point }
 import ./player { Player }
 import ./reflexes { Pace }
@@ -325,9 +325,9 @@ fn body_of(state: State, name: Name) -> Body? {
   }
 }
 
-// The peak that NOTES.md gives an animal after a beat on the plain, in hundredths of a percent.
-fn peak_after(played: Played, name: Name, was: Body) -> Int {
+fn peak_before_eating(played: Played, name: Name, was: Body) -> Int {
   var peak = Int(was.peak)
+  if played.has_conceived(name) { peak -= 3000 }
   for track in played.tracks_of(name) {
     if was.species is :gazelle {
       peak -= 4 * min(track.fixes.size - 1, 100)
@@ -342,6 +342,16 @@ fn peak_after(played: Played, name: Name, was: Body) -> Int {
   peak.clamp(3500, 10_000)
 }
 
+// The peak that NOTES.md gives an animal after a beat on the plain, in hundredths of a percent.
+fn peak_after(played: Played, name: Name, was: Body, end: Point) -> Int {
+  peak = peak_before_eating(played, name, was)
+  if not played.has_eaten(name, end) or was.fawn is not none or played.has_conceived(name) {
+    return peak
+  }
+
+  min(peak + 100, max(10_000 - (was.age + 1) / 60 * 100, 3500))
+}
+
 fn expect_a_beat_on_the_plain(played: Played, name: Name, was: Body) {
   is_caught =
     was.species is :gazelle and played.tracks_of(name).any(track => track.ending is :caught)
@@ -353,11 +363,12 @@ fn expect_a_beat_on_the_plain(played: Played, name: Name, was: Body) {
     if event is :leapt(leaper, height) and leaper.player == name { Int(height) } else { 0 }
   })
 
-  rest = if was.species is :cheetah { 80 } else { 30 }
-  expect now.age == was.age + 1 and now.peak == peak_after(played, name, was)
+  rest = if was.species is :cheetah { 80 } else if played.chewed(name) is none { 30 } else { 0 }
+  expect now.age == was.age + 1 and now.peak == peak_after(played, name, was, now.place)
   expect now.strength <= was.strength - 4 * leapt + rest
   if was.speed == 0 and now.place == was.place and now.peak == was.peak {
-    expect now.strength == min(was.strength - 4 * leapt + rest, now.peak)
+    expect now.strength
+      == min(was.strength - 4 * leapt + rest, peak_before_eating(played, name, was))
   }
 
   // Only a chase, or getting over one, keeps an animal out once its player has gone.
@@ -385,6 +396,55 @@ test "in any game, each player's strength and peak carry over from every beat to
         :caught => expect is_out == played.input.requests.has((name, :again))
         :unborn => panic("a new life begins in the beat that it's asked for")
       }
+    }
+  })
+}
+
+// What a gazelle has paid for fawns in this life.
+data Ledger { begun: Int = 0, mouthfuls: Int = 0 }
+
+test "in any game, a score has just the fawns that were paid for in that life" (seed: Int) {
+  var ledgers = Map<Name, Ledger>(), bests = Map<Name, Int>()
+  improvise.play(seed, 70, false, played => {
+    for (name, _) in cast {
+      // Some begin the game with a fawn.
+      fawn = body_of(played.before, name)?.fawn
+      opening = if fawn is some(mouthfuls) { Ledger { begun: 1, mouthfuls } } else { Ledger {} }
+      edit ledger = ledgers.get_or_insert(name, opening)
+      if body_of(played.after, name) is some(now) {
+        if played.has_conceived(name) { ledger.begun += 1 }
+        if played.has_eaten(name, now.place) and ledger.mouthfuls < 20 * ledger.begun {
+          ledger.mouthfuls += 1
+        }
+
+        is_carrying = ledger.mouthfuls < 20 * ledger.begun
+        expect if is_carrying { now.fawn == ledger.mouthfuls % 20 } else { now.fawn is none }
+      } else {
+        ledger = Ledger {}
+      }
+
+      bests[name] = max(bests.get(name) else 0, ledger.mouthfuls / 20)
+      score = played.after.scores([name])[0]
+      expect score.fawns == ledger.mouthfuls / 20 and score.best.fawns == bests[name]
+    }
+  })
+}
+
+test "in any game, a head is down only if its player put it down, and the grass is still green" (
+  seed: Int,
+) {
+  improvise.play(seed, 70, false, played => {
+    for animal in played.after.savanna.animals {
+      place = animal.body.place
+      if animal.player is some(name)
+          and played.chewed(name) is some(beats)
+          and is_green(played.after, place) {
+        expect animal.goal == :graze((beats + 1) % 4)
+      } else {
+        expect not animal.is_grazing()
+      }
+
+      expect animal.player is not none or animal.body.fawn is none
     }
   })
 }

@@ -19,6 +19,49 @@ test "a leap is told to the leaper and to those in sight, and shows in a look" {
     """
 }
 
+// The computer's gazelles leap after all the players have given their orders.
+fn sight_range_at_leap(played: Played, name: Name, leaper: Figure) -> plain.Coordinate {
+  answers = played.outcome.answers
+  at = answers.find_where(each => each.name == leaper.player and each.order is :leap(_))
+  if played.chewed_after(name, answers[..(at else answers.size)]) is none {
+    100 * meter
+  } else {
+    20 * meter
+  }
+}
+
+test "in any game, a gazelle whose head is down is told of no animal beyond 20 m" (seed: Int) {
+  improvise.play(seed, 60, false, played => {
+    for (name, _) in cast {
+      was = played.before.view_of(name) else continue
+      now = played.after.view_of(name) else continue
+      if not now.me.is_grazing { continue }
+
+      // Animals move during the beat, so each may have been near at its start or its end, or as a
+      // chase ended.
+      var near = Set<Int>()
+      for (savanna, me) in [(played.before.savanna, was.me), (played.after.savanna, now.me)] {
+        for other in savanna.figures() {
+          if me.place.is_within(20 * meter, other.place) { near.add(other.tag) }
+        }
+      }
+
+      for track in played.outcome.tracks.map(each => each.track) {
+        end = track.fixes[track.fixes.size - 1]
+        if was.me.place.is_within(20 * meter, end.hunter.place) { near.add(track.hunter.tag) }
+        if was.me.place.is_within(20 * meter, end.prey.place) { near.add(track.prey.tag) }
+      }
+
+      lines = for_player(name, played.before, played.outcome, played.after) + [describe.look(now)]
+      lowered_at = lines.find_last_where(line => line == "You put your head down.") else 0
+      for mention in lines[lowered_at..].join("\n").split('#').list()[1..] {
+        digits = mention[..mention.bytes.skip(0, ascii_set("0123456789"))]
+        expect digits.to_int() is some(tag) and near.has(tag)
+      }
+    }
+  })
+}
+
 test "in any game, a player is told of just the leaps in sight, at their real heights" (seed: Int) {
   improvise.play(seed, 60, false, played => {
     for (name, _) in cast {
@@ -29,7 +72,7 @@ test "in any game, a player is told of just the leaps in sight, at their real he
       var count = 0
       for event in played.outcome.events {
         :leapt(leaper, height) = event else continue
-        is_near = was.me.place.is_within(100 * meter, leaper.place)
+        is_near = was.me.place.is_within(sight_range_at_leap(played, name, leaper), leaper.place)
         words = if leaper.player == name {
           "You leap {height} cm."
         } else if is_free and is_near {

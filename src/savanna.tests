@@ -392,6 +392,10 @@ test "a chase at the very edge of sight has its rival in view, or is over" {
 // These tests are here since only this module can change an animal's condition behind its back.
 
 fn weaken(edit body: Body) {
+  if body.species is :gazelle and body.fawn is none and body.peak >= 65 * percent {
+    body.carry_fawn()
+  }
+
   body.change_peak(-100 * percent)
   body.change_peak(percent)
 }
