@@ -132,6 +132,9 @@ fn track(wanted: Int?, player: Player, tracks: store.Table<Int, Text>, track_cou
 fn help(species: Species) -> Text {
   own = match species {
     :gazelle => """
+      graze        on green grass, eat a mouthful every 4 beats: 1% more peak, up to
+                   your prime; but head down, you don't rest and see only 20 m
+      fawn         with a peak of 65%, give 30% to carry one; 20 mouthfuls raise it
       leap [CM]    show off, as high as you can or lower; 50 cm costs 2% strength
       l, r         in a chase, swerve left or right; wait until it's on your heels,
                    and if it's to one side, cut back across its path
@@ -149,6 +152,7 @@ fn help(species: Species) -> Text {
     go WHERE     trot to herd, green, acacia, kopje, waterhole, n, ne, e... or a number
     stop         stand and rest; for a cheetah, also give up a chase
     me, who      your condition and score, or everyone's scores
+    best         the ten gazelles that raised the most fawns in one life
     track [N]    draw your last chase again, or track N
     quit         leave; your animal waits as it is
     """

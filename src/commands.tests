@@ -58,6 +58,14 @@ test "a caught gazelle can see its track and the scores or start again, and noth
   expect read(stage.state, "ann", "best") == :best
 }
 
+test "help and the greeting teach a gazelle its living" {
+  stage = Stage()
+  lesson = each("green", "graze", "fawn", "20 m")
+  expect stage.ask("ann", "help").contains(lesson)
+  expect news.arrival(stage.view("ann"))[1].contains(lesson)
+  expect stage.ask(each("ann", "bo"), "help").contains("\nbest ")
+}
+
 type Verb = go | leap | chase | track | help
 
 test "any argument gets an answer" (verb: Verb, argument: Text) {

@@ -108,7 +108,11 @@ fn happenings(
 
 pub fn arrival(view: View) -> List<Text> {
   advice = match view.me.species {
-    :gazelle => "When a cheetah watches, leap to put it off. If it comes, swerve late, with l or r."
+    :gazelle => """
+      Type go green, and graze to raise your peak. To score, type fawn, and graze to raise it.
+      With your head down you see only 20 m, so stop now and then to look around.
+      When a cheetah watches, leap to put it off. If it comes, swerve late, with l or r.
+      """
     :cheetah => "Type go herd, watch who leaps low or not at all, and then chase its number."
   }
 
