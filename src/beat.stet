@@ -252,6 +252,9 @@ fn bring_out(edit state: State, name: Name, edit rng: Rng) {
 }
 
 fn record_bests(edit state: State) {
+  claim identical(state.savanna, old state.savanna) and keeps_last_tracks(old state, state)
+  claim every name: Name { state.whereabouts(name) == (old state).whereabouts(name) }
+
   for i in 0..state.savanna.animals.size {
     name = state.savanna.animals[i].player else continue
     state.count_fawns(name, state.savanna.animals[i].body.fawns_raised)

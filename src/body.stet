@@ -57,6 +57,8 @@ pub type Body {
   pub readonly fawn: Mouthfuls? = none,  // What the fawn that it carries has had.
   pub readonly fawns_raised: Size = 0,
 } where strength <= peak
+  // A gazelle's peak never passes its prime.
+  claim if @species is :gazelle { @peak <= max(10_000 - @age / 60 * 100, 3500) }
 
 pub Body is store.Row
 
@@ -196,8 +198,9 @@ pub fn Body.pass_beat(edit self) {
     == if @species is :gazelle and @age % 60 == 0 { max(old @peak - 100, 3500) } else { old @peak }
   claim is_no_better(old self, self)
 
+  // The peak falls first, so that it's never above the prime.
+  if @species is :gazelle and (@age + 1) % beats_per_percent_of_age == 0 { @change_peak(-percent) }
   @age += 1
-  if @species is :gazelle and @age % beats_per_percent_of_age == 0 { @change_peak(-percent) }
 }
 
 // ## Grass and fawns

@@ -2,11 +2,13 @@
 // the same for players and for the computer.
 import server/store
 import ./animal { Animal, Goal, Order, Refusal }
-import ./body { Body, Effort, Height, highest_leap, is_fair_step, peak_for_fawn, percent }
+import ./body {
+  Body, Effort, Height, highest_leap, is_fair_step, is_no_better, peak_for_fawn, percent,
+}
 import ./chase { Chase, Side, Track }
 import ./fairness {
   all_only_forgot, all_ran, all_stayed, all_stepped, all_went_on, is_fair_order, keeps_all,
-  leaps_in, only_the_caught_are_gone,
+  leaps_in, learned_nothing, only_the_caught_are_gone,
 }
 import ./plain { are_within, Pasture }
 import ./player { Name }
@@ -431,16 +433,32 @@ pub fn Savanna.run_beat(edit self, edit events: List<Event>) {
   }
 
   @beats += 1
+  @age_and_feed(edit events)
+  @advance_rain(edit events)
+}
+
+fn Savanna.age_and_feed(edit self, edit events: List<Event>) {
+  claim leaps_in(events) == leaps_in(old events) and keeps_all(old events, events)
+  claim @animals.size == old @animals.size
+  claim every i, was in old @animals {
+    now = @animals[i]
+    learned_nothing(was, now)
+      and is_no_better(was.body, now.body)
+      and now.body.age == was.body.age + 1
+  }
+
   for edit animal in @animals {
     animal.pass_beat()
     animal.body.pass_beat()
     if animal.chew(@rain) { events.push(:ate(animal.tag)) }
   }
-
-  @advance_rain(edit events)
 }
 
 fn Savanna.advance_rain(edit self, edit events: List<Event>) {
+  claim leaps_in(events) == leaps_in(old events) and keeps_all(old events, events)
+  claim @animals.size == old @animals.size
+  claim every i, was in old @animals { @animals[i] == Animal { ..was, goal: @animals[i].goal } }
+
   green = @rain.pasture
   @rain.pass_beat()
   if @rain.pasture != green { events.push(:rain_moved(@rain.pasture)) }

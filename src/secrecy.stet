@@ -1,11 +1,11 @@
 // Proofs that nobody is told another's condition. Each takes two worlds that look alike, in which
-// the other animals may have any strength, peak, memory and plans, and shows that they get the same
-// answer. Nothing here is ever run.
+// the other animals may have any strength, peak, fawn, memory and plans, and shows that they get
+// the same answer. Nothing here is ever run.
 import ./animal { Animal }
 import ./beat { Outcome }
 import ./commands
 import ./news
-import ./player { Name }
+import ./player { Name, Player }
 import ./savanna { Savanna }
 import ./sight { Tag }
 import ./state { State }
@@ -88,6 +88,14 @@ pub proof fn the_news_keeps_secrets(
   a_players_view_keeps_secrets(name, after_a, after_b)
 }
 
+spec fn fawns_raised(state: State, player: Player) -> Int? {
+  match player.whereabouts {
+    :on_plain(tag) => state.savanna.animals.first_where(each => each.tag == tag)?.body.fawns_raised
+    :in_den(body) => body.fawns_raised
+    :unborn | :caught => 0
+  }
+}
+
 pub proof fn the_scores_keep_secrets(names: [Name], a: State, b: State) {
   require every name in names {
     a.players.get(name) is some(x)
@@ -95,6 +103,8 @@ pub proof fn the_scores_keep_secrets(names: [Name], a: State, b: State) {
       and x.species == y.species
       and x.wins == y.wins
       and x.losses == y.losses
+      and x.best == y.best
+      and fawns_raised(a, x) == fawns_raised(b, y)
   }
 
   claim if a.scores(names) returns x and b.scores(names) returns y { x == y }

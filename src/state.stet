@@ -79,6 +79,10 @@ pub fn State.best_names(self) -> List<Name> {
 }
 
 pub fn State.count_fawns(edit self, name: Name, fawns: Size) {
+  claim identical(self, State { ..old self, players: @players })
+  claim every other: Name { @whereabouts(other) == (old self).whereabouts(other) }
+  claim every other: Name { @last_track(other) == (old self).last_track(other) }
+
   player = @player(name)
   if fawns > player.best.fawns {
     @players.put(name, Player { ..player, best: Best { fawns, beat: @savanna.beats } })
