@@ -62,7 +62,13 @@ pub fn run(edit state: State, input: Input, edit rng: Rng) -> Outcome {
   claim every name: Name {
     if state.whereabouts(name) is some(:in_den(body)) {
       (old state).whereabouts(name) == Whereabouts.in_den(body)
-        or has_gone_home(old state.savanna.animals, name, body, leaps_in(result.events))
+        or has_gone_home(
+          old state.savanna.animals,
+          name,
+          body,
+          leaps_in(result.events),
+          old state.savanna.rain,
+        )
     }
   }
 
@@ -109,7 +115,7 @@ fn play(edit state: State, input: Input, edit rng: Rng, edit events: List<Event>
 
   claim are_honest(leaps_in(events), old state.savanna.animals)
   claim every now in state.savanna.animals {
-    has_played(old state.savanna.animals, now, leaps_in(events))
+    has_played(old state.savanna.animals, now, leaps_in(events), old state.savanna.rain)
   }
 
   claim keeps_last_tracks(old state, state)

@@ -59,6 +59,16 @@ pub type Body {
 } where strength <= peak
   // A gazelle's peak never passes its prime.
   claim if @species is :gazelle { @peak <= max(10_000 - @age / 60 * 100, 3500) }
+  // A fawn is only begun for 30% of the peak, and only raised by its twentieth mouthful.
+  claim every method {
+    match old @fawn {
+      none => @fawns_raised == old @fawns_raised
+        and (@fawn is none or (@fawn == 0 and @peak == old @peak - 3000))
+      some(19) if @fawn is none => @fawns_raised == old @fawns_raised + 1
+      some(had) =>
+        @fawns_raised == old @fawns_raised and @fawn is some(has) and had <= has <= had + 1
+    }
+  }
 
 pub Body is store.Row
 
@@ -208,11 +218,19 @@ pub fn Body.pass_beat(edit self) {
 pub fn Body.carry_fawn(edit self) {
   require @fawn is none, @peak >= peak_for_fawn
 
+  claim @fawn == 0 and @strength == min(old @strength, @peak)
+
   @change_peak(-price_of_fawn)
   @fawn = 0
 }
 
 pub fn Body.eat_mouthful(edit self) {
+  claim if old @fawn is none {
+    @peak == min(old @peak + 100, @prime())
+  } else {
+    @peak == old @peak and @fawn != old @fawn
+  }
+
   eaten = @fawn else return @change_peak(percent)
   if eaten + 1 < mouthfuls_per_fawn {
     @fawn = eaten + 1

@@ -4,6 +4,7 @@ import ./body { Body, highest_leap, is_fair_step, is_no_better }
 import ./chase { Chase }
 import ./plain { are_within }
 import ./player { Name, Whereabouts }
+import ./rain { Rain }
 import ./savanna { Event, Savanna }
 import ./sight { Leap, Tag }
 import ./state { State }
@@ -11,6 +12,49 @@ import ./state { State }
 pub spec fn is_same_animal(a: Animal, b: Animal) -> Bool { a.tag == b.tag and a.player == b.player }
 
 pub spec fn leaps_in(events: [Event]) -> [Event] { events.filter(event => event is :leapt(_, _)) }
+
+// ## Grass and fawns
+
+// All the mouthfuls that have gone to a body's fawns.
+pub spec fn mouthfuls_fed(body: Body) -> Int { 20 * body.fawns_raised + (body.fawn else 0) }
+
+pub spec fn beats_chewed(animal: Animal) -> Int {
+  if animal.goal is :graze(beats) { beats } else { 0 }
+}
+
+// It has fed no fawn, and is no nearer to a mouthful.
+pub spec fn ate_nothing(was: Animal, now: Animal) -> Bool {
+  mouthfuls_fed(now.body) == mouthfuls_fed(was.body) and beats_chewed(now) <= beats_chewed(was)
+}
+
+// A fawn gets one mouthful at most, and only as its mother ends a fourth beat on green grass.
+pub spec fn has_fed_fairly(was: Animal, body: Body, rain: Rain) -> Bool {
+  fed = mouthfuls_fed(body) - mouthfuls_fed(was.body)
+  fed == 0
+    or (fed == 1 and beats_chewed(was) == 3 and are_within(body.place, rain.pasture.place, 4000))
+}
+
+// A beat also counts once at most toward a mouthful, and the count starts again after a fawn's.
+pub spec fn has_grazed_fairly(was: Animal, now: Animal, rain: Rain) -> Bool {
+  has_fed_fairly(was, now.body, rain)
+    and if mouthfuls_fed(now.body) == mouthfuls_fed(was.body) {
+      beats_chewed(now) <= beats_chewed(was) + 1
+    } else {
+      beats_chewed(now) == 0
+    }
+}
+
+pub spec fn all_ate_nothing(before: [Animal], after: [Animal]) -> Bool {
+  every now in after {
+    any was in before { was.tag == now.tag and ate_nothing(was, now) }
+  }
+}
+
+pub spec fn all_grazed_fairly(before: [Animal], after: [Animal], rain: Rain) -> Bool {
+  every now in after {
+    any was in before { was.tag == now.tag and has_grazed_fairly(was, now, rain) }
+  }
+}
 
 // ## While orders are given
 
@@ -70,6 +114,7 @@ pub spec fn all_obeyed(start: [Animal], animals: [Animal], leaps: [Event]) -> Bo
     is_same_animal(was, now)
       and has_paid(was.body, now.body, height_told(leaps, was.tag))
       and learned_only(was, now, leaps)
+      and ate_nothing(was, now)
   }
 }
 
@@ -82,6 +127,7 @@ pub spec fn is_fair_order(
   events: [Event],
 ) -> Bool {
   keeps_all(earlier, events)
+    and after.rain == before.rain
     and all_went_on(before.chases, after.chases, events, 0)
     and every start: Savanna {
       if all_obeyed(start.animals, before.animals, leaps_in(earlier)) {
@@ -138,13 +184,14 @@ pub spec fn learned_nothing(was: Animal, now: Animal) -> Bool {
     and every leap in now.memory.leaps { was.memory.holds(leap.tag, leap.height) }
 }
 
-// Some may have gone, and the rest may have forgotten leaps, but no body has changed.
+// Some may have gone, and the rest may have forgotten leaps, but no body or goal has changed.
 pub spec fn all_only_forgot(before: [Animal], after: [Animal]) -> Bool {
   every now in after {
     any was in before {
       learned_nothing(was, now)
         and now.memory.leaps.size <= was.memory.leaps.size
         and now.body == was.body
+        and now.goal == was.goal
     }
   }
 }
@@ -217,11 +264,12 @@ pub spec fn is_fair_beat(before: Body, after: Body, height: Int) -> Bool {
 }
 
 // This is one of the animals that began the beat, and nothing unfair has happened to it.
-pub spec fn has_played(start: [Animal], now: Animal, leaps: [Event]) -> Bool {
+pub spec fn has_played(start: [Animal], now: Animal, leaps: [Event], rain: Rain) -> Bool {
   any was in start {
     is_same_animal(was, now)
       and learned_only(was, now, leaps)
       and is_fair_beat(was.body, now.body, height_told(leaps, was.tag))
+      and has_grazed_fairly(was, now, rain)
   }
 }
 
@@ -242,18 +290,31 @@ pub spec fn may_come_out(from: Whereabouts?, body: Body) -> Bool {
 }
 
 pub spec fn is_newborn(body: Body) -> Bool {
-  body.speed == 0 and body.strength == body.peak and body.age == 0
+  body.speed == 0
+    and body.strength == body.peak
+    and body.age == 0
+    and body.fawn is none
+    and body.fawns_raised == 0
 }
 
 pub spec fn all_played_or_arrived(start: State, end: State, events: [Event]) -> Bool {
   every now in end.savanna.animals {
-    has_played(start.savanna.animals, now, leaps_in(events)) or has_arrived(start, now, events)
+    has_played(start.savanna.animals, now, leaps_in(events), start.savanna.rain)
+      or has_arrived(start, now, events)
   }
 }
 
 // This body is the one that the player's animal was left with, after a fair beat on the plain.
-pub spec fn has_gone_home(start: [Animal], name: Name, body: Body, leaps: [Event]) -> Bool {
+pub spec fn has_gone_home(
+  start: [Animal],
+  name: Name,
+  body: Body,
+  leaps: [Event],
+  rain: Rain,
+) -> Bool {
   any was in start {
-    was.player == name and is_fair_beat(was.body, body, height_told(leaps, was.tag))
+    was.player == name
+      and is_fair_beat(was.body, body, height_told(leaps, was.tag))
+      and has_fed_fairly(was, body, rain)
   }
 }

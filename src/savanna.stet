@@ -7,8 +7,9 @@ import ./body {
 }
 import ./chase { Chase, Side, Track }
 import ./fairness {
-  all_only_forgot, all_ran, all_stayed, all_stepped, all_went_on, is_fair_order, keeps_all,
-  leaps_in, learned_nothing, only_the_caught_are_gone,
+  all_ate_nothing, all_grazed_fairly, has_grazed_fairly, all_only_forgot, all_ran, all_stayed,
+  all_stepped, all_went_on, is_fair_order, keeps_all, leaps_in, learned_nothing,
+  only_the_caught_are_gone,
 }
 import ./plain { are_within, Pasture }
 import ./player { Name }
@@ -375,6 +376,7 @@ fn Savanna.advance_chases(edit self, edit events: List<Event>) {
   claim all_stayed(old @animals, @animals) and leaps_in(events) == leaps_in(old events)
   claim only_the_caught_are_gone(old @animals, @animals, events) and keeps_all(old events, events)
   claim all_went_on(old @chases, @chases, events, 1)
+  claim all_ate_nothing(old @animals, @animals) and @rain == old @rain
 
   chases = replace(edit @chases, [])
   for done, chase in take chases {
@@ -399,6 +401,7 @@ fn Savanna.end_chase(edit self, take track: Track, edit events: List<Event>) {
   claim all_stayed(old @animals, @animals) and leaps_in(events) == leaps_in(old events)
   claim only_the_caught_are_gone(old @animals, @animals, events) and keeps_all(old events, events)
   claim @chases == old @chases and events == old events + [Event.chase_ended(old track)]
+  claim all_ate_nothing(old @animals, @animals) and @rain == old @rain
 
   is_caught = track.ending is :caught
   edit hunter = @animals[@index_of(track.hunter.tag)]
@@ -421,6 +424,7 @@ pub fn Savanna.run_beat(edit self, edit events: List<Event>) {
   claim all_ran(old @animals, @animals, 5, 1) and leaps_in(events) == leaps_in(old events)
   claim only_the_caught_are_gone(old @animals, @animals, events) and keeps_all(old events, events)
   claim all_went_on(old @chases, @chases, events, 5)
+  claim all_grazed_fairly(old @animals, @animals, old @rain)
 
   for done in 0..steps_per_beat {
     invariant all_ran(old @animals, @animals, done, 0) and leaps_in(events) == leaps_in(old events)
@@ -428,6 +432,7 @@ pub fn Savanna.run_beat(edit self, edit events: List<Event>) {
     invariant only_the_caught_are_gone(old @animals, @animals, events)
       and keeps_all(old events, events)
     invariant all_went_on(old @chases, @chases, events, done)
+    invariant all_ate_nothing(old @animals, @animals) and @rain == old @rain
 
     @run_step(edit events)
   }
@@ -445,6 +450,7 @@ fn Savanna.age_and_feed(edit self, edit events: List<Event>) {
     learned_nothing(was, now)
       and is_no_better(was.body, now.body)
       and now.body.age == was.body.age + 1
+      and has_grazed_fairly(was, now, old @rain)
   }
 
   for edit animal in @animals {
@@ -457,7 +463,9 @@ fn Savanna.age_and_feed(edit self, edit events: List<Event>) {
 fn Savanna.advance_rain(edit self, edit events: List<Event>) {
   claim leaps_in(events) == leaps_in(old events) and keeps_all(old events, events)
   claim @animals.size == old @animals.size
-  claim every i, was in old @animals { @animals[i] == Animal { ..was, goal: @animals[i].goal } }
+  claim every i, was in old @animals {
+    @animals[i] == was or @animals[i] == Animal { ..was, goal: :rest }
+  }
 
   green = @rain.pasture
   @rain.pass_beat()
@@ -474,6 +482,7 @@ fn Savanna.run_step(edit self, edit events: List<Event>) {
   claim all_stepped(old @animals, @animals) and leaps_in(events) == leaps_in(old events)
   claim only_the_caught_are_gone(old @animals, @animals, events) and keeps_all(old events, events)
   claim all_went_on(old @chases, @chases, events, 1)
+  claim all_ate_nothing(old @animals, @animals) and @rain == old @rain
 
   efforts = @animals.map(animal => @effort_of(animal))
   move_everyone(edit @animals, efforts)
