@@ -26,25 +26,27 @@ pub const after_catch = "You have been caught. Type again for a new life, or tra
 pub fn for_player(name: Name, before: State, outcome: Outcome, after: State) -> List<Text> {
   now = after.view_of(name)
   was = before.view_of(name) else return if now is some(view) { arrival(view) } else { [] }
-  report(name, was, outcome, now, after.tracks)
+  answers = outcome.answers.filter(answer => answer.name == name)
+  events = notice.events_noticed(was.me, outcome.events)
+  report(was, answers, events, now, outcome.tracks, after.tracks)
 }
 
 // This is given only what the player may know.
 fn report(
-  name: Name,
   was: View,
-  outcome: Outcome,
+  answers: [Answer],
+  events: [Event],
   now: View?,
+  ended: [NumberedTrack],
   tracks: store.Table<Int, Text>,
 ) -> List<Text> {
   // What a gazelle saw before its head went down is told before that.
-  events = notice.events_noticed(was.me, outcome.events)
   lowered_at = events.find_where(event => event is :lowered_head(_)) else 0
-  var lines = happenings(was, events[..lowered_at], now, outcome.tracks, tracks)
-    + replies(name, was, outcome.answers)
-    + happenings(was, events[lowered_at..], now, outcome.tracks, tracks)
+  var lines = happenings(was, events[..lowered_at], now, ended, tracks)
+    + replies(was, answers)
+    + happenings(was, events[lowered_at..], now, ended, tracks)
 
-  if outcome.tracks.any(ended => was_in(was, ended.track)) and now?.rival is none {
+  if ended.any(each => was_in(was, each.track)) and now?.rival is none {
     lines.push(if now is some(view) { after_chase(view) } else { after_catch })
   }
 
@@ -57,10 +59,9 @@ fn report(
   lines
 }
 
-fn replies(name: Name, was: View, answers: [Answer]) -> List<Text> {
+fn replies(was: View, answers: [Answer]) -> List<Text> {
   var lines = List<Text>()
   for answer in answers {
-    if answer.name != name { continue }
     if answer.has_lifted_head { lines.push(head_lifted) }
     if answer.refusal is some(refusal) {
       lines.push(refusal_text(refusal))

@@ -146,7 +146,10 @@ fn with_rival_at(speed: Speed, view: View) -> View {
 
 // The digits in all that a player in a chase is told after a beat, or is shown on looking.
 fn figures_told(name: Name, played: Played, was: View, now: View) -> List<u8> {
-  lines = report(name, was, played.outcome, now, played.after.tracks) + [describe.look(now)]
+  answers = played.outcome.answers.filter(answer => answer.name == name)
+  events = notice.events_noticed(was.me, played.outcome.events)
+  lines = report(was, answers, events, now, played.outcome.tracks, played.after.tracks)
+    + [describe.look(now)]
   lines.join("\n").bytes.filter(byte => byte.is_digit())
 }
 

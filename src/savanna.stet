@@ -303,6 +303,13 @@ fn Savanna.leap(edit self, at: Size, wanted: Height, edit events: List<Event>) {
       }
   }
 
+  // Nobody whose head stays down learns of it from beyond 20 m.
+  claim every i, watcher in @animals {
+    if watcher.is_grazing() and not are_within(watcher.body.place, @animals[at].body.place, 2000) {
+      watcher.memory == (old @animals)[i].memory
+    }
+  }
+
   edit gazelle = @animals[at]
   if gazelle.body.species is not :gazelle { fail Refusal.not_a_gazelle }
   if gazelle.move is some(:leaping) { fail Refusal.in_the_air }

@@ -69,17 +69,24 @@ pub proof fn a_reply_keeps_secrets(name: Name, line: Str, a: State, b: State) {
 
 pub proof fn the_news_keeps_secrets(
   name: Name,
-  outcome: Outcome,
   before_a: State,
+  outcome_a: Outcome,
   after_a: State,
   before_b: State,
+  outcome_b: Outcome,
   after_b: State,
 ) {
   require look_alike_to_player(name, before_a, before_b),
     look_alike_to_player(name, after_a, after_b)
 
-  claim if news.for_player(name, before_a, outcome, after_a) returns x
-      and news.for_player(name, before_b, outcome, after_b) returns y {
+  // What came of the others' orders may differ too, such as asking for a fawn.
+  require outcome_a.events == outcome_b.events,
+    outcome_a.tracks == outcome_b.tracks,
+    outcome_a.answers.filter(answer => answer.name == name)
+      == outcome_b.answers.filter(answer => answer.name == name)
+
+  claim if news.for_player(name, before_a, outcome_a, after_a) returns x
+      and news.for_player(name, before_b, outcome_b, after_b) returns y {
     x == y
   }
 
