@@ -36,6 +36,7 @@
   the player's own speed. A finished track is meant to reveal what happened, so it has both speeds
   and radii, and says when a cheetah was spent, which means 10% or less. It can be drawn in a later
   chase too.
+- A fawn's price can show in the same ways, and a raised one is in its mother's score for all to see.
 - Where a new player starts may depend on how rested the computer's hunters are.
 - A gazelle has one pursuer at a time. If two players pick it in the same beat, chance decides, and
   players go before the computer. A cheetah can only catch the gazelle that it's chasing.
