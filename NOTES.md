@@ -1,12 +1,9 @@
 # Notes
 
 ## Open questions
-- Does the beat at whose end a gazelle goes home finish a mouthful? It counts toward her age, but
-  the ticket's ann leaves 3 beats into a mouthful and doesn't get it. So for now it doesn't.
-- How many fawns has a gazelle that's been caught, and hasn't typed `again`? For now 0, since that
-  life is over. Her best keeps them.
-- Is a grazing gazelle told how a chase ended, if it passed close by and ended far off? For now she
-  isn't, since she sees nothing beyond 20 m. Both animals have to end it within that.
+- Should `look` give my rival's speed while my chase lasts? The ticket adds a speed wherever it says
+  "chasing" or "fleeing", but rule 9 forbids that one, and the ticket doesn't name the rule. So for
+  now my rival's row has the bare word. A bystander is shown both speeds, and could pass them on.
 
 ## What must always hold
 1. Nobody leaps higher than their condition and speed allow, and every leap is paid for.
@@ -24,6 +21,8 @@
     head down on green grass.
 11. With my head down, I see nothing beyond 20 m.
 12. My peak never passes my prime.
+13. A speed that `look` shows me is the one that the animal really has.
+14. The age that `look` gives a leap is the age of the leap whose height it shows.
 
 ## Other rules that a player would notice
 - The plain is 500 m square and wraps around. It has three herds of eight, which slowly replace
@@ -36,6 +35,8 @@
   the player's own speed. A finished track is meant to reveal what happened, so it has both speeds
   and radii, and says when a cheetah was spent, which means 10% or less. It can be drawn in a later
   chase too.
+- `look` gives a speed even if it rounds to 0 km/h. Flat out, that lets a bystander work out the
+  animal's strength to within a few percent.
 - A fawn's price can show in the same ways, and a raised one is in its mother's score for all to see.
 - Where a new player starts may depend on how rested the computer's hunters are.
 - A gazelle has one pursuer at a time. If two players pick it in the same beat, chance decides, and
@@ -58,15 +59,18 @@
   meters to stop, and gets no mouthful if that carries it off the green.
 - `stop`, `go` and `leap` lift a head and lose a part-eaten mouthful, and so do being chased and
   going home. A second `graze` is answered like the first, and loses nothing.
+- The beat at whose end a gazelle goes home finishes no mouthful.
 - A player comes back from a restart with their head up. Otherwise, one who is back before a beat
   has missed them is still grazing.
 - Players' orders are taken in a chance order, and a gazelle sees each leap or chase as its head was
   at that moment, from where it stood as the beat began. It keeps the leaps that it already knew,
   and can still ask for pastures, tracks and scores.
+- A grazing gazelle is told how a chase ended only if both animals end it within 20 m.
 - A gazelle's prime is 100%, less 1% for each 60 beats of its age, down to 35%. A mouthful adds 1%
   to its peak, up to its prime, unless it carries a fawn.
 - A fawn needs a peak of 65%, takes 30% of it, and is raised by the next 20 mouthfuls, including one
   that was part-eaten. It's only lost to a catch. The computer's gazelles neither graze nor have any.
+- A caught gazelle has 0 fawns, even before its player types `again`. Its best keeps them.
 - Gazelles rank by their best, then by the beat in which they first reached it, then by name.
 - A swerve that a later order in the same beat replaces, or that the chase ends before, isn't made,
   and isn't on the track. Nothing replaces a leap.
