@@ -37,14 +37,23 @@ pub fn me(view: View, own: Score) -> Text {
   }
 }
 
-fn activity(figure: Figure) -> Text {
+// A rival's speed is left out, since flat out it would give its strength away.
+fn with_speed(view: View, figure: Figure, movement: Str) -> Text {
+  if view.rival?.tag == figure.tag { return movement }
+  "{movement} at {km_per_hour(figure.speed)}"
+}
+
+fn activity(view: View, figure: Figure) -> Text {
   is_cheetah = figure.species is :cheetah
   if figure.is_in_chase {
-    return if is_cheetah { "chasing" } else { "fleeing" }
+    return with_speed(view, figure, if is_cheetah { "chasing" } else { "fleeing" })
   }
 
   if figure.is_grazing { return "grazing" }
-  if figure.speed > 0 { return "heading {Compass.nearest(figure.heading).word}" }
+  if figure.speed > 0 {
+    return with_speed(view, figure, "heading {Compass.nearest(figure.heading).word}")
+  }
+
   if is_cheetah { "lying still" } else { "standing" }
 }
 
@@ -69,7 +78,7 @@ pub fn look(view: View) -> Text {
       cells: List<Text> = [
         "  {words.title(other)}",
         way_to(view, other.place),
-        activity(other),
+        activity(view, other),
         leap_seen(view, other),
       ]
       cells
@@ -82,7 +91,7 @@ pub fn look(view: View) -> Text {
   }
 
   [
-    "You are {view.me.species.name} {label(view.me)}, {activity(view.me)}. {condition(view)}",
+    "You are {view.me.species.name} {label(view.me)}, {activity(view, view.me)}. {condition(view)}",
     "Pastures: {pastures.join(", ")}.",
     sightings,
   ].join("\n")

@@ -326,6 +326,18 @@ test "a chase goes on through a restart to its own end, and counts once" {
   })
 }
 
+test "a player who comes back in a chase is shown their own speed, and not their rival's" {
+  with_server(() => {
+    (ann, bo) = two_beats_into_a_chase()
+    restart(:kill)
+    (resume, own, rival) = each((ann, "(ann), fleeing", "(bo)"), (bo, "(bo), chasing", "(ann)"))
+    welcome = send("back", resume, "Type help")
+    expect number_after(welcome, "{own} at ") > 0
+    expect welcome.lines().first_where(line => line.contains(rival)) is some(row)
+      and not row.contains("km/h")
+  })
+}
+
 test "a cheetah's player who is back in time takes the chase over, and can give it up" {
   with_server(() => {
     (_, bo) = two_beats_into_a_chase()
