@@ -57,11 +57,14 @@ fn activity(view: View, figure: Figure) -> Text {
   if is_cheetah { "lying still" } else { "standing" }
 }
 
-// The bar has a mark for each 10 cm.
-fn leap_seen(view: View, figure: Figure) -> Text {
-  if figure.species is :cheetah { return "" }
-  leap = view.memory.leap_of(figure.tag) else return "no leap seen"
-  "leapt {"{leap.height}".pad_start(3)} cm {"|".repeat(leap.height / 10)}"
+// The last cells of a row. The bar has a mark for each 10 cm.
+fn leap_seen(view: View, figure: Figure) -> List<Text> {
+  if figure.species is :cheetah { return [] }
+  leap = view.memory.leap_of(figure.tag) else return ["no leap seen"]
+  [
+    "leapt {"{leap.height}".pad_start(3)} cm {"|".repeat(leap.height / 10)}",
+    "{leap.beats_ago.with_noun("beat", "beats")} ago",
+  ]
 }
 
 fn way_to_pasture(view: View, pasture: Pasture) -> Text {
@@ -79,9 +82,8 @@ pub fn look(view: View) -> Text {
         "  {words.title(other)}",
         way_to(view, other.place),
         activity(view, other),
-        leap_seen(view, other),
       ]
-      cells
+      cells + leap_seen(view, other)
     })
 
   sightings = if rows.is_empty() {

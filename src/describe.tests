@@ -1,9 +1,10 @@
 // What `look` says of speeds and leaps.
 import ./beat { Request }
-import ./body { percent }
-import ./improvise { cast }
+import ./body { Height, percent }
+import ./improvise { cast, Played }
 import ./plain { meter }
 import ./player { Name }
+import ./sight { Tag }
 import ./stage { east_of_acacia, Stage }
 
 // Ann stands at acacia. Bo lies 30 m west, facing her, and the gazelle cy stands 25 m south.
@@ -129,4 +130,89 @@ test "in any game, a look has the real speed of each animal on the move, but a r
       }
     }
   })
+}
+
+// ## How long ago
+
+const leap_of_134 = "leapt 134 cm |||||||||||||"
+
+test "a leap's age counts its own beat, and goes up until it's forgotten" {
+  var stage = three_at_acacia()
+  _ = stage.ann_does([:leap(134)])
+  expect stage.row("bo", "ann").ends_with("{leap_of_134}  1 beat ago")
+  expect stage.row("bo", "cy").ends_with("no leap seen")
+  expect stage.row("cy", "bo").ends_with("lying still")
+
+  stage.wait(11)
+  expect stage.row("bo", "ann").ends_with("{leap_of_134}  12 beats ago")
+  stage.wait(78)
+  expect stage.row("bo", "ann").ends_with("{leap_of_134}  90 beats ago")
+  stage.wait(1)
+  expect stage.row("bo", "ann").ends_with("no leap seen")
+}
+
+test "a new leap has its own age, and ages line up whatever the bars" {
+  var stage = three_at_acacia()
+  _ = stage.play([("cy", :order(:leap(150)))])
+  stage.wait(5)
+  _ = stage.ann_does([:leap(134)])
+  stage.wait(4)
+  _ = stage.ann_does([:leap(9)])
+  expect stage.ask("bo", "look").lines()[2..] == [
+    "  gazelle #30 (ann)  30 m east       standing  leapt   9 cm                  1 beat ago",
+    "  gazelle #61 (cy)   39 m southeast  standing  leapt 150 cm |||||||||||||||  12 beats ago",
+  ]
+}
+
+test "a leap that a grazing gazelle missed changes neither the height nor the age" {
+  var stage = three_at_acacia()
+  _ = stage.ann_does([:leap(134)])
+  _ = stage.play([("cy", :order(:graze))])
+  stage.wait(2)
+  expect stage.ann_does([:leap(60)]) == ["You leap 60 cm."]
+  stage.wait(4)
+  _ = stage.play([("cy", :order(:stop))])
+  expect stage.row("cy", "ann").ends_with("{leap_of_134}  10 beats ago")
+}
+
+// The model dates each leap by the savanna's clock, where a memory counts the beats since.
+data Entry { height: Height, beat: Int }
+
+test "in any game, a look has the height and the age of the last leap that was seen" (
+  seed: Int,
+  is_crowded: Bool,
+) {
+  var diary = Map<(Name, Tag), Entry>()
+  improvise.play(seed, 60, is_crowded, played => {
+    (before, after) = (played.before.savanna, played.after.savanna)
+    for (name, _) in cast {
+      was = played.before.view_of(name) else continue
+      for event in played.outcome.events {
+        :leapt(leaper, height) = event else continue
+        if was.me.place.is_within(played.sight_range_at_leap(name, leaper), leaper.place) {
+          diary[(name, leaper.tag)] = Entry { height, beat: before.beats }
+        }
+      }
+    }
+
+    diary.retain(((name, tag), _) => after.tag_of(name) is not none and played.has_stayed(tag))
+    for (name, _) in cast {
+      view = played.after.view_of(name) else continue
+      for row in look(view).lines() {
+        tag = number_after(row, "  gazelle #") else continue
+        expect match diary.get((name, tag)) {
+          some(entry) => row.contains(" {entry.height} cm ")
+            and row.contains("  {after.beats - entry.beat} beat")
+          none => row.ends_with("no leap seen")
+        }
+      }
+    }
+  })
+}
+
+// A tag that's freed may go to a newcomer in the same beat.
+fn Played.has_stayed(self, tag: Tag) -> Bool {
+  @after.savanna.has(tag)
+    and @after.savanna.animal(tag).player == @before.savanna.animal(tag).player
+    and not @outcome.tracks.any(each => each.track.prey.tag == tag and each.track.ending is :caught)
 }

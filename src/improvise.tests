@@ -7,6 +7,7 @@ import ./chase
 import ./plain { meter, Pasture, Point }
 import ./player { Name }
 import ./savanna { Event }
+import ./sight { Figure }
 import ./stage { Stage }
 import ./state { State }
 
@@ -125,6 +126,17 @@ pub fn Played.chewed(self, name: Name) -> Int? {
   })
 
   if is_hunted { none } else { @chewed_after(name, @outcome.answers) }
+}
+
+// The computer's gazelles leap after all the players have given their orders.
+pub fn Played.sight_range_at_leap(self, name: Name, leaper: Figure) -> plain.Coordinate {
+  answers = @outcome.answers
+  at = answers.find_where(each => each.name == leaper.player and each.order is :leap(_))
+  if @chewed_after(name, answers[..(at else answers.size)]) is none {
+    100 * meter
+  } else {
+    20 * meter
+  }
 }
 
 pub fn is_green(state: State, place: Point) -> Bool {

@@ -15,19 +15,8 @@ test "a leap is told to the leaper and to those in sight, and shows in a look" {
   expect describe.look(stage.view("bo")) == """
     You are cheetah #31 (bo), lying still. Strength 90%, peak 90%. You could reach 104 km/h.
     Pastures: acacia 262 m northeast (green for 297 beats), kopje 262 m northwest, waterhole 297 m southwest.
-      gazelle #30 (ann)  30 m east  standing  leapt 160 cm ||||||||||||||||
+      gazelle #30 (ann)  30 m east  standing  leapt 160 cm ||||||||||||||||  1 beat ago
     """
-}
-
-// The computer's gazelles leap after all the players have given their orders.
-fn sight_range_at_leap(played: Played, name: Name, leaper: Figure) -> plain.Coordinate {
-  answers = played.outcome.answers
-  at = answers.find_where(each => each.name == leaper.player and each.order is :leap(_))
-  if played.chewed_after(name, answers[..(at else answers.size)]) is none {
-    100 * meter
-  } else {
-    20 * meter
-  }
 }
 
 test "in any game, a gazelle whose head is down is told of no animal beyond 20 m" (seed: Int) {
@@ -72,7 +61,7 @@ test "in any game, a player is told of just the leaps in sight, at their real he
       var count = 0
       for event in played.outcome.events {
         :leapt(leaper, height) = event else continue
-        is_near = was.me.place.is_within(sight_range_at_leap(played, name, leaper), leaper.place)
+        is_near = was.me.place.is_within(played.sight_range_at_leap(name, leaper), leaper.place)
         words = if leaper.player == name {
           "You leap {height} cm."
         } else if is_free and is_near {
