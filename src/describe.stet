@@ -44,6 +44,11 @@ fn with_speed(view: View, figure: Figure, movement: Str) -> Text {
 }
 
 fn activity(view: View, figure: Figure) -> Text {
+  // All that's said of a rival is one word.
+  claim if view.rival == figure and figure.is_in_chase {
+    result == "chasing" or result == "fleeing"
+  }
+
   is_cheetah = figure.species is :cheetah
   if figure.is_in_chase {
     return with_speed(view, figure, if is_cheetah { "chasing" } else { "fleeing" })

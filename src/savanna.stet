@@ -90,6 +90,10 @@ pub fn Savanna.view(self, tag: Tag) -> View {
       and other == @animal(other.tag).figure()
   }
 
+  // Each speed in it is the one that the animal really has.
+  claim result.me.speed == @animal(tag).body.speed
+  claim every other in result.others { other.speed == @animal(other.tag).body.speed }
+
   // Its rival is one of those, and is the animal that it's in a chase with.
   claim (result.rival is none) == not @animal(tag).is_in_chase()
   claim if result.rival is some(rival) {

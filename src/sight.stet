@@ -101,6 +101,11 @@ pub fn Memory.witness(edit self, watcher: Figure, leaper: Figure, height: Height
     (old @leaps).has(leap) or leap == Leap { tag: leaper.tag, height }
   }
 
+  // A leap that's seen replaces that gazelle's last, in both height and age.
+  claim if is_seen {
+    @leap_of(leaper.tag) == Leap { tag: leaper.tag, height, beats_ago: 0 }
+  }
+
   if not watcher.can_see(leaper.place) { return }
   @forget(leaper.tag)
   @leaps.push(Leap { tag: leaper.tag, height })
@@ -110,6 +115,13 @@ pub fn Memory.forget(edit self, tag: Tag) { @leaps.retain(leap => leap.tag != ta
 
 pub fn Memory.pass_beat(edit self) {
   claim every leap in @leaps { (old self).holds(leap.tag, leap.height) }
+
+  // Each leap keeps its height, and gets just one beat older.
+  claim every leap in @leaps {
+    any was in old @leaps {
+      was.tag == leap.tag and was.height == leap.height and leap.beats_ago == was.beats_ago + 1
+    }
+  }
 
   for edit leap in @leaps { leap.beats_ago += 1 }
   @leaps.retain(leap => leap.beats_ago <= beats_remembered)
