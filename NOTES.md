@@ -1,9 +1,7 @@
 # Notes
 
 ## Open questions
-- Should `look` give my rival's speed while my chase lasts? The ticket adds a speed wherever it says
-  "chasing" or "fleeing", but rule 9 forbids that one, and the ticket doesn't name the rule. So for
-  now my rival's row has the bare word. A bystander is shown both speeds, and could pass them on.
+None.
 
 ## What must always hold
 1. Nobody leaps higher than their condition and speed allow, and every leap is paid for.
@@ -36,7 +34,7 @@
   and radii, and says when a cheetah was spent, which means 10% or less. It can be drawn in a later
   chase too.
 - `look` gives a speed even if it rounds to 0 km/h. Flat out, that lets a bystander work out the
-  animal's strength to within a few percent.
+  animal's strength to within a few percent. A bystander is shown both speeds in a chase.
 - A fawn's price can show in the same ways, and a raised one is in its mother's score for all to see.
 - Where a new player starts may depend on how rested the computer's hunters are.
 - A gazelle has one pursuer at a time. If two players pick it in the same beat, chance decides, and
