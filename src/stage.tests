@@ -31,6 +31,9 @@ pub fn Stage.new(gazelle_percent: Int = 80, seed: Int = 1, meters_apart: Int = 3
   stage
 }
 
+// A place this far north of the plain's corner, or south of it if that's negative.
+pub fn north(distance: plain.Shift) -> Point { Point { east: 0, north: 0 }.moved(0, distance) }
+
 pub fn east_of_acacia(distance: plain.Shift) -> Point { Pasture.acacia.place.moved(900, distance) }
 
 // Ann has the plain to herself. She faces east, on or near the first green pasture.
@@ -93,6 +96,12 @@ pub fn Stage.ann_waits(edit self, beats: Int) -> List<Text> {
   var lines = List<Text>()
   for _ in 0..beats { lines.append(@tell("ann")) }
   lines
+}
+
+// What the next beat is given, if a player types this line now.
+pub fn Stage.typed(self, name: Name, line: Str) -> (Name, Request) {
+  :request(request) = commands.read(@state, name, line) else panic("that's not an order")
+  (name, request)
 }
 
 pub fn Stage.ask(self, name: Name, line: Str) -> Text {
