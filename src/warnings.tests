@@ -1,8 +1,12 @@
 // What a gazelle is told of the cheetahs around her.
 import random
 import ./body { Body, percent }
+import ./improvise { cast }
+import ./news
 import ./plain { meter }
+import ./sight { View }
 import ./stage { east_of_acacia, north, Stage }
+import ./words
 
 // Bo lies this far south of ann, and the gazelle di stands between them. All face north.
 fn bo_behind_di(distance: plain.Shift) -> Stage {
@@ -55,4 +59,38 @@ test "after her own escape, she's warned of her pursuer and of a cheetah that sh
     "cheetah #31 (bo) is creeping close, 20 m south.",
     "cheetah #32 (cy) is creeping close, 16 m north.",
   ]
+}
+
+// The cheetahs that a gazelle has to know are within this distance.
+fn threats(view: View, distance: Int) -> List<Text> {
+  if view.me.species is not :gazelle or view.rival is not none { return [] }
+  near = view.others.filter(other => {
+    other.species is :cheetah and view.distance_to(other) <= distance and not other.is_in_chase
+  })
+
+  near.map(other => words.title(other))
+}
+
+test "in any game, a gazelle is told of each threat as it becomes one, and at no other time" (
+  seed: Int,
+) {
+  improvise.play(seed, 60, false, played => {
+    for (name, _) in cast {
+      now = played.after.view_of(name) else continue
+      told = news.for_player(name, played.before, played.outcome, played.after).join("\n")
+      var warned = Set<Text>()
+      for (distance, phrase) in [(38 * meter, " is creeping close"), (65 * meter, " is watching")] {
+        for threat in threats(now, distance) {
+          if played.before.view_of(name) is some(was) {
+            is_new = not threats(was, distance).has(threat)
+            if is_new and warned.add(threat) { expect told.contains(threat + phrase) }
+          } else {
+            expect told.contains("\n  {threat}  ")  // She has just come out, and is shown a look.
+          }
+        }
+      }
+
+      expect told.count(" is creeping close") + told.count(" is watching") == warned.size
+    }
+  })
 }
