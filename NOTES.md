@@ -21,6 +21,7 @@ None.
 12. My peak never passes my prime.
 13. A speed that `look` shows me is the one that the animal really has.
 14. The age that `look` gives a leap is the age of the leap whose height it shows.
+15. Once neither of us is in a chase, I'm told of any cheetah that I can see within 65 m.
 
 ## Other rules that a player would notice
 - The plain is 500 m square and wraps around. It has three herds of eight, which slowly replace
@@ -63,6 +64,8 @@ None.
 - Players' orders are taken in a chance order, and a gazelle sees each leap or chase as its head was
   at that moment, from where it stood as the beat began. It keeps the leaps that it already knew,
   and can still ask for pastures, tracks and scores.
+- A gazelle that comes out, or whose player comes back, is shown a `look`. That takes the place of
+  warnings about the cheetahs that are already near.
 - A grazing gazelle is told how a chase ended only if both animals end it within 20 m.
 - A gazelle's prime is 100%, less 1% for each 60 beats of its age, down to 35%. A mouthful adds 1%
   to its peak, up to its prime, unless it carries a fawn.

@@ -244,7 +244,11 @@ fn alerts(was: View, view: View) -> List<Text> {
   lines
 }
 
+// There are no warnings while either animal is in a chase, so one that ends it close by counts as
+// having just come.
 fn has_come_within(was: View, view: View, other: Figure, distance: Int) -> Bool {
-  was_within = was.find(other.tag) is some(earlier) and was.distance_to(earlier) <= distance
-  view.distance_to(other) <= distance and not was_within
+  was_warned = was.find(other.tag) is some(earlier)
+    and was.distance_to(earlier) <= distance
+    and not (was.me.is_in_chase or earlier.is_in_chase)
+  view.distance_to(other) <= distance and not was_warned
 }
