@@ -15,6 +15,7 @@ pub data Stage {
   state: State = State {},
   present: List<Name> = [],
   awaited: List<Name> = [],
+  newcomers: List<(Name, Body)> = [],
   rng: random.Rng,
   has_wildlife: Bool = true,
 }
@@ -46,9 +47,16 @@ pub fn Stage.at_acacia(peak_percent: Int = 80, east: plain.Shift = 0, age: Int =
   stage
 }
 
-pub fn Stage.add(edit self, name: Name, body: Body) {
-  @state.players.insert(name, Player { ..Player("key", body.species), whereabouts: :in_den(body) })
-  @present.push(name)
+// A new player arrives as the next beat ends, with this body in place of a random one.
+pub fn Stage.add(edit self, name: Name, body: Body) { @newcomers.push((name, body)) }
+
+fn Stage.admit_newcomers(edit self) {
+  for (name, body) in replace(edit @newcomers, []) {
+    @state.players.insert(name, Player("key", body.species))
+    tag = @state.savanna.admit(name, body)
+    @state.set_whereabouts(name, :on_plain(tag))
+    @present.push(name)
+  }
 }
 
 pub fn Stage.add_bo(edit self, meters_east: Int) {
@@ -59,6 +67,7 @@ pub fn Stage.add_bo(edit self, meters_east: Int) {
 pub fn Stage.play(edit self, requests: List<(Name, Request)> = []) -> Outcome {
   input = Input { present: @present, requests, awaited: @awaited }
   outcome = beat.run(edit @state, input, edit @rng)
+  @admit_newcomers()
   if not @has_wildlife { @clear_wildlife() }
   outcome
 }
