@@ -399,6 +399,24 @@ test "however players and the server come and go, a cheetah gives up only if its
   })
 }
 
+// ## Out of the den
+
+test "a cheetah that's five beats out of its den waits seven more, after a restart" {
+  with_server(() => {
+    resume = join("bo", "cheetah")
+    expect answers("bo", "quit", "Goodbye.")
+    wait(2s)
+    refusal = "You've only just left your den."
+    expect answers("back", "{resume}\nchase 500", refusal)
+    for _ in 1..5 { expect answers("back", "chase 500", refusal) }
+
+    restart(each(Stop.signal, :kill, :power_loss))
+    expect answers("later", resume, "Type help")
+    for _ in 0..7 { expect answers("later", "chase 500", refusal) }
+    expect answers("later", "chase 500", "You can't see that one.")
+  })
+}
+
 // ## Age
 
 fn peak(connection: Str) -> Int { number_after(send(connection, "me", "caught"), "peak ") }
