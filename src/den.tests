@@ -1,4 +1,6 @@
 // The wait of a cheetah that has come out of its den.
+import ./improvise { cast }
+import ./news
 import ./player { Name, Player }
 import ./stage { Stage }
 
@@ -79,4 +81,25 @@ test "a gazelle that has just come out is still told that it's no cheetah" {
   var stage = Stage()
   stage.visit_den("ann")
   expect stage.ann_does([:chase(1)]) == ["Only a cheetah can do that."]
+}
+
+test "in any game, a cheetah is held back for just the 12 beats after it leaves its den" (
+  seed: Int,
+) {
+  var waits = Map<Name, Int>()
+  improvise.play(seed, 70, false, played => {
+    for (name, species) in cast {
+      edit wait = waits.get_or_insert(name, 0)
+      told = news.for_player(name, played.before, played.outcome, played.after)
+      tries = played.outcome.answers.count(each => each.name == name and each.order is :chase(_))
+      expect told.count(line => line == just_left) == if wait > 0 { tries } else { 0 }
+      if wait > 0 {
+        expect played.after.view_of(name)?.rival is none and played.tracks_of(name).is_empty()
+        wait -= 1
+      }
+
+      was_home = played.before.player(name).whereabouts is :in_den(_)
+      if species is :cheetah and was_home and played.after.view_of(name) is not none { wait = 12 }
+    }
+  })
 }
