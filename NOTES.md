@@ -22,6 +22,7 @@ None.
 13. A speed that `look` shows me is the one that the animal really has.
 14. The age that `look` gives a leap is the age of the leap whose height it shows.
 15. Once neither of us is in a chase, I'm told of any cheetah that I can see within 65 m.
+16. A cheetah that comes out of its den can't chase me for 12 beats. A restart doesn't shorten that.
 
 ## Other rules that a player would notice
 - The plain is 500 m square and wraps around. It has three herds of eight, which slowly replace
@@ -42,6 +43,9 @@ None.
   players go before the computer. A cheetah can only catch the gazelle that it's chasing.
 - A cheetah needs 30% strength to start a chase. It stops at 10%, or when its prey is out of sight,
   and then pants for 12 beats, even if it's "fully rested" sooner.
+- A cheetah waits its 12 beats afresh each time that it comes out, and is told so whatever number it
+  names. That includes one that was sent home since a beat ran before its player was back from a
+  restart. Coming back to one that never left the plain starts no wait.
 - A leap takes a beat, in which the gazelle can't turn or speed up. It's remembered for 90 beats, or
   until the gazelle or the watcher leaves the plain.
 - The computer's hunters take a gazelle that they haven't seen leap to be worth 80 cm, and prefer
@@ -65,7 +69,8 @@ None.
   at that moment, from where it stood as the beat began. It keeps the leaps that it already knew,
   and can still ask for pastures, tracks and scores.
 - A gazelle that comes out, or whose player comes back, is shown a `look`. That takes the place of
-  warnings about the cheetahs that are already near.
+  warnings about the cheetahs that are already near. A chase that begins and ends in one beat brings
+  no fresh warning.
 - A grazing gazelle is told how a chase ended only if both animals end it within 20 m.
 - A gazelle's prime is 100%, less 1% for each 60 beats of its age, down to 35%. A mouthful adds 1%
   to its peak, up to its prime, unless it carries a fawn.

@@ -9,6 +9,7 @@ import ./reflexes { Pace }
 import ./sight { Figure, Memory, Tag }
 
 const beats_per_mouthful = 4
+const beats_from_den_to_chase = 12
 
 type BeatsChewed = Int where 0 <= it < beats_per_mouthful
 
@@ -26,12 +27,20 @@ pub data Animal {
   goal: Goal = :rest,
   move: Move? = none,
   pace: Pace = :sprint,
-  winded_beats: Int = 0,  // How long a cheetah still has to pant after a chase.
+  winded_beats: Int = 0,      // How long a cheetah still has to pant after a chase.
+  left_den_at: Size? = none,  // Its age as it came out of its den. A new life hasn't been in one.
 }
 
 pub fn Animal.is_in_chase(self) -> Bool { @goal is :race(_) }
 
 pub fn Animal.is_grazing(self) -> Bool { @goal is :graze(_) }
+
+// Only a cheetah is held back, so that it can't pounce from where nobody could see it.
+pub fn Animal.is_just_out_of_den(self) -> Bool {
+  @body.species is :cheetah
+    and @left_den_at is some(age)
+    and @body.age < age + beats_from_den_to_chase
+}
 
 pub fn Animal.figure(self) -> Figure { Figure(@tag, @player, @body, @is_in_chase(), @is_grazing()) }
 
@@ -89,6 +98,7 @@ pub type Refusal =
   | already_chased
   | too_tired
   | winded
+  | just_left_den
   | no_green_grass
   | has_a_fawn
   | peak_too_low

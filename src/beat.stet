@@ -253,7 +253,8 @@ fn bring_out(edit state: State, name: Name, edit rng: Rng) {
     }
   }
 
-  tag = state.savanna.admit(name, body)
+  left_den_at: Size? = if player.whereabouts is :in_den(_) { body.age } else { none }
+  tag = state.savanna.admit(name, body, left_den_at)
   state.set_whereabouts(name, :on_plain(tag))
 }
 

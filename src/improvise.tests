@@ -53,7 +53,7 @@ pub fn play(seed: Int, beats: Int, is_crowded: Bool, check: fn(Played)) {
       view = stage.state.view_of(name)
       is_hunting = species is :cheetah and view?.rival is not none
       if is_hunting and rng.chance(0.8) { continue }
-      if rng.chance(0.1) { come_or_go(edit stage.present, name) }
+      if rng.chance(restlessness(stage.state, name)) { come_or_go(edit stage.present, name) }
       if view?.me.is_grazing == true and rng.chance(0.8) { continue }
       while stage.present.has(name) and rng.chance(0.4) {
         requests.push((name, any_request(stage.state, name, edit rng)))
@@ -69,6 +69,14 @@ pub fn play(seed: Int, beats: Int, is_crowded: Bool, check: fn(Played)) {
       after: copy stage.state,
     })
   }
+}
+
+// The chance that a player comes or goes in a beat. A cheetah's is soon back, and mostly sits out
+// its wait, or it would seldom get to chase.
+fn restlessness(state: State, name: Name) -> F64 {
+  if state.player(name).species is :gazelle { return 0.1 }
+  tag = state.savanna.tag_of(name) else return 0.7
+  if state.savanna.animal(tag).is_just_out_of_den() { 0.02 } else { 0.1 }
 }
 
 fn come_or_go(edit present: List<Name>, name: Name) {

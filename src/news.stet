@@ -144,6 +144,7 @@ table refusal_text(refusal: Refusal) -> Text {
   :already_chased => "That one is already being chased."
   :too_tired      => "You need {percentage(strength_to_chase)} strength to start a chase."
   :winded         => "You're still panting from the last chase."
+  :just_left_den  => "You've only just left your den."
   :no_green_grass => "There's no green grass here."
   :has_a_fawn     => "You already carry a fawn."
   :peak_too_low   => "You need a peak of {percentage(peak_for_fawn)} for that."

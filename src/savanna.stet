@@ -124,13 +124,13 @@ fn Savanna.index_of_chase(self, tag: Tag) -> Size {
 
 // ## Coming and going
 
-pub fn Savanna.admit(edit self, player: Name?, body: Body) -> Tag {
+pub fn Savanna.admit(edit self, player: Name?, body: Body, left_den_at: Size? = none) -> Tag {
   claim not (old self).has(result)
-  claim @animals == old @animals + [Animal { tag: result, player, body }]
+  claim @animals == old @animals + [Animal { tag: result, player, body, left_den_at }]
 
   tag = @free_tag()
   @last_tag = tag
-  @animals.push(Animal { tag, player, body })
+  @animals.push(Animal { tag, player, body, left_den_at })
   tag
 }
 
@@ -206,6 +206,7 @@ spec fn refusal_for(order: Order, me: Animal, in_sight: [Figure], rain: Rain) ->
     :fawn => if me.body.peak < 65 * percent { :peak_too_low } else { none }
     :chase(_) if me.winded_beats > 0 => :winded
     :chase(_) if is_gazelle => :not_a_cheetah
+    :chase(_) if me.left_den_at is some(age) and me.body.age - age < 12 => :just_left_den
     :chase(tag) => match in_sight.first_where(other => other.tag == tag) {
       none => :not_in_sight
       some(prey) if prey.species is :cheetah => :not_prey
@@ -361,6 +362,7 @@ fn Savanna.begin_chase(edit self, hunter_tag: Tag, prey_tag: Tag, edit events: L
   }
 
   if @animal(hunter_tag).winded_beats > 0 { fail Refusal.winded }
+  if @animal(hunter_tag).is_just_out_of_den() { fail Refusal.just_left_den }
   view = @view(hunter_tag)
   prey = check_target(view, prey_tag)
 
