@@ -1,5 +1,8 @@
+import random
+import ./body { Body, percent }
 import ./duel { Duel }
 import ./reflexes { Pace }
+import ./stage { north, Stage }
 
 fn last_word(gazelle_percent: Int, swerve_meters: Int, pace: Pace) -> Text {
   explanation(Duel { gazelle_percent, swerve_gap: swerve_meters * meter, pace }.run()).last()
@@ -27,4 +30,25 @@ test "an escape is put down to its narrowest miss" {
     "The cheetah, at 97 km/h, turned 24 degrees on a radius of 56 m.",
     "The cheetah missed by 121 cm.",
   ]
+}
+
+const cut_the_corner = "It came too early, and the cheetah cut the corner."
+const bought_time = "It bought time, but the cheetah closed in again."
+
+// The distance on the gauge, which is the last of these lines.
+fn meters_shown(told: [Text]) -> Int {
+  told[told.size - 1].words().get(1)?.to_int() else panic("that's no gauge")
+}
+
+test "a cheetah that overshoots and comes back isn't said to have cut the corner" {
+  (meters_ahead, ending) = each((14, bought_time), (30, cut_the_corner))
+  var stage = Stage { rng: random.new(1) }
+  stage.add("ann", Body(:gazelle, north(0), 0, 50 * percent))
+  stage.add("bo", Body(:cheetah, north(-40 * meter), 0, 85 * percent))
+  stage.wait(1)
+  var told = stage.tell("ann", stage.chase_ann())
+  while meters_shown(told) > meters_ahead { told = stage.tell("ann") }
+  _ = stage.ann_does([:swerve(:left)])
+  stage.wait(20)
+  expect stage.ask("ann", "track").lines().last() == ending
 }
