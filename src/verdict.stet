@@ -71,6 +71,13 @@ fn describe_turn(prints: [Print]) -> Text {
 }
 
 fn judge(track: Track, swerve: Swerve) -> Text {
+  // A cheetah is only said to have cut the corner if it made its catch without losing any ground.
+  claim if result == "It came too early, and the cheetah cut the corner." {
+    track.ending is :caught and every step in swerve.step + 1..track.fixes.size {
+      track.fixes[step].gap() <= track.fixes[step - 1].gap()
+    }
+  }
+
   if track.ending is not :caught {
     miss = narrowest_gap(track, swerve)
     if miss > 6 * meter { return "The cheetah wasn't close enough to strike." }
