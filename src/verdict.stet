@@ -70,12 +70,28 @@ fn describe_turn(prints: [Print]) -> Text {
   "{speed}, turned {angle.abs() / degree} degrees on a radius of {meters(radius)}"
 }
 
+fn never_grows(gaps: [Int]) -> Bool {
+  for i in 1..gaps.size {
+    if gaps[i] > gaps[i - 1] { return false }
+  }
+
+  true
+}
+
 fn judge(track: Track, swerve: Swerve) -> Text {
   // A cheetah is only said to have cut the corner if it made its catch without losing any ground.
-  claim if result == "It came too early, and the cheetah cut the corner." {
-    track.ending is :caught and every step in swerve.step + 1..track.fixes.size {
-      track.fixes[step].gap() <= track.fixes[step - 1].gap()
-    }
+  spec is_told = result == "It came too early, and the cheetah cut the corner."
+  spec only_gained = track.ending is :caught and every step in swerve.step + 1..track.fixes.size {
+    track.fixes[step].gap() <= track.fixes[step - 1].gap()
+  }
+
+  claim if is_told { only_gained }
+
+  // It always is then, if the swerve began 10 m ahead and over half a second before the catch.
+  claim if only_gained
+      and swerve.step + 5 < track.fixes.size - 1
+      and track.fixes[swerve.step].gap() >= 10 * meter {
+    is_told
   }
 
   if track.ending is not :caught {
@@ -86,11 +102,12 @@ fn judge(track: Track, swerve: Swerve) -> Text {
 
   steps_to_catch = track.fixes.size - 1 - swerve.step
   if steps_to_catch <= 5 { return "It came too late." }
-  if track.fixes[swerve.step].gap() >= 10 * meter {
-    return "It came too early, and the cheetah cut the corner."
-  }
 
-  if steps_to_catch > steps_to_tell(track, swerve) {
+  gaps = track.fixes[swerve.step..].map(fix => fix.gap())
+  is_early = gaps[0] >= 10 * meter
+  if is_early and never_grows(gaps) { return "It came too early, and the cheetah cut the corner." }
+
+  if is_early or steps_to_catch > steps_to_tell(track, swerve) {
     return "It bought time, but the cheetah closed in again."
   }
 

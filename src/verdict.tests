@@ -13,7 +13,9 @@ test last_word {
   80, 0, :sprint  => "The gazelle never swerved, and was run down."
   80, 3, :sprint  => "It came too late."
   80, 9, :ease    => "It wasn't sharp enough, and the cheetah stayed with it."
-  80, 15, :sprint => "It came too early, and the cheetah cut the corner."
+  80, 15, :sprint => "It bought time, but the cheetah closed in again."
+  80, 20, :sprint => "It bought time, but the cheetah closed in again."  // The gap grew by 19 cm.
+  80, 25, :sprint => "It came too early, and the cheetah cut the corner."
   35, 10, :sprint => "It bought time, but the cheetah closed in again."
 }
 
