@@ -84,6 +84,28 @@ test "in any game, a player is told of just the leaps in sight, at their real he
   })
 }
 
+test "a hunter is told of a leap in the beat when its chase begins, and so is a bystander" {
+  var stage = Stage(70, meters_apart: 60)
+  stage.add("cy", Body(:cheetah, Point { east: 90 * meter, north: 0 }, 0, 90 * percent))
+  stage.wait(1)
+  var requests = stage.chase_ann()
+  requests.insert(each(0, 1), stage.typed("ann", "leap"))
+  var watched = copy stage
+  expect watched.tell("cy", requests)[0] == "#30 (ann) leaps 140 cm."
+  expect stage.tell("bo", requests) == [
+    "You burst after gazelle #30 (ann)! Guess its swerve with l or r, or ease, or stop.",
+    "It leaps 140 cm as it runs.",
+    "C----------------G  59 m   90%  you 18 km/h",
+  ]
+}
+
+test "a hunter that also stops in that beat is told the height once" {
+  var stage = Stage(70, meters_apart: 60)
+  var requests = stage.chase_ann() + [stage.typed("bo", "stop")]
+  requests.insert(each(0, 1, 2), stage.typed("ann", "leap"))
+  expect stage.tell("bo", requests).join("\n").count("leaps 140 cm") == 1
+}
+
 // Returns the last lines that ann is told, in a chase in which she does just what they say.
 fn follow_cues(edit stage: Stage) -> List<Text> {
   var lines = stage.tell("ann", stage.chase_ann())
