@@ -66,7 +66,7 @@ test "in any game, a player is told of just the leaps in sight, at their real he
           "You leap {height} cm."
         } else if is_free and is_near {
           "{label(leaper)} leaps {height} cm"
-        } else if not is_free and was.rival?.tag == leaper.tag {
+        } else if now?.rival?.tag == leaper.tag {
           "It leaps {height} cm"
         } else {
           continue
@@ -213,22 +213,27 @@ type Whim = chase | stop
 type Whims = List<(Hunter, Whim)> where it.size <= 6
 type WhimsByBeat = List<Whims> where it.size <= 6
 
-test "however chases begin and end, the last word on a player's is the true one" (
-  beats: WhimsByBeat,
-) {
+// Di is close enough to make a catch in the beat when she starts.
+fn ann_and_three_hunters() -> Stage {
   var stage = Stage()
   stage.add("cy", Body(:cheetah, Point { east: 0, north: 5 * meter }, 900, 90 * percent))
   stage.add("di", Body(:cheetah, Point { east: 28 * meter, north: 0 }, 900, 90 * percent))
   stage.wait(1)
+  stage
+}
+
+fn request_for(hunter: Hunter, whim: Whim, prey: Int) -> (Name, Request) {
+  (hunter.name, :order(if whim is :chase { :chase(prey) } else { :stop }))
+}
+
+test "however chases begin and end, the last word on a player's is the true one" (
+  beats: WhimsByBeat,
+) {
+  var stage = ann_and_three_hunters()
   prey = stage.tag("ann")
   for whims in beats {
-    requests: List<(Name, Request)> = whims.map(((hunter, whim)) => {
-      name: Name = hunter.name
-      (name, Request.order(if whim is :chase { :chase(prey) } else { :stop }))
-    })
-
     before = copy stage.state
-    outcome = stage.play(requests)
+    outcome = stage.play(whims.map(((hunter, whim)) => request_for(hunter, whim, prey)))
     for name in stage.present {
       lines = for_player(name, before, outcome, stage.state)
       was_racing = before.view_of(name)?.rival is not none
@@ -236,6 +241,38 @@ test "however chases begin and end, the last word on a player's is the true one"
         == (stage.state.view_of(name)?.rival is not none)
       is_just_caught = before.view_of(name) is not none and stage.state.view_of(name) is none
       expect lines.count(line => line == after_catch) == if is_just_caught { 1 } else { 0 }
+    }
+  }
+}
+
+type Antic = leap | hunt(Hunter, Whim)
+type Antics = List<Antic> where it.size <= 6
+type AnticsByBeat = List<Antics> where it.size <= 6
+
+const ann_leaps: (Name, Request) = ("ann", :order(:leap(200)))
+
+test "however chases begin and end, a hunter is told each of its prey's leaps exactly once" (
+  beats: AnticsByBeat,
+) {
+  var stage = ann_and_three_hunters()
+  prey = stage.tag("ann")
+  for antics in beats {
+    before = copy stage.state
+    outcome = stage.play(antics.map(antic => match antic {
+      :leap => ann_leaps
+      :hunt(hunter, whim) => request_for(hunter, whim, prey)
+    }))
+
+    for event in outcome.events {
+      :leapt(leaper, height) = event else continue
+      if leaper.tag != prey { continue }
+      ended = outcome.tracks.filter(each => each.track.prey.tag == prey)
+      hunters =
+        ended.map(each => each.track.hunter.player) + [stage.state.view_of("ann")?.rival?.player]
+      for hunter in hunters {
+        told = for_player(hunter else continue, before, outcome, stage.state).join("\n")
+        expect told.count(" leaps ") == 1 and told.contains(" leaps {height} cm")
+      }
     }
   }
 }
