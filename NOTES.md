@@ -23,6 +23,7 @@ None.
 14. The age that `look` gives a leap is the age of the leap whose height it shows.
 15. Once neither of us is in a chase, I'm told of any cheetah that I can see within 65 m.
 16. A cheetah that comes out of its den can't chase me for 12 beats. A restart doesn't shorten that.
+17. I'm told the height of every leap that my prey makes, exactly once.
 
 ## Other rules that a player would notice
 - The plain is 500 m square and wraps around. It has three herds of eight, which slowly replace
@@ -48,6 +49,7 @@ None.
   restart. Coming back to one that never left the plain starts no wait.
 - A leap takes a beat, in which the gazelle can't turn or speed up. It's remembered for 90 beats, or
   until the gazelle or the watcher leaves the plain.
+- In the beat when its chase ends, a hunter is told of its prey's leap in a bystander's words.
 - The computer's hunters take a gazelle that they haven't seen leap to be worth 80 cm, and prefer
   nearer ones. They give up on one that leaps 150 cm on the run.
 - A meal adds 15% to a cheetah's peak, and a miss takes 4%, unless that would leave less than 70%.

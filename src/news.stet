@@ -50,13 +50,9 @@ fn report(
     lines.push(if now is some(view) { after_chase(view) } else { after_catch })
   }
 
-  if now is some(view) {
-    lines.append(
-      if view.rival is some(rival) { [chase_line(was, view, rival)] } else { alerts(was, view) }
-    )
-  }
-
-  lines
+  view = now else return lines
+  rival = view.rival else return lines + alerts(was, view)
+  lines + leaps_of(rival, events) + [chase_line(was, view, rival)]
 }
 
 fn replies(was: View, answers: [Answer]) -> List<Text> {
@@ -167,8 +163,6 @@ fn event_text(view: View, event: Event, is_busy: Bool) -> Text? {
   me = view.me.tag
   match event {
     :leapt(leaper, height) if leaper.tag == me => "You leap {height} cm."
-    :leapt(leaper, height) if is_busy and leaper.tag == view.rival?.tag =>
-      "It leaps {height} cm as it runs."
     :reached_goal(_) => "You get there, and stop."
     :chase_began(hunter, prey) if hunter.tag == me => {
       "You burst after {title(prey)}! Guess its swerve with l or r, or ease, or stop."
@@ -192,6 +186,14 @@ fn leaps_seen(view: View, events: [Event]) -> Text? {
   }
 
   if leaps.is_empty() { none } else { "{leaps.join(", ")}." }
+}
+
+// A leap lasts the whole beat, so it counts even if it was ordered before the chase was.
+fn leaps_of(rival: Figure, events: [Event]) -> List<Text> {
+  events.filter_map(event => match event {
+    :leapt(leaper, height) if leaper.tag == rival.tag => "It leaps {height} cm as it runs."
+    else => none
+  })
 }
 
 fn was_in(view: View, track: Track) -> Bool {
