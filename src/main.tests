@@ -417,6 +417,25 @@ test "a cheetah that's five beats out of its den waits seven more, after a resta
   })
 }
 
+// ## Numbers
+
+fn own_number(welcome: Str) -> Int { number_after(welcome, "You are cheetah #") }
+
+test "a number is kept back for just 60 beats, with a restart among them" {
+  with_server(() => {
+    // With the computer's animals, these take the numbers up to 99.
+    names = List.filled_by(70, i => "p{Char(u8('a' + i / 26))}{Char(u8('a' + i % 26))}")
+    _ = tasks.map(names, name => join(name, "cheetah"))
+    for name in names { close(name) }
+    wait(1500ms)  // They all go home in one beat.
+
+    restart(:power_loss)
+    wait(59500ms)
+    expect own_number(send("bo", "join bo cheetah", "Type help")) > 99
+    expect own_number(send("cy", "join cy cheetah", "Type help")) <= 99
+  })
+}
+
 // ## Age
 
 fn peak(connection: Str) -> Int { number_after(send(connection, "me", "caught"), "peak ") }

@@ -1,0 +1,43 @@
+// When a number may pass from one animal to another.
+import ./body { Body, percent }
+import ./plain { meter }
+import ./player { Name }
+import ./sight { Tag }
+import ./stage { north, Stage }
+
+// A gazelle comes out in bo's sight as the next beat ends.
+fn Stage.arrive(edit self, name: Name) -> Tag {
+  @add(name, Body(:gazelle, north(40 * meter), 0, 80 * percent))
+  @wait(1)
+  @tag(name)
+}
+
+// Idle cheetahs take the numbers that are left, up to this one.
+fn Stage.fill_to(edit self, last: Tag) {
+  idler = Body(:cheetah, north(200 * meter), 0, 90 * percent)
+  while not @state.savanna.has(last) { _ = @state.savanna.admit(none, idler) }
+}
+
+test "on a full plain, a gazelle that goes home keeps its number from others for 60 beats" {
+  var stage = Stage()
+  stage.fill_to(102)
+  expect stage.arrive("di") == 103
+  stage.present.retain(name => name != "di")
+  expect stage.arrive("eve") == 104
+  expect stage.tell("bo", [stage.typed("bo", "chase 103")]) == ["You can't see that one."]
+
+  (beat, tag) = each((60, 105), (61, 103))
+  stage.wait(beat - 2)
+  expect stage.arrive("flo") == tag
+}
+
+test "so does one that's caught, and numbers pass 99 only while no lower one can be given" {
+  var stage = Stage(35)
+  stage.fill_to(99)
+  _ = stage.play(stage.chase_ann())
+  while stage.state.savanna.has(30) { stage.wait(1) }
+
+  (beat, tag) = each((1, 100), (60, 100), (61, 30))
+  stage.wait(beat - 1)
+  expect stage.arrive("di") == tag
+}
