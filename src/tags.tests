@@ -1,5 +1,6 @@
 // When a number may pass from one animal to another.
 import ./body { Body, percent }
+import ./improvise
 import ./plain { meter }
 import ./player { Name }
 import ./sight { Tag }
@@ -40,4 +41,33 @@ test "so does one that's caught, and numbers pass 99 only while no lower one can
   (beat, tag) = each((1, 100), (60, 100), (61, 30))
   stage.wait(beat - 1)
   expect stage.arrive("di") == tag
+}
+
+// The numbers that a newcomer is offered, in order: 1 to 99 in turn, and then the rest.
+fn offers_after(last: Tag) -> List<Tag> {
+  List.filled_by(300, i => if i < 99 { (last + i) % 99 + 1 } else { i + 1 })
+}
+
+test "in any game, a newcomer gets the next number that nobody has had in the last 60 beats" (
+  seed: Int,
+  is_crowded: Bool,
+) {
+  var beat = 0, last_used = Map<Tag, Int>(), last_given: Tag? = none
+  improvise.play(seed, 40, is_crowded, played => {
+    beat += 1
+    earlier = played.before.savanna.animals
+    for was in earlier { last_used[was.tag] = beat }
+    for now in played.after.savanna.animals {
+      has_stayed = earlier.any(was => {
+        was.tag == now.tag and was.player == now.player and was.body.age + 1 == now.body.age
+      })
+
+      if has_stayed { continue }
+      offers = offers_after(last_given else earlier[earlier.size - 1].tag)
+      expect now.tag
+        == offers.first_where(tag => not last_used.has(tag) or beat - last_used[tag] > 60)
+      last_used[now.tag] = beat
+      last_given = now.tag
+    }
+  })
 }
