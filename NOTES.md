@@ -24,10 +24,14 @@ None.
 15. Once neither of us is in a chase, I'm told of any cheetah that I can see within 65 m.
 16. A cheetah that comes out of its den can't chase me for 12 beats. A restart doesn't shorten that.
 17. I'm told the height of every leap that my prey makes, exactly once.
+18. A number that `look` showed me in the last 60 beats never stands for another animal.
 
 ## Other rules that a player would notice
 - The plain is 500 m square and wraps around. It has three herds of eight, which slowly replace
   their dead, and five computer-run cheetahs. It keeps going while nobody is connected.
+- Numbers from 1 to 99 are given in turn, and then the lowest above that if none of those can be.
+  An animal that comes back gets a new one, like any other. Data that was saved before numbers were
+  kept back doesn't say which had just been freed, so those can be given at once.
 - An order takes effect at the next beat. A player may give four in a beat, and more are dropped.
   Questions are answered at once, but lines typed on signing in wait for the animal to come out.
   Orders that are still waiting when their connection ends are dropped.

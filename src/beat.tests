@@ -453,7 +453,7 @@ test "a late order from a caught gazelle doesn't reach the one that has its tag 
   var stage = Stage(35)
   tag = stage.tag("ann")
   _ = stage.play(stage.chase_ann())
-  stage.wait(15)
+  stage.wait(15 + 60)
   var far_off = Body(:gazelle, Point { east: 0, north: 200 * plain.meter }, 0, 80 * percent)
   while not stage.state.savanna.has(tag) { _ = stage.state.savanna.admit(none, far_off) }
 

@@ -21,7 +21,8 @@ pub const cast: List<(Name, Species)> = [
 pub data Played { before: State, input: Input, outcome: Outcome, after: State }
 
 // The players start among a herd on green grass, and the rain may soon move. In a crowded game
-// every short tag is taken, so one that's freed is given out again at once.
+// every short tag is taken, so one that's freed is given out again as soon as it may be. That takes
+// 60 beats, and the game goes on for that much longer.
 pub fn play(seed: Int, beats: Int, is_crowded: Bool, check: fn(Played)) {
   var stage = Stage { rng: random.new(seed) }, rng = random.stream(seed, 1)
   var no_events = List<Event>()
@@ -46,7 +47,8 @@ pub fn play(seed: Int, beats: Int, is_crowded: Bool, check: fn(Played)) {
     )
   }
 
-  for _ in 0..beats {
+  length = if is_crowded { beats + 60 } else { beats }
+  for _ in 0..length {
     var requests = List<(Name, Request)>()
     for (name, species) in cast {
       // One that fidgeted as much would hardly ever finish a chase or a mouthful.
@@ -182,6 +184,7 @@ test "these games have fawns begun and raised, and grazing that's ended by rain 
 test "these games have catches, escapes, comebacks and tags that change hands" {
   var catches = 0, escapes = 0, comebacks = 0, handovers = 0
   for seed in 0..32 {
+    var holders = Map<Int, Name>()
     play(seed, 60, true, played => {
       for track in played.tracks_of("ann") + played.tracks_of("di") {
         if track.ending is :caught { catches += 1 } else { escapes += 1 }
@@ -190,10 +193,8 @@ test "these games have catches, escapes, comebacks and tags that change hands" {
       for now in played.after.savanna.animals {
         name = now.player else continue
         if played.before.player(name).whereabouts is :in_den(_) { comebacks += 1 }
-        if played.before.savanna.has(now.tag)
-            and played.before.savanna.animal(now.tag).player != name {
-          handovers += 1
-        }
+        if holders.get(now.tag) is some(holder) and holder != name { handovers += 1 }
+        holders[now.tag] = name
       }
     })
   }

@@ -33,6 +33,7 @@ const wear_of_escape = -4 * percent
 const steps_for_full_wear = 100
 
 const short_tags = 99
+const beats_retired = 60
 
 pub type Event =
   | leapt(leaper: Figure, height: Height)
@@ -51,6 +52,7 @@ pub type Savanna {
   pub readonly chases: List<Chase> = [],
   pub readonly rain: Rain = Rain {},
   last_tag: Tag = 0,
+  retired: Map<Tag, Int> = Map(),  // Tags that can't be given yet, and the beat that each left in.
 }
   // A tag stands for one animal.
   // allow(slow-guard): it's only tested on loading, and the plain holds a few hundred animals.
@@ -134,17 +136,19 @@ pub fn Savanna.admit(edit self, player: Name?, body: Body, left_den_at: Size? = 
   tag
 }
 
-// Tags are kept short to type, and taken in turn so that one isn't reused at once.
+fn Savanna.can_give(self, tag: Tag) -> Bool { not @retired.has(tag) and not @has(tag) }
+
+// Tags are kept short to type, and taken in turn so that one is reused as late as it can be.
 fn Savanna.free_tag(self) -> Tag {
   claim not @has(result)
 
   for ahead in 0..short_tags {
     tag = (@last_tag + ahead) % short_tags + 1
-    if not @has(tag) { return tag }
+    if @can_give(tag) { return tag }
   }
 
   var tag = short_tags + 1
-  while @has(tag) { tag += 1 }
+  while not @can_give(tag) { tag += 1 }
   tag
 }
 
@@ -177,6 +181,7 @@ fn Savanna.remove(edit self, tag: Tag) -> Body {
   claim @chases == old @chases
 
   leaver = @animals.remove(@index_of(tag))
+  @retired[tag] = @beats
   for edit animal in @animals { animal.memory.forget(tag) }
   leaver.body
 }
@@ -439,6 +444,10 @@ pub fn Savanna.run_beat(edit self, edit events: List<Event>) {
   claim all_went_on(old @chases, @chases, events, 5)
   claim all_grazed_fairly(old @animals, @animals, old @rain)
 
+  // The count goes up first, so that a catch has the same beat as going home at its end.
+  @beats += 1
+  @retired.retain((_, left_in) => @beats - left_in <= beats_retired)
+
   for done in 0..steps_per_beat {
     invariant all_ran(old @animals, @animals, done, 0) and leaps_in(events) == leaps_in(old events)
 
@@ -450,7 +459,6 @@ pub fn Savanna.run_beat(edit self, edit events: List<Event>) {
     @run_step(edit events)
   }
 
-  @beats += 1
   @age_and_feed(edit events)
   @advance_rain(edit events)
 }

@@ -79,6 +79,7 @@ test "a newcomer doesn't inherit the leap of an animal that had its tag" {
 
   savanna.tell(7, :leap(100))
   _ = savanna.release(7)
+  _ = savanna.run(61)
   expect savanna.add(:gazelle, 0) == 7
   expect savanna.view(1).memory.leap_of(7) is none
 }

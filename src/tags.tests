@@ -3,6 +3,7 @@ import ./body { Body, percent }
 import ./improvise
 import ./plain { meter }
 import ./player { Name }
+import ./savanna { Event }
 import ./sight { Tag }
 import ./stage { north, Stage }
 
@@ -19,6 +20,12 @@ fn Stage.fill_to(edit self, last: Tag) {
   while not @state.savanna.has(last) { _ = @state.savanna.admit(none, idler) }
 }
 
+// Beats pass with no orders and no births, so nobody else comes or goes.
+fn Stage.idle(edit self, beats: Int) {
+  var events = List<Event>()
+  for _ in 0..beats { @state.savanna.run_beat(edit events) }
+}
+
 test "on a full plain, a gazelle that goes home keeps its number from others for 60 beats" {
   var stage = Stage()
   stage.fill_to(102)
@@ -28,7 +35,7 @@ test "on a full plain, a gazelle that goes home keeps its number from others for
   expect stage.tell("bo", [stage.typed("bo", "chase 103")]) == ["You can't see that one."]
 
   (beat, tag) = each((60, 105), (61, 103))
-  stage.wait(beat - 2)
+  stage.idle(beat - 2)
   expect stage.arrive("flo") == tag
 }
 
@@ -39,7 +46,7 @@ test "so does one that's caught, and numbers pass 99 only while no lower one can
   while stage.state.savanna.has(30) { stage.wait(1) }
 
   (beat, tag) = each((1, 100), (60, 100), (61, 30))
-  stage.wait(beat - 1)
+  stage.idle(beat - 1)
   expect stage.arrive("di") == tag
 }
 

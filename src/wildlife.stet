@@ -31,7 +31,7 @@ pub fn newcomer(species: Species, pasture: Pasture, edit rng: Rng) -> Body {
   }
 }
 
-// Call this after each beat, before a tag can be given out again.
+// Call this after each beat, so that the dead are forgotten before anyone acts again.
 pub fn Wildlife.restock(edit self, edit savanna: Savanna, edit rng: Rng) {
   claim every now in savanna.animals {
     (old savanna.animals).has(now)
