@@ -6,7 +6,7 @@ import ./chase { Track }
 import ./drawing
 import ./fairness {
   all_only_forgot, all_played_or_arrived, all_went_on, are_honest, has_gone_home, has_played,
-  is_fair_order, keeps_last_tracks, leaps_in, may_come_out, only_the_caught_are_gone,
+  is_fair_order, keeps_last_tracks, keeps_tags, leaps_in, may_come_out, only_the_caught_are_gone,
   player_was_caught,
 }
 import ./grazer
@@ -57,6 +57,10 @@ pub fn run(edit state: State, input: Input, edit rng: Rng) -> Outcome {
   // has played fair and is a beat older.
   claim are_honest(leaps_in(result.events), old state.savanna.animals)
   claim all_played_or_arrived(old state, state, result.events)
+
+  // An arrival's tag has to be unused, so no use is forgotten early, and a beat only counts once.
+  claim keeps_tags(old state.savanna, state.savanna)
+  claim state.savanna.beats == old state.savanna.beats + 1
 
   // An animal goes into its den just as the beat left it, and nothing changes it there.
   claim every name: Name {
@@ -122,6 +126,8 @@ fn play(edit state: State, input: Input, edit rng: Rng, edit events: List<Event>
   claim only_the_caught_start_again(old state, state)
   claim only_the_caught_are_gone(old state.savanna.animals, state.savanna.animals, events)
   claim all_went_on(old state.savanna.chases, state.savanna.chases, events, 5)
+  claim keeps_tags(old state.savanna, state.savanna)
+  claim state.savanna.beats == old state.savanna.beats + 1
 
   answers = carry_out(edit state, input.requests, edit events)
   act_for_the_absent(edit state.savanna, input, edit rng, edit events)
@@ -204,6 +210,7 @@ fn act_for_the_absent(
 }
 
 fn send_home_the_absent(edit state: State, present: [Name]) {
+  claim keeps_tags(old state.savanna, state.savanna)
   claim keeps_last_tracks(old state, state)
   claim all_only_forgot(old state.savanna.animals, state.savanna.animals)
   claim every name: Name {
@@ -225,14 +232,16 @@ fn send_home_the_absent(edit state: State, present: [Name]) {
 }
 
 fn bring_out_the_present(edit state: State, present: [Name], edit rng: Rng) {
+  claim keeps_tags(old state.savanna, state.savanna)
   claim keeps_last_tracks(old state, state)
   claim every now in state.savanna.animals {
     (old state.savanna.animals).has(now)
       or (now.player is some(name)
         and present.has(name)
+        and (old state.savanna).last_use(now.tag) is none
         and (old state).whereabouts(name) != Whereabouts.caught
         and now.memory.leaps.is_empty()
-        and may_come_out((old state).whereabouts(name), now.body))
+        and may_come_out((old state).whereabouts(name), now))
   }
 
   claim every name: Name {

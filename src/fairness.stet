@@ -9,7 +9,9 @@ import ./savanna { Event, Savanna }
 import ./sight { Leap, Tag }
 import ./state { State }
 
-pub spec fn is_same_animal(a: Animal, b: Animal) -> Bool { a.tag == b.tag and a.player == b.player }
+pub spec fn is_same_animal(a: Animal, b: Animal) -> Bool {
+  a.tag == b.tag and a.player == b.player and a.left_den_at == b.left_den_at
+}
 
 pub spec fn leaps_in(events: [Event]) -> [Event] { events.filter(event => event is :leapt(_, _)) }
 
@@ -119,7 +121,7 @@ pub spec fn all_obeyed(start: [Animal], animals: [Animal], leaps: [Event]) -> Bo
 }
 
 // Whatever the beat started from, if its orders were fair before this change, then they still are.
-// No event or chase is lost.
+// No event, chase or use of a tag is lost.
 pub spec fn is_fair_order(
   before: Savanna,
   earlier: [Event],
@@ -128,6 +130,7 @@ pub spec fn is_fair_order(
 ) -> Bool {
   keeps_all(earlier, events)
     and after.rain == before.rain
+    and keeps_tags(before, after)
     and all_went_on(before.chases, after.chases, events, 0)
     and every start: Savanna {
       if all_obeyed(start.animals, before.animals, leaps_in(earlier)) {
@@ -253,6 +256,17 @@ pub spec fn keeps_last_tracks(before: State, after: State) -> Bool {
   }
 }
 
+// ## Tags
+
+// No use of a tag is forgotten until more than 60 beats have passed.
+pub spec fn keeps_tags(before: Savanna, after: Savanna) -> Bool {
+  after.beats >= before.beats and every tag: Tag {
+    if before.last_use(tag) is some(beat) and after.beats - beat <= 60 {
+      after.last_use(tag) is some(latest) and latest >= beat
+    }
+  }
+}
+
 // ## A whole beat
 
 // The body paid for a leap of this height where it stood, took five fair steps, and is a beat
@@ -273,18 +287,23 @@ pub spec fn has_played(start: [Animal], now: Animal, leaps: [Event], rain: Rain)
   }
 }
 
-// This animal has just come onto the plain, and knows nothing. It isn't one that was already there.
-pub spec fn has_arrived(start: State, now: Animal, events: [Event]) -> Bool {
+// This animal has just come onto the plain, and knows nothing. Nobody had its tag in this beat or
+// in the 60 before.
+pub spec fn has_arrived(start: State, now: Animal) -> Bool {
+  if start.savanna.last_use(now.tag) is some(beat) and start.savanna.beats + 1 - beat <= 60 {
+    return false
+  }
+
   if not now.memory.leaps.is_empty() { return false }
-  if now.player is some(name) { return may_come_out(start.whereabouts(name), now.body) }
-  is_newborn(now.body) and (not start.savanna.has(now.tag) or was_caught(events, now.tag))
+  if now.player is some(name) { return may_come_out(start.whereabouts(name), now) }
+  is_newborn(now.body)
 }
 
 // A player comes back just as they left. They only get a new body if they have no living animal.
-pub spec fn may_come_out(from: Whereabouts?, body: Body) -> Bool {
+pub spec fn may_come_out(from: Whereabouts?, now: Animal) -> Bool {
   match from {
-    some(:in_den(waiting)) => body == waiting
-    some(:unborn | :caught) => is_newborn(body)
+    some(:in_den(waiting)) => now.body == waiting and now.left_den_at == waiting.age
+    some(:unborn | :caught) => is_newborn(now.body) and now.left_den_at is none
     some(:on_plain(_)) | none => false
   }
 }
@@ -300,7 +319,7 @@ pub spec fn is_newborn(body: Body) -> Bool {
 pub spec fn all_played_or_arrived(start: State, end: State, events: [Event]) -> Bool {
   every now in end.savanna.animals {
     has_played(start.savanna.animals, now, leaps_in(events), start.savanna.rain)
-      or has_arrived(start, now, events)
+      or has_arrived(start, now)
   }
 }
 

@@ -8,6 +8,7 @@ import tasks
 import server/listener
 import server/saved_state
 import ./beat
+import ./chase { Chase }
 import ./heartbeat
 import ./lobby { Lobby }
 import ./savanna { Savanna }
@@ -20,6 +21,9 @@ claim never uses Savanna.run_beat except [beat.run]
 claim never uses Savanna.admit except [beat.run]
 claim never uses Savanna.release except [beat.run]
 claim never uses State.set_whereabouts except [beat.run]
+
+// Only an order starts a chase.
+claim never uses Chase.new except [Savanna.obey]
 
 type Period = Duration where 10ms <= it <= heartbeat.longest_period
 

@@ -8,7 +8,7 @@ import ./body {
 import ./chase { Chase, Side, Track }
 import ./fairness {
   all_ate_nothing, all_grazed_fairly, has_grazed_fairly, all_only_forgot, all_ran, all_stayed,
-  all_stepped, all_went_on, is_fair_order, keeps_all, leaps_in, learned_nothing,
+  all_stepped, all_went_on, is_fair_order, keeps_all, keeps_tags, leaps_in, learned_nothing,
   only_the_caught_are_gone,
 }
 import ./plain { are_within, Pasture }
@@ -59,12 +59,19 @@ pub type Savanna {
   claim every i in 0..@animals.size {
     every j in 0..i { @animals[i].tag != @animals[j].tag }
   }
+  // Once a tag has stood for an animal, it counts as used for the next 60 beats.
+  claim every method { keeps_tags(old self, self) }
 
 pub Savanna is store.Row
 
 pub fn Savanna.new() -> Savanna { Savanna {} }
 
 pub fn Savanna.has(self, tag: Tag) -> Bool { @animals.any(animal => animal.tag == tag) }
+
+// The latest beat in which an animal is known to have had this tag.
+pub spec fn Savanna.last_use(self, tag: Tag) -> Int? {
+  if @has(tag) { @beats } else { @retired.get(tag) }
+}
 
 fn Savanna.index_of(self, tag: Tag) -> Size {
   claim result < @animals.size and @animals[result].tag == tag
@@ -127,7 +134,7 @@ fn Savanna.index_of_chase(self, tag: Tag) -> Size {
 // ## Coming and going
 
 pub fn Savanna.admit(edit self, player: Name?, body: Body, left_den_at: Size? = none) -> Tag {
-  claim not (old self).has(result)
+  claim (old self).last_use(result) is none
   claim @animals == old @animals + [Animal { tag: result, player, body, left_den_at }]
 
   tag = @free_tag()
@@ -140,7 +147,7 @@ fn Savanna.can_give(self, tag: Tag) -> Bool { not @retired.has(tag) and not @has
 
 // Tags are kept short to type, and taken in turn so that one is reused as late as it can be.
 fn Savanna.free_tag(self) -> Tag {
-  claim not @has(result)
+  claim @last_use(result) is none
 
   for ahead in 0..short_tags {
     tag = (@last_tag + ahead) % short_tags + 1
@@ -443,6 +450,7 @@ pub fn Savanna.run_beat(edit self, edit events: List<Event>) {
   claim only_the_caught_are_gone(old @animals, @animals, events) and keeps_all(old events, events)
   claim all_went_on(old @chases, @chases, events, 5)
   claim all_grazed_fairly(old @animals, @animals, old @rain)
+  claim @beats == old @beats + 1
 
   // The count goes up first, so that a catch has the same beat as going home at its end.
   @beats += 1

@@ -3,7 +3,7 @@ import random { Rng }
 import server/store
 import ./animal { Order }
 import ./body { Body, full_strength, percent, Species }
-import ./fairness { is_fair_order, is_newborn }
+import ./fairness { is_fair_order, is_newborn, keeps_tags }
 import ./grazer
 import ./hunter { Plan }
 import ./plain { meter, Pasture }
@@ -33,10 +33,11 @@ pub fn newcomer(species: Species, pasture: Pasture, edit rng: Rng) -> Body {
 
 // Call this after each beat, so that the dead are forgotten before anyone acts again.
 pub fn Wildlife.restock(edit self, edit savanna: Savanna, edit rng: Rng) {
+  claim keeps_tags(old savanna, savanna)
   claim every now in savanna.animals {
     (old savanna.animals).has(now)
       or (now.player is none
-        and not (old savanna).has(now.tag)
+        and (old savanna).last_use(now.tag) is none
         and now.memory.leaps.is_empty()
         and is_newborn(now.body))
   }
