@@ -578,3 +578,16 @@ test "data from before the rain opens at acacia's first beat, with a prime that 
     expect answers("ann", "best", "No fawn has been raised yet.\n")
   })
 }
+
+// Saved by the last build that had no waits for dens or numbers. The cheetah bo is in his den, and
+// the cheetah cy is on the plain.
+const data_before_waits = embed "../test/data_before_waits/"
+
+test "in data from before the waits, only a cheetah that was in its den has to wait" {
+  with_data(data_before_waits, () => {
+    expect answers("cy", "resume cy 684eafdc9f47eb570452b88c7f4787a5\nchase 1", "You burst after")
+    bo = send("bo", "resume bo abc7b35a0f1513a58d4e12f058dbc67d\nchase 2", "your den.")
+    expect bo.contains("You are cheetah #32 (bo)")
+      and bo.contains("You've only just left your den.")
+  })
+}
