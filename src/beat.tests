@@ -28,13 +28,13 @@ test "asking for a new life does nothing for the living" {
 
 test "time away neither rests nor ages an animal" {
   var stage = Stage()
-  stage.present = ["bo"]
+  stage.leave("ann")
   _ = stage.play([("ann", :order(:leap(100)))])
   :in_den(left) = stage.state.player("ann").whereabouts else panic("she's still out")
   expect left.strength == 7630
 
   stage.wait(130)
-  stage.present.push("ann")
+  stage.connect("ann")
   stage.wait(1)
   expect stage.view("ann").body == left
 }
@@ -67,7 +67,7 @@ test "a gazelle's beats on the plain add up through leaving and a restart" {
   stage.visit(59)
   stage.restart()
   stage.wait(100)
-  stage.present = ["ann"]
+  stage.connect("ann")
   stage.wait(1)
   expect stage.anns_peak() == 80 * percent
   stage.visit(1)
@@ -114,7 +114,7 @@ test "a new life counts its beats from zero" {
 test "leaving doesn't save a gazelle from a chase" {
   var stage = Stage(35)
   _ = stage.play(stage.chase_ann())
-  stage.present = ["bo"]
+  stage.leave("ann")
   stage.wait(40)
   expect stage.state.player("ann").whereabouts == :caught
 }
@@ -122,7 +122,7 @@ test "leaving doesn't save a gazelle from a chase" {
 test "a cheetah that leaves gives up, and it counts" {
   var stage = Stage()
   _ = stage.play(stage.chase_ann())
-  stage.present = ["ann"]
+  stage.leave("bo")
   stage.wait(15)
   expect stage.state.player("ann").wins == 1 and stage.state.player("bo").losses == 1
   expect stage.state.player("bo").whereabouts is :in_den(body) and body.peak == 86 * percent
@@ -133,7 +133,7 @@ test "after a restart, a cheetah runs the very chase that it would have, at the 
   _ = stage.play(stage.chase_ann() + [("bo", :order(:pace(each(Pace.all))))])
   stage.wait(1)
   var unbroken = copy stage
-  unbroken.present = ["bo"]
+  unbroken.leave("ann")
   unbroken.wait(40)
   stage.restart()
   stage.wait(40)
@@ -143,8 +143,7 @@ test "after a restart, a cheetah runs the very chase that it would have, at the 
 
 test "when two cheetahs pick one gazelle in the same beat, the first gets it" {
   var stage = Stage()
-  stage.add("cy", Body(:cheetah, Point { east: 0, north: 500 }, 0, 90 * percent))
-  stage.wait(1)
+  stage.bring_on("cy", Body(:cheetah, Point { east: 0, north: 500 }, 0, 90 * percent))
   order = Request.order(:chase(stage.tag("ann")))
   outcome = stage.play([("cy", order), ("bo", order)])
   expect outcome.answers.map(answer => answer.refusal) == [none, Refusal.already_chased]
@@ -250,12 +249,7 @@ test "whatever players do, each is in one place and no strength comes from nowhe
         _ = stage.play([(who.name, :order(:chase(prey.tag)))])
       }
       :come_or_go(who) => {
-        if stage.present.has(who.name) {
-          stage.present.retain(name => name != who.name)
-        } else {
-          stage.present.push(who.name)
-        }
-
+        stage.come_or_go(who.name)
         stage.wait(1)
       }
       :wait => stage.wait(4)
@@ -454,8 +448,8 @@ test "a late order from a caught gazelle doesn't reach the one that has its tag 
   tag = stage.tag("ann")
   _ = stage.play(stage.chase_ann())
   stage.wait(15 + 60)
-  var far_off = Body(:gazelle, Point { east: 0, north: 200 * plain.meter }, 0, 80 * percent)
-  while not stage.state.savanna.has(tag) { _ = stage.state.savanna.admit(none, far_off) }
+  stage.fill_to(tag, :gazelle)
+  var far_off = copy stage.state.savanna.animal(tag).body
 
   expect stage.play([("ann", :order(:leap(100)))]).answers.is_empty()
   far_off.pass_beat()

@@ -6,13 +6,11 @@ import ./stage { Stage }
 
 const just_left = "You've only just left your den."
 
-fn Stage.leave(edit self, name: Name) { @present.retain(other => other != name) }
-
 // The animal goes home in one beat, and comes out as the next ends.
 fn Stage.visit_den(edit self, name: Name) {
   @leave(name)
   @wait(1)
-  @present.push(name)
+  @connect(name)
   @wait(1)
 }
 
@@ -32,7 +30,7 @@ test "a cheetah that comes out beside a gazelle is refused for 12 beats, at no c
   var stage = Stage(meters_apart: 2)
   stage.leave("bo")
   stage.wait(1)
-  stage.present.push("bo")
+  stage.connect("bo")
   expect stage.tell("ann") == ["cheetah #32 (bo) is creeping close, 2 m west."]
 
   condition_and_score = stage.ask("bo", "me")
@@ -61,7 +59,7 @@ test "it can leave partway, and waits afresh when it's back" {
 test "a new player's cheetah can chase in its first beat" {
   var stage = Stage()
   stage.state.join("cy", Player("key", :cheetah))
-  stage.present.push("cy")
+  stage.connect("cy")
   stage.wait(1)
   prey = stage.view("cy").nearest(:gazelle) else panic("it starts in sight of a herd")
   expect stage.tell("cy", [stage.typed("cy", "chase {prey.tag}")])[0].starts_with("You burst after")
@@ -72,7 +70,7 @@ test "coming back to a cheetah that's still out panting starts no wait" {
   _ = stage.play(stage.chase_ann() + [stage.typed("bo", "stop")])
   stage.leave("bo")
   stage.wait(10)
-  stage.present.push("bo")
+  stage.connect("bo")
   stage.wait(1)
   expect stage.refusals() == 0
 }

@@ -4,6 +4,7 @@ import ./body { Height, percent }
 import ./improvise { cast, Played }
 import ./plain { meter }
 import ./player { Name }
+import ./reading { number_after }
 import ./sight { Tag }
 import ./stage { east_of_acacia, Stage }
 
@@ -102,11 +103,6 @@ test "a gazelle that left at a trot is shown that speed as she comes back" {
   stage.wait(3)
   stage.present = ["ann"]
   expect stage.tell("ann")[0].contains("(ann), heading north at 32 km/h.")
-}
-
-fn number_after(text: Str, lead: Str) -> Int? {
-  rest = try text.cut_text(lead).1
-  rest[..rest.bytes.skip(0, ascii_set("0123456789"))].to_int()
 }
 
 test "in any game, a look has the real speed of each animal on the move, but a rival" (seed: Int) {

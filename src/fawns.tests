@@ -1,11 +1,10 @@
 // Carrying and raising fawns, as a player meets it.
-import random
 import ./beat { Request }
 import ./body { Body, percent }
 import ./describe
 import ./plain { meter }
 import ./player { Name }
-import ./stage { east_of_acacia, Stage }
+import ./stage { cheetah_at, east_of_acacia, Stage }
 
 test "a fawn takes 30% of the peak, and then twenty mouthfuls" {
   var stage = Stage.at_acacia()
@@ -59,7 +58,7 @@ test "the peak that's told is the one that the fawn left, before that beat's agi
 
 test "the usual refusals come first: a cheetah, then in a chase, then in the air" {
   var stage = Stage.at_acacia(50)
-  stage.add_bo(30)
+  stage.bring_on("bo", cheetah_at(30 * meter))
   expect stage.ann_does([:leap(10), :fawn])[0] == "You're still in the air."
   _ = stage.play(stage.chase_ann())
   expect stage.ann_does([:leap(10), :fawn])[0] == "Not in the middle of a chase!"
@@ -68,7 +67,7 @@ test "the usual refusals come first: a cheetah, then in a chase, then in the air
 
 test "a fawn is kept through an escape, and lost to a catch" {
   var stage = Stage.at_acacia(age: 180)
-  stage.add_bo(30)
+  stage.bring_on("bo", cheetah_at(30 * meter))
   _ = stage.ann_does([:fawn, :graze]) + stage.ann_waits(30)
   _ = stage.play(stage.chase_ann() + [("bo", :order(:stop))])
   stage.wait(12)
@@ -84,10 +83,10 @@ test "leaving loses a part-eaten mouthful, keeps the fawn, and is no rest" {
   var stage = Stage.at_acacia()
   _ = stage.ann_does([:fawn, :leap(50)]) + stage.ann_does([:graze]) + stage.ann_waits(30)
   tired = stage.view("ann").body.strength
-  if each(false, true) { stage.restart() } else { stage.present = [] }
+  if each(false, true) { stage.restart() } else { stage.leave("ann") }
   expect stage.ann_waits(5).is_empty()
 
-  stage.present = ["ann"]
+  stage.connect("ann")
   expect stage.ann_waits(1)[0].contains("(ann), standing.")
   expect stage.ask("ann", "me").contains("Your fawn has had 7 of 20 mouthfuls.")
   expect stage.view("ann").body.strength == tired
@@ -95,7 +94,7 @@ test "leaving loses a part-eaten mouthful, keeps the fawn, and is no rest" {
 
 test "a watcher can't tell whether a gazelle is raising a fawn" {
   var barren = Stage.at_acacia()
-  barren.add_bo(45)
+  barren.bring_on("bo", cheetah_at(45 * meter))
   _ = barren.ann_does([:graze])
   var mother = copy barren
   expect mother.tell("bo", [("ann", :order(:fawn))]) == barren.tell("bo")
@@ -126,14 +125,12 @@ fn Stage.raise(edit self, names: List<Name>, number: Int) {
   @wait(3)
 }
 
-fn empty_stage() -> Stage { Stage { rng: random.new(1), has_wildlife: false } }
-
 fn Stage.best(self) -> Text { describe.best(@state.scores(@state.best_names())) }
 
 test "a best outlasts a life and an absence, and a tie goes to whoever got there first" {
-  var stage = empty_stage()
+  var stage = Stage.empty(has_wildlife: false)
   stage.add("aa", mother_of_nearly(1))
-  stage.add_bo(30)
+  stage.bring_on("bo", cheetah_at(30 * meter))
   expect stage.best() == "No fawn has been raised yet."
 
   stage.raise(["ann"], 2)
@@ -142,7 +139,7 @@ test "a best outlasts a life and an absence, and a tie goes to whoever got there
   if each(false, true) { _ = stage.play([("ann", :again)]) }
   stage.raise(["abe"], 2)
   stage.raise(["cy"], 3)
-  stage.present.retain(name => name != "cy")
+  stage.leave("cy")
   stage.wait(1)
   expect stage.best() == """
     cy, gazelle: 3 fawns, best 3, 0 escapes, caught 0 times
@@ -158,19 +155,19 @@ test "a best outlasts a life and an absence, and a tie goes to whoever got there
 }
 
 test "only ten are listed, and a tie within one beat goes by name" {
-  var stage = empty_stage()
+  var stage = Stage.empty(has_wildlife: false)
   stage.raise(["zo", "jo", "ida", "hal", "gus", "flo", "eve", "di", "cyril", "cy", "abigail"], 1)
   stage.raise(["zed"], 2)
   expect stage.state.best_names().join(" ") == "zed abigail cy cyril di eve flo gus hal ida"
 }
 
 test "equaling a best in a later life keeps its place" {
-  var stage = empty_stage()
+  var stage = Stage.empty(has_wildlife: false)
   stage.raise(["cy"], 1)
-  stage.present = []
+  stage.leave("cy")
   stage.raise(["abe"], 1)
   stage.state.set_whereabouts("cy", :in_den(mother_of_nearly(1)))
-  stage.present.push("cy")
+  stage.connect("cy")
   for _ in 0..5 { _ = stage.play([("cy", :order(:graze))]) }
   expect stage.best().starts_with("cy, gazelle: 1 fawn, best 1")
 }

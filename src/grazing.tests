@@ -5,7 +5,7 @@ import ./body { Body, Effort, percent }
 import ./commands
 import ./plain { meter }
 import ./player { Name }
-import ./stage { east_of_acacia, Stage }
+import ./stage { cheetah_at, east_of_acacia, gazelle_at, Stage }
 
 const head_down = "You put your head down."
 const head_up = "You lift your head."
@@ -92,7 +92,7 @@ test "a mouthful that's due as the rain moves is eaten, and then the head comes 
 
 test "a grazing gazelle that's chased bolts as a standing one would" {
   var stage = Stage.at_acacia()
-  stage.add_bo(30)
+  stage.bring_on("bo", cheetah_at(30 * meter))
   var standing = copy stage
   _ = stage.ann_does([:graze]) + stage.ann_waits(2) + standing.ann_waits(3)
   told = stage.tell("ann", stage.chase_ann()) + stage.ann_waits(15)
@@ -102,7 +102,7 @@ test "a grazing gazelle that's chased bolts as a standing one would" {
 
 test "neither animal in a chase can graze" {
   var stage = Stage.at_acacia()
-  stage.add_bo(30)
+  stage.bring_on("bo", cheetah_at(30 * meter))
   _ = stage.play(stage.chase_ann())
   expect stage.ann_does([:leap(10), :graze])[0] == "Not in the middle of a chase!"
   expect stage.tell("bo", [("bo", :order(:graze))])[0] == "Only a gazelle can do that."
@@ -112,15 +112,10 @@ test "neither animal in a chase can graze" {
 
 const di_leaps: (Name, Request) = ("di", :order(:leap(90)))
 
-fn Stage.add_di(edit self, east: plain.Shift) {
-  @add("di", Body(:gazelle, east_of_acacia(east), 2700, 80 * percent))
-  @wait(1)
-}
-
 test "a grazing gazelle misses a cheetah and a leap, and is warned when she looks up" {
   var stage = Stage.at_acacia()
-  stage.add_bo(90)
-  stage.add_di(-25 * meter)
+  stage.bring_on("bo", cheetah_at(90 * meter))
+  stage.bring_on("di", gazelle_at(-25 * meter))
   _ = stage.ann_does([:graze])
   told = stage.tell("ann", [("bo", :order(:go(east_of_acacia(43 * meter)))), di_leaps])
     + stage.ann_waits(15)
@@ -135,7 +130,7 @@ test "a grazing gazelle misses a cheetah and a leap, and is warned when she look
 test "head down, sight ends at 20 m for looking, going, news and memory alike" {
   (distance, is_seen) = each((2000, true), (2001, false))
   var stage = Stage.at_acacia()
-  stage.add_di(distance)
+  stage.bring_on("di", gazelle_at(distance))
   _ = stage.ann_does([:graze])
   expect stage.tell("ann", [di_leaps]).any(line => line.contains("(di) leaps")) == is_seen
   expect stage.ask("ann", "look").contains("(di)") == is_seen
@@ -146,7 +141,7 @@ test "head down, sight ends at 20 m for looking, going, news and memory alike" {
 test "in a beat when her head moves, she sees a far leap only if it was up at that moment" {
   (was_grazing, is_ann_first) = (each(false, true), each(false, true))
   var stage = Stage.at_acacia()
-  stage.add_di(25 * meter)
+  stage.bring_on("di", gazelle_at(25 * meter))
   if was_grazing { _ = stage.ann_does([:graze]) }
   order = if was_grazing { each(Order.stop, :go(east_of_acacia(900)), :leap(10)) } else { :graze }
   hers: (Name, Request) = ("ann", :order(order))
@@ -161,8 +156,8 @@ test "in a beat when her head moves, she sees a far leap only if it was up at th
 test "head down, she's told of a chase's start or end only if both animals are within 20 m" {
   (meters_to_bo, beats_run, lines_told) = each((20, 0, 2), (21, 0, 0), (20, 7, 1))
   var stage = Stage.at_acacia()
-  stage.add_bo(meters_to_bo)
-  stage.add_di(-15 * meter)
+  stage.bring_on("bo", cheetah_at(meters_to_bo * meter))
+  stage.bring_on("di", gazelle_at(-15 * meter))
   _ = stage.ann_does([:graze])
   var told = List<Text>()
   for beat in 0..=beats_run {

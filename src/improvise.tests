@@ -24,7 +24,7 @@ pub data Played { before: State, input: Input, outcome: Outcome, after: State }
 // every short tag is taken, so one that's freed is given out again as soon as it may be. That takes
 // 60 beats, and the game goes on for that much longer.
 pub fn play(seed: Int, beats: Int, is_crowded: Bool, check: fn(Played)) {
-  var stage = Stage { rng: random.new(seed) }, rng = random.stream(seed, 1)
+  var stage = Stage.empty(seed), rng = random.stream(seed, 1)
   var no_events = List<Event>()
   for _ in 0..rng.between(245, 290) { stage.state.savanna.run_beat(edit no_events) }
   for (name, species) in cast {
@@ -40,12 +40,7 @@ pub fn play(seed: Int, beats: Int, is_crowded: Bool, check: fn(Played)) {
   }
 
   stage.wait(1)
-  while is_crowded and stage.state.savanna.animals.size < 99 {
-    _ = stage.state.savanna.admit(
-      none,
-      Body(:cheetah, Point { east: 0, north: 0 }, 0, 90 * percent),
-    )
-  }
+  if is_crowded { stage.fill_to(99) }
 
   length = if is_crowded { beats + 60 } else { beats }
   for _ in 0..length {
@@ -55,7 +50,7 @@ pub fn play(seed: Int, beats: Int, is_crowded: Bool, check: fn(Played)) {
       view = stage.state.view_of(name)
       is_hunting = species is :cheetah and view?.rival is not none
       if is_hunting and rng.chance(0.8) { continue }
-      if rng.chance(restlessness(stage.state, name)) { come_or_go(edit stage.present, name) }
+      if rng.chance(restlessness(stage.state, name)) { stage.come_or_go(name) }
       if view?.me.is_grazing == true and rng.chance(0.8) { continue }
       while stage.present.has(name) and rng.chance(0.4) {
         requests.push((name, any_request(stage.state, name, edit rng)))
@@ -79,10 +74,6 @@ fn restlessness(state: State, name: Name) -> F64 {
   if state.player(name).species is :gazelle { return 0.1 }
   tag = state.savanna.tag_of(name) else return 0.7
   if state.savanna.animal(tag).is_just_out_of_den() { 0.02 } else { 0.1 }
-}
-
-fn come_or_go(edit present: List<Name>, name: Name) {
-  if present.has(name) { present.retain(other => other != name) } else { present.push(name) }
 }
 
 fn any_request(state: State, name: Name, edit rng: random.Rng) -> Request {

@@ -4,10 +4,9 @@ import server/scenarios {
   close, kill, move_clock, power_loss, send_sigterm, set_disk_fault, start, wait, write_bytes,
   write_bytes_until, write_file,
 }
+import ./reading { number_after }
 
 with scenarios
-
-const digits = ascii_set("0123456789")
 
 fn with_server(scenario: fn()) { with_beat("1s", scenario) }
 
@@ -38,9 +37,11 @@ fn all_heard(connection: Str, line: Str) -> Text {
   write_bytes_until(connection, "{line}\n", 5s, _ => false).bytes().utf8_lossy()
 }
 
-fn number_after(text: Str, lead: Str) -> Int {
-  rest = text.cut_text(lead).1 else panic("that wasn't said")
-  rest[..rest.bytes.skip(0, digits)].to_int() else panic("no number follows")
+// The number that a look gives the player's own animal.
+fn own_number(look: Str) -> Int {
+  number_after(look, "You are gazelle #")
+    else number_after(look, "You are cheetah #")
+    else panic("that's no look")
 }
 
 fn line_to_resume(welcome: Str) -> Text? { (try welcome.cut_text("to come back: ").1).cut('\n').0 }
@@ -179,7 +180,7 @@ test "whenever a player comes back, they're told once of a stall that's on, and 
 test "one player watches another leap, gives chase, and both are shown the track" {
   with_server(() => {
     _ = tasks.all(() => join("ann", "gazelle"), () => join("bo", "cheetah"))
-    tag = number_after(send("ann", "look", "Pastures"), "You are gazelle #")
+    tag = own_number(send("ann", "look", "Pastures"))
     expect answers("ann", "leap 70", "You leap 70 cm.")
     expect hears("bo", "#{tag} (ann) leaps 70 cm", 1s)
     expect answers("bo", "chase {tag}", "You burst after gazelle #{tag} (ann)!")
@@ -213,7 +214,9 @@ test "a player who stops reading doesn't hold up the others" {
   })
 }
 
-fn strength(connection: Str) -> Int { number_after(send(connection, "me", "escapes"), "Strength ") }
+fn strength(connection: Str) -> Int {
+  number_after(send(connection, "me", "escapes"), "Strength ") else panic("no strength was told")
+}
 
 test "strength that's spent stays spent through a day away and a restart" {
   with_server(() => {
@@ -232,7 +235,7 @@ test "strength that's spent stays spent through a day away and a restart" {
 test "a cheetah's lost peak stays lost through leaving and a power failure" {
   with_server(() => {
     (_, resume) = tasks.all(() => join("ann", "gazelle"), () => join("bo", "cheetah"))
-    tag = number_after(send("ann", "look", "Pastures"), "You are gazelle #")
+    tag = own_number(send("ann", "look", "Pastures"))
     expect answers("bo", "chase {tag}", "You burst after")
     expect answers("bo", "quit", "Goodbye.")
     wait(30s)
@@ -260,7 +263,7 @@ test "whatever fails, a leap that a player was told of has been paid for" {
 test "a chase that a power failure interrupts is still finished, scored and drawn" {
   with_server(() => {
     (resume, _) = tasks.all(() => join("ann", "gazelle"), () => join("bo", "cheetah"))
-    tag = number_after(send("ann", "look", "Pastures"), "You are gazelle #")
+    tag = own_number(send("ann", "look", "Pastures"))
     expect answers("bo", "chase {tag}", "You burst after")
     power_loss()
     start([])
@@ -294,7 +297,7 @@ fn restart(how: Stop) {
 // has to be a long one. Returns their lines to come back with, hers first.
 fn two_beats_into_a_chase(is_long: Bool = false) -> (Text, Text) {
   resumes = tasks.all(() => join("ann", "gazelle"), () => join("bo", "cheetah"))
-  tag = number_after(send("ann", "look", "Pastures"), "You are gazelle #")
+  tag = own_number(send("ann", "look", "Pastures"))
   expect is_long or answers("bo", "go {tag}", "You get there", 30s)
   expect answers("bo", "chase {tag}", "You burst after")
   expect hears("bo", "km/h", 2s)
@@ -332,7 +335,7 @@ test "a player who comes back in a chase is shown their own speed, and not their
     restart(:kill)
     (resume, own, rival) = each((ann, "(ann), fleeing", "(bo)"), (bo, "(bo), chasing", "(ann)"))
     welcome = send("back", resume, "Type help")
-    expect number_after(welcome, "{own} at ") > 0
+    expect number_after(welcome, "{own} at ") is some(speed) and speed > 0
     expect welcome.lines().first_where(line => line.contains(rival)) is some(row)
       and not row.contains("km/h")
   })
@@ -419,8 +422,6 @@ test "a cheetah that's five beats out of its den waits seven more, after a resta
 
 // ## Numbers
 
-fn own_number(welcome: Str) -> Int { number_after(welcome, "You are cheetah #") }
-
 test "a number is kept back for just 60 beats, with a restart among them" {
   with_server(() => {
     // With the computer's animals, these take the numbers up to 99.
@@ -438,7 +439,9 @@ test "a number is kept back for just 60 beats, with a restart among them" {
 
 // ## Age
 
-fn peak(connection: Str) -> Int { number_after(send(connection, "me", "caught"), "peak ") }
+fn peak(connection: Str) -> Int {
+  number_after(send(connection, "me", "caught"), "peak ") else panic("no peak was told")
+}
 
 test "a gazelle's count of beats is saved, and stands still while she's away" {
   with_server(() => {
@@ -540,7 +543,7 @@ fn chase_until_track(number: Int) {
   while not answers(pack[0], "track {number}", "Track {number}: ", 1s) {
     _ = tasks.map(pack, name => {
       sight = send(name, "look", "Pastures").cut_text("Pastures").1 else panic("no answer")
-      tag = number_after(sight, "  gazelle #")
+      tag = number_after(sight, "  gazelle #") else panic("no gazelle is in sight")
       exchange(name, "chase {tag}\nstop\n", "Rest here", 2s)
     })
 

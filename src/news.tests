@@ -7,8 +7,7 @@ import ./stage { Stage }
 
 test "a leap is told to the leaper and to those in sight, and shows in a look" {
   var stage = Stage()
-  stage.add("cy", Body(:cheetah, Point { east: 131 * meter, north: 0 }, 0, 90 * percent))
-  stage.wait(1)
+  stage.bring_on("cy", Body(:cheetah, Point { east: 131 * meter, north: 0 }, 0, 90 * percent))
   (name, expected) =
     each(("ann", "You leap 160 cm."), ("bo", "#30 (ann) leaps 160 cm."), ("cy", ""))
   expect stage.tell(name, [("ann", :order(:leap(200)))]).join("\n") == expected
@@ -86,8 +85,7 @@ test "in any game, a player is told of just the leaps in sight, at their real he
 
 test "a hunter is told of a leap in the beat when its chase begins, and so is a bystander" {
   var stage = Stage(70, meters_apart: 60)
-  stage.add("cy", Body(:cheetah, Point { east: 90 * meter, north: 0 }, 0, 90 * percent))
-  stage.wait(1)
+  stage.bring_on("cy", Body(:cheetah, Point { east: 90 * meter, north: 0 }, 0, 90 * percent))
   var requests = stage.chase_ann()
   requests.insert(each(0, 1), stage.typed("ann", "leap"))
   var watched = copy stage
@@ -284,8 +282,10 @@ test "the cues don't save a weak gazelle" {
 
 test "a gazelle is warned once as a cheetah comes to watch, and once as it creeps up" {
   var stage = Stage()
-  stage.add("cy", Body(:cheetah, Point { east: 30 * meter, north: 90 * meter }, 1800, 90 * percent))
-  stage.wait(1)
+  stage.bring_on(
+    "cy",
+    Body(:cheetah, Point { east: 30 * meter, north: 90 * meter }, 1800, 90 * percent),
+  )
   var lines =
     stage.tell("ann", [("cy", :order(:go(Point { east: 30 * meter, north: 25 * meter })))])
   for _ in 0..30 { lines.append(stage.tell("ann")) }

@@ -2,7 +2,7 @@
 import random
 import ./animal { Order }
 import ./beat { Input, Outcome, Request }
-import ./body { Body, percent }
+import ./body { Body, percent, Species }
 import ./commands
 import ./news
 import ./plain { meter, Pasture, Point }
@@ -17,12 +17,17 @@ pub data Stage {
   awaited: List<Name> = [],
   newcomers: List<(Name, Body)> = [],
   rng: random.Rng,
-  has_wildlife: Bool = true,
+  has_wildlife: Bool,
+}
+
+// No player has joined, and no beat has run.
+pub fn Stage.empty(seed: Int = 1, has_wildlife: Bool = true) -> Stage {
+  Stage { rng: random.new(seed), has_wildlife }
 }
 
 // The cheetah bo stands west of the gazelle ann, and both face east.
 pub fn Stage.new(gazelle_percent: Int = 80, seed: Int = 1, meters_apart: Int = 30) -> Stage {
-  var stage = Stage { rng: random.new(seed) }
+  var stage = Stage.empty(seed)
   stage.add(
     "ann",
     Body(:gazelle, Point { east: meters_apart * meter, north: 0 }, 900, gazelle_percent * percent),
@@ -37,15 +42,26 @@ pub fn north(distance: plain.Shift) -> Point { Point { east: 0, north: 0 }.moved
 
 pub fn east_of_acacia(distance: plain.Shift) -> Point { Pasture.acacia.place.moved(900, distance) }
 
+// These two stand this far east of acacia, and face west.
+pub fn cheetah_at(east: plain.Shift) -> Body {
+  Body(:cheetah, east_of_acacia(east), 2700, 90 * percent)
+}
+
+pub fn gazelle_at(east: plain.Shift) -> Body {
+  Body(:gazelle, east_of_acacia(east), 2700, 80 * percent)
+}
+
 // Ann has the plain to herself. She faces east, on or near the first green pasture.
 pub fn Stage.at_acacia(peak_percent: Int = 80, east: plain.Shift = 0, age: Int = 0) -> Stage {
-  var stage = Stage { rng: random.new(1), has_wildlife: false }
+  var stage = Stage.empty(has_wildlife: false)
   var ann = Body(:gazelle, east_of_acacia(east), 900, (peak_percent + age / 60) * percent)
   for _ in 0..age { ann.pass_beat() }
   stage.add("ann", ann)
   _ = stage.play()
   stage
 }
+
+// ## Coming and going
 
 // A new player arrives as the next beat ends, with this body in place of a random one.
 pub fn Stage.add(edit self, name: Name, body: Body) { @newcomers.push((name, body)) }
@@ -59,10 +75,33 @@ fn Stage.admit_newcomers(edit self) {
   }
 }
 
-pub fn Stage.add_bo(edit self, meters_east: Int) {
-  @add("bo", Body(:cheetah, east_of_acacia(meters_east * meter), 2700, 90 * percent))
+// Adds a player, and plays the beat that brings them on.
+pub fn Stage.bring_on(edit self, name: Name, body: Body) {
+  @add(name, body)
   @wait(1)
 }
+
+pub fn Stage.leave(edit self, name: Name) { @present.retain(other => other != name) }
+
+pub fn Stage.connect(edit self, name: Name) { @present.push(name) }
+
+pub fn Stage.come_or_go(edit self, name: Name) {
+  if @present.has(name) { @leave(name) } else { @connect(name) }
+}
+
+pub fn Stage.restart(edit self) {
+  @present = []
+  @awaited = @state.savanna.players()
+}
+
+// Idle animals take the numbers that are left, up to this one. They're out of sight of the pastures
+// and of the plain's corner.
+pub fn Stage.fill_to(edit self, last: Tag, species: Species = :cheetah) {
+  idler = Body(species, north(-150 * meter), 0, 80 * percent)
+  while not @state.savanna.has(last) { _ = @state.savanna.admit(none, idler) }
+}
+
+// ## Playing
 
 pub fn Stage.play(edit self, requests: List<(Name, Request)> = []) -> Outcome {
   input = Input { present: @present, requests, awaited: @awaited }
@@ -116,11 +155,6 @@ pub fn Stage.typed(self, name: Name, line: Str) -> (Name, Request) {
 pub fn Stage.ask(self, name: Name, line: Str) -> Text {
   :say(text) = commands.read(@state, name, line) else panic("that's not a question")
   text
-}
-
-pub fn Stage.restart(edit self) {
-  @present = []
-  @awaited = @state.savanna.players()
 }
 
 pub fn Stage.view(self, name: Name) -> View { @state.view_of(name) else panic("{name} isn't here") }

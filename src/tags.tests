@@ -9,15 +9,8 @@ import ./stage { north, Stage }
 
 // A gazelle comes out in bo's sight as the next beat ends.
 fn Stage.arrive(edit self, name: Name) -> Tag {
-  @add(name, Body(:gazelle, north(40 * meter), 0, 80 * percent))
-  @wait(1)
+  @bring_on(name, Body(:gazelle, north(40 * meter), 0, 80 * percent))
   @tag(name)
-}
-
-// Idle cheetahs take the numbers that are left, up to this one.
-fn Stage.fill_to(edit self, last: Tag) {
-  idler = Body(:cheetah, north(200 * meter), 0, 90 * percent)
-  while not @state.savanna.has(last) { _ = @state.savanna.admit(none, idler) }
 }
 
 // Beats pass with no orders and no births, so nobody else comes or goes.
@@ -30,7 +23,7 @@ test "on a full plain, a gazelle that goes home keeps its number from others for
   var stage = Stage()
   stage.fill_to(102)
   expect stage.arrive("di") == 103
-  stage.present.retain(name => name != "di")
+  stage.leave("di")
   expect stage.arrive("eve") == 104
   expect stage.tell("bo", [stage.typed("bo", "chase 103")]) == ["You can't see that one."]
 

@@ -1,4 +1,3 @@
-import random
 import ./body { Body, percent }
 import ./duel { Duel }
 import ./reflexes { Pace }
@@ -44,7 +43,7 @@ fn meters_shown(told: [Text]) -> Int {
 
 test "a cheetah that overshoots and comes back isn't said to have cut the corner" {
   (meters_ahead, ending) = each((14, bought_time), (30, cut_the_corner))
-  var stage = Stage { rng: random.new(1) }
+  var stage = Stage.empty()
   stage.add("ann", Body(:gazelle, north(0), 0, 50 * percent))
   stage.add("bo", Body(:cheetah, north(-40 * meter), 0, 85 * percent))
   stage.wait(1)

@@ -1,16 +1,15 @@
 // What a gazelle is told of the cheetahs around her.
-import random
 import ./body { Body, percent }
 import ./improvise { cast }
 import ./news
 import ./plain { meter }
 import ./sight { View }
-import ./stage { east_of_acacia, north, Stage }
+import ./stage { cheetah_at, east_of_acacia, gazelle_at, north, Stage }
 import ./words
 
 // Bo lies this far south of ann, and the gazelle di stands between them. All face north.
 fn bo_behind_di(distance: plain.Shift) -> Stage {
-  var stage = Stage { rng: random.new(1) }
+  var stage = Stage.empty()
   stage.add("ann", Body(:gazelle, north(0), 0, 80 * percent))
   stage.add("bo", Body(:cheetah, north(-distance), 0, 90 * percent))
   stage.add("di", Body(:gazelle, north(-20 * meter), 0, 80 * percent))
@@ -33,8 +32,8 @@ test "a gazelle is warned once of a cheetah that came close while chasing anothe
 
 test "if she's grazing and he stops beyond 20 m, the warning waits until she lifts her head" {
   var stage = Stage.at_acacia()
-  stage.add("di", Body(:gazelle, east_of_acacia(25 * meter), 2700, 80 * percent))
-  stage.add_bo(75)
+  stage.add("di", gazelle_at(25 * meter))
+  stage.bring_on("bo", cheetah_at(75 * meter))
   _ = stage.ann_does([:graze])
   var told = stage.tell("ann", [stage.typed("bo", "chase {stage.tag("di")}")]) + stage.ann_waits(4)
   told.append(stage.tell("ann", [stage.typed("bo", "stop")]) + stage.ann_waits(5))
@@ -44,7 +43,7 @@ test "if she's grazing and he stops beyond 20 m, the warning waits until she lif
 }
 
 test "after her own escape, she's warned of her pursuer and of a cheetah that she ran up to" {
-  var stage = Stage { rng: random.new(1) }
+  var stage = Stage.empty()
   stage.add("ann", Body(:gazelle, north(0), 0, 92 * percent))
   stage.add("bo", Body(:cheetah, north(-42 * meter), 0, 90 * percent))
   stage.add("cy", Body(:cheetah, north(80 * meter), 0, 90 * percent))
