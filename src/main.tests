@@ -46,6 +46,8 @@ fn own_number(look: Str) -> Int {
 
 fn line_to_resume(welcome: Str) -> Text? { (try welcome.cut_text("to come back: ").1).cut('\n').0 }
 
+fn name_of(i: Int) -> Text { "p{Char(u8('a' + i / 26))}{Char(u8('a' + i % 26))}" }
+
 // Joins on a connection with the player's name, and returns the line to come back with.
 fn join(name: Str, species: Str) -> Text {
   line_to_resume(send(name, "join {name} {species}", "Type help"))
@@ -273,6 +275,74 @@ test "a chase that a power failure interrupts is still finished, scored and draw
   })
 }
 
+// ## A connection's limits
+
+test "a line may have 256 bytes, and a longer one ends the connection" {
+  with_server(() => {
+    _ = join("ann", "gazelle")
+    reply = write_bytes("ann", "x".repeat(256) + "\n", 1s)
+    expect reply.bytes() == "That isn't a command. Type help for the list.\n"
+      and not reply.is_closed()
+    goodbye = write_bytes("ann", "x".repeat(257) + "\n", 1s)
+    expect goodbye.bytes() == "That line is too long. Goodbye.\n" and goodbye.is_closed()
+  })
+}
+
+const how_to_enter = """
+    join NAME gazelle   show off, save your strength, and swerve at the last moment
+    join NAME cheetah   watch the leaps, pick your target, and sprint
+    resume NAME KEY     come back as you left
+  """
+
+test "a newcomer who is lost is shown how to enter, and stays connected" {
+  with_server(() => {
+    expect hears("ann", how_to_enter, 1s)
+    for line in ["", "help", "look", "join ann"] {
+      reply = write_bytes("ann", "{line}\n", 1s)
+      expect reply.bytes() == "{how_to_enter}\n" and not reply.is_closed()
+    }
+  })
+}
+
+test "five minutes' silence ends a connection only before sign-in" {
+  with_server(() => {
+    _ = join("bo", "cheetah")
+    expect hears("stranger", how_to_enter, 1s)
+    expect not hears("stranger", "\n", 298s)
+    goodbye = write_bytes("stranger", "", 4s)
+    expect goodbye.bytes() == "You've been silent for too long. Goodbye.\n" and goodbye.is_closed()
+    expect answers("bo", "me", "bo, cheetah")
+  })
+}
+
+test "an address that has taken 300 names can't join again, but can still come back" {
+  with_server(() => {
+    resume = join(name_of(0), "gazelle")
+    close(name_of(0))
+    _ = tasks.map(List.filled_by(299, i => name_of(i + 1)), max_tasks: 50, name => {
+      _ = join(name, "gazelle")
+      close(name)
+    })
+
+    expect answers(
+      "last",
+      "join ann gazelle",
+      "Too many have joined from your address. Try again later.\n",
+    )
+    expect answers("last", resume, "Welcome back, {name_of(0)}.")
+  })
+}
+
+test "the last that a player hears from a server that's told to stop is a goodbye" {
+  with_server(() => {
+    _ = join("bo", "cheetah")
+    send_sigterm()
+    goodbye = write_bytes("bo", "", 1s)
+    expect goodbye.bytes().ends_with("The server is stopping. Come back later.\n")
+      and goodbye.is_closed()
+  })
+}
+
 // ## A restart in a chase
 
 type Stop = signal | slow_signal | kill | power_loss
@@ -425,7 +495,7 @@ test "a cheetah that's five beats out of its den waits seven more, after a resta
 test "a number is kept back for just 60 beats, with a restart among them" {
   with_server(() => {
     // With the computer's animals, these take the numbers up to 99.
-    names = List.filled_by(70, i => "p{Char(u8('a' + i / 26))}{Char(u8('a' + i % 26))}")
+    names = List.filled_by(70, i => name_of(i))
     _ = tasks.map(names, name => join(name, "cheetah"))
     for name in names { close(name) }
     wait(1500ms)  // They all go home in one beat.

@@ -2,8 +2,8 @@ import random
 import ./beat { Request }
 import ./body { Body, percent, Speed }
 import ./improvise { cast, Played }
-import ./plain { Point }
-import ./stage { Stage }
+import ./plain { Pasture, Point }
+import ./stage { cheetah_at, gazelle_at, Stage }
 
 test "a leap is told to the leaper and to those in sight, and shows in a look" {
   var stage = Stage()
@@ -293,6 +293,81 @@ test "a gazelle is warned once as a cheetah comes to watch, and once as it creep
     "cheetah #32 (cy) is watching, 65 m north. Strength 80%, peak 80%. You could leap 160 cm.",
     "cheetah #32 (cy) is creeping close, 37 m north.",
   ]
+}
+
+test "a cheetah is told of the nearest gazelle as a herd comes into sight, and not of the rest" {
+  var stage = Stage.empty()
+  stage.bring_on(
+    "bo",
+    Body(:cheetah, Pasture.acacia.place.moved(3150, 150 * meter), 0, 90 * percent),
+  )
+  var told = stage.tell("bo", [stage.typed("bo", "go herd")])
+  while stage.view("bo").nearest(:gazelle) is none {
+    expect not told.any(line => line.contains("You spot"))
+    told = stage.tell("bo")
+  }
+
+  expect stage.view("bo").nearest(:gazelle)?.tag == 3
+  expect told == ["You spot gazelle #3, 97 m southeast."]
+  for _ in 0..15 {
+    expect not stage.tell("bo").any(line => line.contains("You spot"))
+  }
+
+  expect stage.view("bo").others.count(other => other.species is :gazelle) >= 8
+}
+
+test "of two gazelles that come into sight together, he spots the nearer" {
+  var stage = Stage.empty(has_wildlife: false)
+  stage.bring_on("bo", cheetah_at(0))
+  stage.add("ann", gazelle_at(90 * meter))
+  stage.add("di", gazelle_at(80 * meter))
+  expect stage.tell("bo") == ["You spot gazelle #{stage.tag("di")} (di), 80 m east."]
+}
+
+test "a cheetah is told once that he's fully rested, and a gazelle never is" {
+  var stage = Stage()
+  _ = stage.play(stage.chase_ann())
+  stage.wait(3)
+  _ = stage.play([stage.typed("bo", "stop")])
+
+  name: Name = each("ann", "bo")
+  var recoveries = 0
+  for _ in 0..40 {
+    was = stage.view(name).body
+    told = stage.tell(name)
+    now = stage.view(name).body
+    has_recovered = was.strength < was.peak and now.strength == now.peak
+    expect told.has("You're fully rested.") == (has_recovered and name == "bo")
+    if has_recovered { recoveries += 1 }
+  }
+
+  expect recoveries == 1
+}
+
+test "only a cheetah in a chase can ease off or sprint" {
+  var stage = Stage()
+  for name in copy stage.present {
+    expect stage.tell(name, [stage.typed(name, "e")]) == ["That's for a chase."]
+  }
+
+  _ = stage.play(stage.chase_ann())
+  expect stage.tell("bo", [stage.typed("bo", "ease")])[0] == "You ease off, ready to turn."
+  expect stage.tell("bo", [stage.typed("bo", "sprint")])[0] == "You sprint flat out."
+  expect stage.tell("ann", [stage.typed("ann", "e")])[0] == "Only a cheetah can do that."
+}
+
+test "rest means stop, and a cheetah that gives up pants for the next 11 beats" {
+  var stage = Stage()
+  _ = stage.play(stage.chase_ann())
+  expect stage.tell("ann", [stage.typed("ann", "rest")])[0] == "Not in the middle of a chase!"
+  expect stage.tell("bo", [stage.typed("bo", "rest")])[0].contains("(bo) gave up")
+
+  attempt = stage.typed("bo", "chase 9999")
+  for _ in 0..11 {
+    expect stage.tell("bo", [attempt])[0] == "You're still panting from the last chase."
+  }
+
+  expect stage.tell("bo", [attempt]) == ["You can't see that one."]
 }
 
 test "a refusal is explained" {
