@@ -1,6 +1,5 @@
 // The wait of a cheetah that has come out of its den.
 import ./improvise { cast }
-import ./news
 import ./player { Name, Player }
 import ./stage { Stage }
 
@@ -88,7 +87,7 @@ test "in any game, a cheetah is held back for just the 12 beats after it leaves 
   improvise.play(seed, 70, false, played => {
     for (name, species) in cast {
       edit wait = waits.get_or_insert(name, 0)
-      told = news.for_player(name, played.before, played.outcome, played.after)
+      told = played.told(name)
       tries = played.outcome.answers.count(each => each.name == name and each.order is :chase(_))
       expect told.count(line => line == just_left) == if wait > 0 { tries } else { 0 }
       if wait > 0 {

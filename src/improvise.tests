@@ -4,6 +4,7 @@ import ./animal { Order }
 import ./beat { Answer, Input, Outcome, Request }
 import ./body { Body, percent, Species }
 import ./chase
+import ./news
 import ./plain { meter, Pasture, Point }
 import ./player { Name }
 import ./savanna { Event }
@@ -19,6 +20,13 @@ pub const cast: List<(Name, Species)> = [
 ]
 
 pub data Played { before: State, input: Input, outcome: Outcome, after: State }
+
+pub fn play_beat(edit stage: Stage, requests: List<(Name, Request)>) -> Played {
+  before = copy stage.state
+  outcome = stage.play(requests)
+  input = Input { present: stage.present, requests }
+  Played { before, input, outcome, after: copy stage.state }
+}
 
 // The players start among a herd on green grass, and the rain may soon move. In a crowded game
 // every short tag is taken, so one that's freed is given out again as soon as it may be. That takes
@@ -57,14 +65,7 @@ pub fn play(seed: Int, beats: Int, is_crowded: Bool, check: fn(Played)) {
       }
     }
 
-    before = copy stage.state
-    outcome = stage.play(requests)
-    check(Played {
-      before,
-      input: Input { present: stage.present, requests },
-      outcome,
-      after: copy stage.state,
-    })
+    check(play_beat(edit stage, requests))
   }
 }
 
@@ -94,6 +95,10 @@ fn any_request(state: State, name: Name, edit rng: random.Rng) -> Request {
   }
 
   :order(order)
+}
+
+pub fn Played.told(self, name: Name) -> List<Text> {
+  news.for_player(name, @before, @outcome, @after)
 }
 
 // How the chases ended that a player's animal was in during this beat.

@@ -1,8 +1,9 @@
 import random
 import ./beat { Request }
 import ./body { Body, percent, Speed }
-import ./improvise { cast, Played }
+import ./improvise { cast, play_beat, Played }
 import ./plain { Pasture, Point }
+import ./sight { Tag }
 import ./stage { cheetah_at, gazelle_at, Stage }
 
 test "a leap is told to the leaper and to those in sight, and shows in a look" {
@@ -40,7 +41,7 @@ test "in any game, a gazelle whose head is down is told of no animal beyond 20 m
         if was.me.place.is_within(20 * meter, end.prey.place) { near.add(track.prey.tag) }
       }
 
-      lines = for_player(name, played.before, played.outcome, played.after) + [describe.look(now)]
+      lines = played.told(name) + [describe.look(now)]
       lowered_at = lines.find_last_where(line => line == "You put your head down.") else 0
       for mention in lines[lowered_at..].join("\n").split('#').list()[1..] {
         digits = mention[..mention.bytes.skip(0, ascii_set("0123456789"))]
@@ -54,7 +55,7 @@ test "in any game, a player is told of just the leaps in sight, at their real he
   improvise.play(seed, 60, false, played => {
     for (name, _) in cast {
       was = played.before.view_of(name) else continue
-      told = for_player(name, played.before, played.outcome, played.after).join("\n")
+      told = played.told(name).join("\n")
       now = played.after.view_of(name)
       is_free = now is some(view) and view.rival is none
       var count = 0
@@ -207,72 +208,61 @@ fn is_left_racing(lines: [Text]) -> Bool? {
 }
 
 type Hunter = bo | cy | di
-type Whim = chase | stop
-type Whims = List<(Hunter, Whim)> where it.size <= 6
-type WhimsByBeat = List<Whims> where it.size <= 6
+type Antic = leap | chase(Hunter) | stop(Hunter)
+type Antics = List<Antic> where it.size <= 6
+type AnticsByBeat = List<Antics> where it.size <= 6
 
-// Di is close enough to make a catch in the beat when she starts.
-fn ann_and_three_hunters() -> Stage {
+fn Antic.request(self, prey: Tag) -> (Name, Request) {
+  match self {
+    :leap => ("ann", :order(:leap(200)))
+    :chase(hunter) => (hunter.name, :order(:chase(prey)))
+    :stop(hunter) => (hunter.name, :order(:stop))
+  }
+}
+
+// Ann leaps, while three cheetahs start after her and stop. Di is close enough to make a catch in
+// the beat when she starts.
+fn play_antics(beats: [Antics], check: fn(Played)) {
   var stage = Stage()
   stage.add("cy", Body(:cheetah, Point { east: 0, north: 5 * meter }, 900, 90 * percent))
   stage.add("di", Body(:cheetah, Point { east: 28 * meter, north: 0 }, 900, 90 * percent))
   stage.wait(1)
-  stage
-}
-
-fn request_for(hunter: Hunter, whim: Whim, prey: Int) -> (Name, Request) {
-  (hunter.name, :order(if whim is :chase { :chase(prey) } else { :stop }))
-}
-
-test "however chases begin and end, the last word on a player's is the true one" (
-  beats: WhimsByBeat,
-) {
-  var stage = ann_and_three_hunters()
   prey = stage.tag("ann")
-  for whims in beats {
-    before = copy stage.state
-    outcome = stage.play(whims.map(((hunter, whim)) => request_for(hunter, whim, prey)))
-    for name in stage.present {
-      lines = for_player(name, before, outcome, stage.state)
-      was_racing = before.view_of(name)?.rival is not none
-      expect (is_left_racing(lines) else was_racing)
-        == (stage.state.view_of(name)?.rival is not none)
-      is_just_caught = before.view_of(name) is not none and stage.state.view_of(name) is none
-      expect lines.count(line => line == after_catch) == if is_just_caught { 1 } else { 0 }
-    }
+  for antics in beats {
+    check(play_beat(edit stage, antics.map(antic => antic.request(prey))))
   }
 }
 
-type Antic = leap | hunt(Hunter, Whim)
-type Antics = List<Antic> where it.size <= 6
-type AnticsByBeat = List<Antics> where it.size <= 6
-
-const ann_leaps: (Name, Request) = ("ann", :order(:leap(200)))
+test "however chases begin and end, the last word on a player's is the true one" (
+  beats: AnticsByBeat,
+) {
+  play_antics(beats, played => {
+    for name in played.input.present {
+      lines = played.told(name)
+      (was, now) = (played.before.view_of(name), played.after.view_of(name))
+      was_racing = was?.rival is not none
+      expect (is_left_racing(lines) else was_racing) == (now?.rival is not none)
+      is_just_caught = was is not none and now is none
+      expect lines.count(line => line == after_catch) == if is_just_caught { 1 } else { 0 }
+    }
+  })
+}
 
 test "however chases begin and end, a hunter is told each of its prey's leaps exactly once" (
   beats: AnticsByBeat,
 ) {
-  var stage = ann_and_three_hunters()
-  prey = stage.tag("ann")
-  for antics in beats {
-    before = copy stage.state
-    outcome = stage.play(antics.map(antic => match antic {
-      :leap => ann_leaps
-      :hunt(hunter, whim) => request_for(hunter, whim, prey)
-    }))
-
-    for event in outcome.events {
+  play_antics(beats, played => {
+    for event in played.outcome.events {
       :leapt(leaper, height) = event else continue
-      if leaper.tag != prey { continue }
-      ended = outcome.tracks.filter(each => each.track.prey.tag == prey)
-      hunters =
-        ended.map(each => each.track.hunter.player) + [stage.state.view_of("ann")?.rival?.player]
+      if leaper.player != "ann" { continue }
+      hunters = played.tracks_of("ann").map(track => track.hunter.player)
+        + [played.after.view_of("ann")?.rival?.player]
       for hunter in hunters {
-        told = for_player(hunter else continue, before, outcome, stage.state).join("\n")
+        told = played.told(hunter else continue).join("\n")
         expect told.count(" leaps ") == 1 and told.contains(" leaps {height} cm")
       }
     }
-  }
+  })
 }
 
 test "the cues don't save a weak gazelle" {

@@ -1,7 +1,6 @@
 // What a gazelle is told of the cheetahs around her.
 import ./body { Body, percent }
 import ./improvise { cast }
-import ./news
 import ./plain { meter }
 import ./sight { View }
 import ./stage { cheetah_at, east_of_acacia, gazelle_at, north, Stage }
@@ -76,7 +75,7 @@ test "in any game, a gazelle is told of each threat as it becomes one, and at no
   improvise.play(seed, 60, false, played => {
     for (name, _) in cast {
       now = played.after.view_of(name) else continue
-      told = news.for_player(name, played.before, played.outcome, played.after).join("\n")
+      told = played.told(name).join("\n")
       var warned = Set<Text>()
       for (distance, phrase) in [(38 * meter, " is creeping close"), (65 * meter, " is watching")] {
         for threat in threats(now, distance) {
