@@ -423,36 +423,3 @@ test "in any game, a score has just the fawns that were paid for in that life" (
     }
   })
 }
-
-test "in any game, a head is down only if its player put it down, and the grass is still green" (
-  seed: Int,
-) {
-  improvise.play(seed, 70, false, played => {
-    for animal in played.after.savanna.animals {
-      place = animal.body.place
-      if animal.player is some(name)
-          and played.chewed(name) is some(beats)
-          and is_green(played.after, place) {
-        expect animal.goal == :graze((beats + 1) % 4)
-      } else {
-        expect not animal.is_grazing()
-      }
-
-      expect animal.player is not none or animal.body.fawn is none
-    }
-  })
-}
-
-test "a late order from a caught gazelle doesn't reach the one that has its tag now" {
-  var stage = Stage(35)
-  tag = stage.tag("ann")
-  _ = stage.play(stage.chase_ann())
-  stage.wait(15 + 60)
-  stage.fill_to(tag, :gazelle)
-  var far_off = copy stage.state.savanna.animal(tag).body
-
-  expect stage.play([("ann", :order(:leap(100)))]).answers.is_empty()
-  far_off.pass_beat()
-  expect stage.state.savanna.animal(tag).body == far_off
-  expect stage.state.view_of("ann") is none
-}

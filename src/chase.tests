@@ -1,4 +1,5 @@
-import ./duel { Duel }
+import ./duel { Dodges, DodgesByBeat, Duel, track_after }
+import ./savanna { steps_per_beat }
 
 fn ending(gazelle_percent: Int, swerve_gap: Int) -> Ending {
   Duel { gazelle_percent, swerve_gap }.run().ending
@@ -45,4 +46,58 @@ test "being where the other one was is no catch" {
 
 test "a gazelle that's out of sight has got away" {
   expect Duel { gazelle_percent: 90, head_start: 101 * meter }.run().ending == :lost_sight
+}
+
+// ## A track's swerves
+
+fn swerves_after(beats: List<Dodges>) -> List<(Int, Side)> {
+  track_after(beats).swerves.map(swerve => (Int(swerve.step), swerve.side))
+}
+
+test swerves_after {
+  [[:left], []]                  => [(0, :left)]
+  [[:left, :right], []]          => [(0, :right)]
+  [[:left, :right, :left], []]   => [(0, :left)]
+  [[:left, :leap], []]           => []
+  [[:leap, :left], []]           => []
+  [[:left], [:leap], []]         => [(0, :left)]
+  [[:left], [:right]]            => [(0, :left)]
+  [[:left], [:right, :left], []] => [(0, :left)]
+  [[:left], [], [:left], []]     => [(0, :left), (10, :left)]
+  [[:left]]                      => []
+}
+
+// Which side of its line the gazelle ended up on in the beat after this step, from its places.
+fn drift_after(track: Track, step: Int) -> Side? {
+  start = track.fixes[step].prey
+  line = start.place.offset_to(start.place.moved(start.heading, 100 * meter))
+  end = track.fixes[min(step + steps_per_beat, track.fixes.size - 1)].prey
+  way = start.place.offset_to(end.place)
+  cross = line.east * way.north - line.north * way.east
+  if cross > 0 { :left } else if cross < 0 { :right } else { none }
+}
+
+fn expect_just_the_swerves_made(beats: [Dodges]) {
+  track = track_after(beats)
+  for swerve in track.swerves {
+    dodges = beats[swerve.step / steps_per_beat]
+    expect not dodges.has(:leap) and dodges.last()?.name == swerve.side.name
+    expect drift_after(track, swerve.step) == swerve.side
+  }
+
+  for beat, dodges in beats {
+    step = beat * steps_per_beat
+    if step >= track.fixes.size - 1 or dodges.is_empty() or dodges.has(:leap) { continue }
+    expect track.swerves.last_where(swerve => swerve.step <= step)?.side.name == dodges.last()?.name
+  }
+}
+
+test "a track has the swerves that the gazelle made, and no others" (beats: DodgesByBeat) {
+  expect_just_the_swerves_made(beats)
+}
+
+test "so does the track of a gazelle that wheels round into the cheetah" {
+  beats: List<Dodges> = [[], [:right], [:leap], [:leap], [:right], [], [:leap], [:leap]]
+  expect track_after(beats).ending == :caught
+  expect_just_the_swerves_made(beats)
 }

@@ -3,6 +3,7 @@ import ./animal { Order }
 import ./beat { Request }
 import ./body { Body, Effort, percent }
 import ./commands
+import ./improvise { cast, is_green }
 import ./plain { meter }
 import ./player { Name }
 import ./stage { cheetah_at, east_of_acacia, gazelle_at, Stage }
@@ -106,6 +107,25 @@ test "neither animal in a chase can graze" {
   _ = stage.play(stage.chase_ann())
   expect stage.ann_does([:leap(10), :graze])[0] == "Not in the middle of a chase!"
   expect stage.tell("bo", [("bo", :order(:graze))])[0] == "Only a gazelle can do that."
+}
+
+test "in any game, a head is down only if its player put it down, and the grass is still green" (
+  seed: Int,
+) {
+  improvise.play(seed, 70, false, played => {
+    for animal in played.after.savanna.animals {
+      place = animal.body.place
+      if animal.player is some(name)
+          and played.chewed(name) is some(beats)
+          and is_green(played.after, place) {
+        expect animal.goal == :graze((beats + 1) % 4)
+      } else {
+        expect not animal.is_grazing()
+      }
+
+      expect animal.player is not none or animal.body.fawn is none
+    }
+  })
 }
 
 // ## Sight

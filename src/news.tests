@@ -270,21 +270,6 @@ test "the cues don't save a weak gazelle" {
   expect follow_cues(edit stage).last() == after_catch
 }
 
-test "a gazelle is warned once as a cheetah comes to watch, and once as it creeps up" {
-  var stage = Stage()
-  stage.bring_on(
-    "cy",
-    Body(:cheetah, Point { east: 30 * meter, north: 90 * meter }, 1800, 90 * percent),
-  )
-  var lines =
-    stage.tell("ann", [("cy", :order(:go(Point { east: 30 * meter, north: 25 * meter })))])
-  for _ in 0..30 { lines.append(stage.tell("ann")) }
-  expect lines == [
-    "cheetah #32 (cy) is watching, 65 m north. Strength 80%, peak 80%. You could leap 160 cm.",
-    "cheetah #32 (cy) is creeping close, 37 m north.",
-  ]
-}
-
 test "a cheetah is told of the nearest gazelle as a herd comes into sight, and not of the rest" {
   var stage = Stage.empty()
   stage.bring_on(

@@ -3,14 +3,12 @@ import ./beat { Input }
 import ./body { Species }
 import ./commands
 import ./describe
+import ./duel { chase_begun, spot }
 import ./improvise { cast }
 import ./news
 import ./plain { meter, Point }
 import ./state { State }
-import ./verdict
 import ./wildlife
-
-fn spot(meters_east: Int) -> Point { Point { east: meters_east * meter, north: 0 } }
 
 fn Savanna.add(edit self, species: Species, meters_east: Int, peak_percent: Int = 80) -> Tag {
   @admit(none, Body(species, spot(meters_east), plain.Compass.e.heading(), peak_percent * percent))
@@ -82,14 +80,6 @@ test "a newcomer doesn't inherit the leap of an animal that had its tag" {
   _ = savanna.run(61)
   expect savanna.add(:gazelle, 0) == 7
   expect savanna.view(1).memory.leap_of(7) is none
-}
-
-// A cheetah, with the tag 1, has just begun to chase the gazelle with the tag 2.
-fn chase_begun(gazelle_percent: Int, meters_apart: Int = 30) -> Savanna {
-  var savanna = Savanna()
-  hunter = savanna.add(:cheetah, 0)
-  savanna.tell(hunter, :chase(savanna.add(:gazelle, meters_apart, gazelle_percent)))
-  savanna
 }
 
 fn endings(events: [Event]) -> List<chase.Ending> {
@@ -193,192 +183,6 @@ test "a held swerve counts once, and none starts in the air" {
     == [(0, Side.left), (10, Side.right)]
   savanna.tell(2, :leap(50))
   expect savanna.tell(2, :swerve(:left)) fails Refusal.in_the_air
-}
-
-type Dodge = left | right | leap
-type Dodges = List<Dodge> where it.size <= 4
-type DodgesByBeat = List<Dodges> where 1 <= it.size <= 8
-
-// The gazelle gives these orders, a list for each beat. In the last, the cheetah gives up,
-// unless it has caught the gazelle by then.
-fn track_after(beats: [Dodges], gazelle_percent: Int = 80, meters_apart: Int = 70) -> Track {
-  var savanna = chase_begun(gazelle_percent, meters_apart), events = List<Event>()
-  for beat, dodges in beats {
-    if beat > 0 { savanna.run_beat(edit events) }
-    if savanna.chases.is_empty() { break }
-    for dodge in dodges {
-      order = if Side.from_name(dodge.name) is some(side) { Order.swerve(side) } else { :leap(10) }
-      savanna.obey(2, order, edit events) catch :in_the_air {}
-    }
-  }
-
-  savanna.obey(1, :stop, edit events)
-  some(:chase_ended(track)) = events.last() else panic("the chase goes on")
-  track
-}
-
-fn swerves_after(beats: List<Dodges>) -> List<(Int, Side)> {
-  track_after(beats).swerves.map(swerve => (Int(swerve.step), swerve.side))
-}
-
-test swerves_after {
-  [[:left], []]                  => [(0, :left)]
-  [[:left, :right], []]          => [(0, :right)]
-  [[:left, :right, :left], []]   => [(0, :left)]
-  [[:left, :leap], []]           => []
-  [[:leap, :left], []]           => []
-  [[:left], [:leap], []]         => [(0, :left)]
-  [[:left], [:right]]            => [(0, :left)]
-  [[:left], [:right, :left], []] => [(0, :left)]
-  [[:left], [], [:left], []]     => [(0, :left), (10, :left)]
-  [[:left]]                      => []
-}
-
-test "a swerve far ahead of the cheetah isn't called a miss" {
-  expect verdict.explanation(track_after([[:left], []])).last()
-    == "The cheetah wasn't close enough to strike."
-}
-
-test "a swerve isn't credited with what the next one did" {
-  track = track_after([[], [], [], [], [], [], [], [], [:left], [:right], [], []])
-  closest = track.fixes.find_min_by(fix => fix.gap()) else panic("no fixes")
-  expect closest > 45 and verdict.deciding_swerve(track)?.side == Side.right
-}
-
-test "a near miss late in a held swerve is told" {
-  track = track_after([[:left], [:left], [:left], [:left], [], [], []], 100, 30)
-  expect track.fixes.map(fix => fix.gap()).min() == 159
-  expect verdict.explanation(track).last() == "The cheetah missed by 10 cm."
-}
-
-// The cheetah pounces just as the gazelle trots past it, this far off, and the gazelle swerves.
-fn track_of_a_pounce(bearing: plain.Heading, gap: plain.Shift, side: Side) -> Track {
-  var savanna = Savanna(), events = List<Event>()
-  gazelle = savanna.add(:gazelle, 0)
-  savanna.tell(gazelle, :go(spot(50)))
-  _ = savanna.run(4)
-  place = savanna.animal(gazelle).body.place.moved(bearing, gap)
-  cheetah = savanna.admit(none, Body(:cheetah, place, 0, 80 * percent))
-  savanna.tell(cheetah, :chase(gazelle))
-  savanna.tell(gazelle, :swerve(side))
-  savanna.run_beat(edit events)
-  savanna.obey(cheetah, :stop, edit events)
-  some(:chase_ended(track)) = events.last() else panic("the chase goes on")
-  track
-}
-
-test "a cheetah that began within reach didn't miss by less than nothing" {
-  track = track_of_a_pounce(plain.Compass.w.heading(), meter, :left)
-  expect track.ending == :gave_up and miss_told(track) is some(miss) and miss > 0
-}
-
-test "a miss is how far short the cheetah fell at a step, from wherever it began" {
-  bearing = each(plain.Compass.all).heading()
-  track = track_of_a_pounce(bearing, each(0..16) * 20, each(Side.all))
-  if track.ending is :caught { return }
-  miss = miss_told(track) else panic("it was close enough to strike")
-  expect miss > 0 and track.fixes[1..].any(fix => fix.gap() == miss + 149)
-}
-
-// The side that these orders have the gazelle swerving to in a beat, if any.
-fn side_in(beats: [Dodges], beat: Int) -> Side? {
-  is_carried_on = beat > 0 and beats[beat].is_empty()
-  dodges = beats[if is_carried_on { beat - 1 } else { beat }]
-  if dodges.has(:leap) { none } else { Side.from_name(try dodges.last()?.name) }
-}
-
-// The fixes from a swerve's start to its end, going by the orders.
-fn fixes_during(swerve: chase.Swerve, track: Track, beats: [Dodges]) -> List<chase.Fix> {
-  var end = swerve.step + 1
-  while end < track.fixes.size - 1
-      and side_in(beats, end / steps_per_beat) == swerve.side
-      and not track.swerves.any(next => next.step == end) {
-    end += 1
-  }
-
-  copy track.fixes[swerve.step..end + 1]
-}
-
-fn expect_whole_swerves_judged(beats: [Dodges], track: Track) {
-  swerve = verdict.deciding_swerve(track) else return
-  turn = fixes_during(swerve, track, beats).map(fix => fix.prey)
-  var angle = 0, length = 0
-  for i in 1..turn.size {
-    angle += plain.turn_between(turn[i - 1].heading, turn[i].heading) * swerve.side.sign
-    length += turn[i - 1].place.distance_to(turn[i].place)
-  }
-
-  lines = verdict.explanation(track)
-  radius = plain.nearest(F64(length) / (F64(angle) / 10.0).to_radians())
-  expect lines[0].contains("swerved {swerve.side.name}")
-  expect lines[1].ends_with(
-    if angle < 5 * plain.degree {
-      "hardly turned."
-    } else {
-      "turned {angle / plain.degree} degrees on a radius of {(radius + 50) / 100} m."
-    }
-  )
-
-  // However late in a swerve the cheetah came close, the miss that's told is no wider.
-  if track.ending is :caught { return }
-  for made in track.swerves {
-    for fix in fixes_during(made, track, beats)[1..] {
-      if fix.gap() <= 6 * meter {
-        expect miss_told(track) is some(miss) and miss <= fix.gap() - 149
-      }
-    }
-  }
-}
-
-fn miss_told(track: Track) -> Int? {
-  line = try verdict.explanation(track).last()
-  (try line.strip_prefix("The cheetah missed by ")).cut(' ').0.to_int()
-}
-
-test "the turn that's described is the whole swerve, and no more" (beats: DodgesByBeat) {
-  expect_whole_swerves_judged(beats, track_after(beats))
-}
-
-test "a swerve is judged to its end, whenever it begins and however long it's held" {
-  (waits, holds) = (each(0..8), each(1..6))
-  (idle, left, last): (Dodges, Dodges, Dodges) = ([], [:left], each([], [:right], [:leap]))
-  beats = List.filled(waits, idle) + List.filled(holds, left) + [last, idle, idle]
-  expect_whole_swerves_judged(beats, track_after(beats, each(80, 100), 30))
-}
-
-// Which side of its line the gazelle ended up on in the beat after this step, from its places.
-fn drift_after(track: Track, step: Int) -> Side? {
-  start = track.fixes[step].prey
-  line = start.place.offset_to(start.place.moved(start.heading, 100 * meter))
-  end = track.fixes[min(step + steps_per_beat, track.fixes.size - 1)].prey
-  way = start.place.offset_to(end.place)
-  cross = line.east * way.north - line.north * way.east
-  if cross > 0 { :left } else if cross < 0 { :right } else { none }
-}
-
-fn expect_just_the_swerves_made(beats: [Dodges]) {
-  track = track_after(beats)
-  for swerve in track.swerves {
-    dodges = beats[swerve.step / steps_per_beat]
-    expect not dodges.has(:leap) and dodges.last()?.name == swerve.side.name
-    expect drift_after(track, swerve.step) == swerve.side
-  }
-
-  for beat, dodges in beats {
-    step = beat * steps_per_beat
-    if step >= track.fixes.size - 1 or dodges.is_empty() or dodges.has(:leap) { continue }
-    expect track.swerves.last_where(swerve => swerve.step <= step)?.side.name == dodges.last()?.name
-  }
-}
-
-test "a track has the swerves that the gazelle made, and no others" (beats: DodgesByBeat) {
-  expect_just_the_swerves_made(beats)
-}
-
-test "so does the track of a gazelle that wheels round into the cheetah" {
-  beats: List<Dodges> = [[], [:right], [:leap], [:leap], [:right], [], [:leap], [:leap]]
-  expect track_after(beats).ending == :caught
-  expect_just_the_swerves_made(beats)
 }
 
 test "a chase at the very edge of sight has its rival in view, or is over" {

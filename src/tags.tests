@@ -43,6 +43,20 @@ test "so does one that's caught, and numbers pass 99 only while no lower one can
   expect stage.arrive("di") == tag
 }
 
+test "a late order from a caught gazelle doesn't reach the one that has its tag now" {
+  var stage = Stage(35)
+  tag = stage.tag("ann")
+  _ = stage.play(stage.chase_ann())
+  stage.wait(15 + 60)
+  stage.fill_to(tag, :gazelle)
+  var far_off = copy stage.state.savanna.animal(tag).body
+
+  expect stage.play([("ann", :order(:leap(100)))]).answers.is_empty()
+  far_off.pass_beat()
+  expect stage.state.savanna.animal(tag).body == far_off
+  expect stage.state.view_of("ann") is none
+}
+
 // The numbers that a newcomer is offered, in order: 1 to 99 in turn, and then the rest.
 fn offers_after(last: Tag) -> List<Tag> {
   List.filled_by(300, i => if i < 99 { (last + i) % 99 + 1 } else { i + 1 })

@@ -1,6 +1,8 @@
 import ./body { Body, percent }
-import ./duel { Duel }
+import ./chase { Side }
+import ./duel { Dodges, DodgesByBeat, Duel, spot, track_after }
 import ./reflexes { Pace }
+import ./savanna { Event, Savanna, steps_per_beat }
 import ./stage { north, Stage }
 
 fn last_word(gazelle_percent: Int, swerve_meters: Int, pace: Pace) -> Text {
@@ -52,4 +54,118 @@ test "a cheetah that overshoots and comes back isn't said to have cut the corner
   _ = stage.ann_does([:swerve(:left)])
   stage.wait(20)
   expect stage.ask("ann", "track").lines().last() == ending
+}
+
+// ## Misses and turns
+
+test "a swerve far ahead of the cheetah isn't called a miss" {
+  expect explanation(track_after([[:left], []])).last()
+    == "The cheetah wasn't close enough to strike."
+}
+
+test "a swerve isn't credited with what the next one did" {
+  track = track_after([[], [], [], [], [], [], [], [], [:left], [:right], [], []])
+  closest = track.fixes.find_min_by(fix => fix.gap()) else panic("no fixes")
+  expect closest > 45 and deciding_swerve(track)?.side == Side.right
+}
+
+test "a near miss late in a held swerve is told" {
+  track = track_after([[:left], [:left], [:left], [:left], [], [], []], 100, 30)
+  expect track.fixes.map(fix => fix.gap()).min() == 159
+  expect explanation(track).last() == "The cheetah missed by 10 cm."
+}
+
+// The cheetah pounces just as the gazelle trots past it, this far off, and the gazelle swerves.
+fn track_of_a_pounce(bearing: plain.Heading, gap: plain.Shift, side: Side) -> Track {
+  var savanna = Savanna(), events = List<Event>()
+  gazelle = savanna.admit(none, Body(:gazelle, spot(0), 900, 80 * percent))
+  savanna.obey(gazelle, :go(spot(50)), edit events)
+  for _ in 0..4 { savanna.run_beat(edit events) }
+  place = savanna.animal(gazelle).body.place.moved(bearing, gap)
+  cheetah = savanna.admit(none, Body(:cheetah, place, 0, 80 * percent))
+  savanna.obey(cheetah, :chase(gazelle), edit events)
+  savanna.obey(gazelle, :swerve(side), edit events)
+  savanna.run_beat(edit events)
+  savanna.obey(cheetah, :stop, edit events)
+  some(:chase_ended(track)) = events.last() else panic("the chase goes on")
+  track
+}
+
+test "a cheetah that began within reach didn't miss by less than nothing" {
+  track = track_of_a_pounce(plain.Compass.w.heading(), meter, :left)
+  expect track.ending == :gave_up and miss_told(track) is some(miss) and miss > 0
+}
+
+test "a miss is how far short the cheetah fell at a step, from wherever it began" {
+  bearing = each(plain.Compass.all).heading()
+  track = track_of_a_pounce(bearing, each(0..16) * 20, each(Side.all))
+  if track.ending is :caught { return }
+  miss = miss_told(track) else panic("it was close enough to strike")
+  expect miss > 0 and track.fixes[1..].any(fix => fix.gap() == miss + 149)
+}
+
+// The side that these orders have the gazelle swerving to in a beat, if any.
+fn side_in(beats: [Dodges], beat: Int) -> Side? {
+  is_carried_on = beat > 0 and beats[beat].is_empty()
+  dodges = beats[if is_carried_on { beat - 1 } else { beat }]
+  if dodges.has(:leap) { none } else { Side.from_name(try dodges.last()?.name) }
+}
+
+// The fixes from a swerve's start to its end, going by the orders.
+fn fixes_during(swerve: Swerve, track: Track, beats: [Dodges]) -> List<Fix> {
+  var end = swerve.step + 1
+  while end < track.fixes.size - 1
+      and side_in(beats, end / steps_per_beat) == swerve.side
+      and not track.swerves.any(next => next.step == end) {
+    end += 1
+  }
+
+  copy track.fixes[swerve.step..end + 1]
+}
+
+fn expect_whole_swerves_judged(beats: [Dodges], track: Track) {
+  swerve = deciding_swerve(track) else return
+  turn = fixes_during(swerve, track, beats).map(fix => fix.prey)
+  var angle = 0, length = 0
+  for i in 1..turn.size {
+    angle += plain.turn_between(turn[i - 1].heading, turn[i].heading) * swerve.side.sign
+    length += turn[i - 1].place.distance_to(turn[i].place)
+  }
+
+  lines = explanation(track)
+  radius = plain.nearest(F64(length) / (F64(angle) / 10.0).to_radians())
+  expect lines[0].contains("swerved {swerve.side.name}")
+  expect lines[1].ends_with(
+    if angle < 5 * plain.degree {
+      "hardly turned."
+    } else {
+      "turned {angle / plain.degree} degrees on a radius of {(radius + 50) / 100} m."
+    }
+  )
+
+  // However late in a swerve the cheetah came close, the miss that's told is no wider.
+  if track.ending is :caught { return }
+  for made in track.swerves {
+    for fix in fixes_during(made, track, beats)[1..] {
+      if fix.gap() <= 6 * meter {
+        expect miss_told(track) is some(miss) and miss <= fix.gap() - 149
+      }
+    }
+  }
+}
+
+fn miss_told(track: Track) -> Int? {
+  line = try explanation(track).last()
+  (try line.strip_prefix("The cheetah missed by ")).cut(' ').0.to_int()
+}
+
+test "the turn that's described is the whole swerve, and no more" (beats: DodgesByBeat) {
+  expect_whole_swerves_judged(beats, track_after(beats))
+}
+
+test "a swerve is judged to its end, whenever it begins and however long it's held" {
+  (waits, holds) = (each(0..8), each(1..6))
+  (idle, left, last): (Dodges, Dodges, Dodges) = ([], [:left], each([], [:right], [:leap]))
+  beats = List.filled(waits, idle) + List.filled(holds, left) + [last, idle, idle]
+  expect_whole_swerves_judged(beats, track_after(beats, each(80, 100), 30))
 }

@@ -1,10 +1,25 @@
 // What a gazelle is told of the cheetahs around her.
 import ./body { Body, percent }
 import ./improvise { cast }
-import ./plain { meter }
+import ./plain { meter, Point }
 import ./sight { View }
 import ./stage { cheetah_at, east_of_acacia, gazelle_at, north, Stage }
 import ./words
+
+test "a gazelle is warned once as a cheetah comes to watch, and once as it creeps up" {
+  var stage = Stage()
+  stage.bring_on(
+    "cy",
+    Body(:cheetah, Point { east: 30 * meter, north: 90 * meter }, 1800, 90 * percent),
+  )
+  var lines =
+    stage.tell("ann", [("cy", :order(:go(Point { east: 30 * meter, north: 25 * meter })))])
+  for _ in 0..30 { lines.append(stage.tell("ann")) }
+  expect lines == [
+    "cheetah #32 (cy) is watching, 65 m north. Strength 80%, peak 80%. You could leap 160 cm.",
+    "cheetah #32 (cy) is creeping close, 37 m north.",
+  ]
+}
 
 // Bo lies this far south of ann, and the gazelle di stands between them. All face north.
 fn bo_behind_di(distance: plain.Shift) -> Stage {
