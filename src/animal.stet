@@ -1,4 +1,5 @@
 // An animal on the plain, and what it's doing.
+import server/store
 import ./body { Body, Height }
 import ./chase { Side }
 import ./fairness { learned_nothing }
@@ -27,9 +28,11 @@ pub data Animal {
   goal: Goal = :rest,
   move: Move? = none,
   pace: Pace = :sprint,
-  winded_beats: Int = 0,      // How long a cheetah still has to pant after a chase.
-  left_den_at: Size? = none,  // Its age as it came out of its den. A new life hasn't been in one.
+  winded_beats: Int = 0,          // How long a cheetah still has to pant after a chase.
+  age_leaving_den: Size? = none,  // A new life hasn't been in a den.
 }
+
+pub Animal is store.Row { age_leaving_den as "left_den_at" }
 
 pub fn Animal.is_in_chase(self) -> Bool { @goal is :race(_) }
 
@@ -38,7 +41,7 @@ pub fn Animal.is_grazing(self) -> Bool { @goal is :graze(_) }
 // Only a cheetah is held back, so that it can't pounce from where nobody could see it.
 pub fn Animal.is_just_out_of_den(self) -> Bool {
   @body.species is :cheetah
-    and @left_den_at is some(age)
+    and @age_leaving_den is some(age)
     and @body.age < age + beats_from_den_to_chase
 }
 

@@ -9,7 +9,7 @@ import ./fairness {
   is_fair_order, keeps_last_tracks, keeps_tags, leaps_in, may_come_out, only_the_caught_are_gone,
   player_was_caught,
 }
-import ./grazer
+import ./herd
 import ./player { Name, Whereabouts }
 import ./savanna { Event, Savanna }
 import ./state { State, tracks_kept }
@@ -201,7 +201,7 @@ fn act_for_the_absent(
     view = savanna.view(tag)
     rival = view.rival else continue
     order: Order? = match view.me.species {
-      :gazelle => grazer.dodge(view, rival, edit rng)
+      :gazelle => herd.dodge(view, rival, edit rng)
       :cheetah => if input.awaited.has(name) { none } else { :stop }
     }
 
@@ -262,8 +262,8 @@ fn bring_out(edit state: State, name: Name, edit rng: Rng) {
     }
   }
 
-  left_den_at: Size? = if player.whereabouts is :in_den(_) { body.age } else { none }
-  tag = state.savanna.admit(name, body, left_den_at)
+  age_leaving_den: Size? = if player.whereabouts is :in_den(_) { body.age } else { none }
+  tag = state.savanna.admit(name, body, age_leaving_den)
   state.set_whereabouts(name, :on_plain(tag))
 }
 

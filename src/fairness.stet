@@ -10,7 +10,7 @@ import ./sight { Leap, Tag }
 import ./state { State }
 
 pub spec fn is_same_animal(a: Animal, b: Animal) -> Bool {
-  a.tag == b.tag and a.player == b.player and a.left_den_at == b.left_den_at
+  a.tag == b.tag and a.player == b.player and a.age_leaving_den == b.age_leaving_den
 }
 
 pub spec fn leaps_in(events: [Event]) -> [Event] { events.filter(event => event is :leapt(_, _)) }
@@ -302,8 +302,8 @@ pub spec fn has_arrived(start: State, now: Animal) -> Bool {
 // A player comes back just as they left. They only get a new body if they have no living animal.
 pub spec fn may_come_out(from: Whereabouts?, now: Animal) -> Bool {
   match from {
-    some(:in_den(waiting)) => now.body == waiting and now.left_den_at == waiting.age
-    some(:unborn | :caught) => is_newborn(now.body) and now.left_den_at is none
+    some(:in_den(waiting)) => now.body == waiting and now.age_leaving_den == waiting.age
+    some(:unborn | :caught) => is_newborn(now.body) and now.age_leaving_den is none
     some(:on_plain(_)) | none => false
   }
 }

@@ -168,7 +168,7 @@ test "these games have fawns begun and raised, and grazing that's ended by rain 
       }
 
       for event in played.outcome.events {
-        if event is :left_the_green(_) { rained_off += 1 }
+        if event is :ran_out_of_grass(_) { rained_off += 1 }
         if event is :chase_began(_, prey) and prey.is_grazing { chased_off += 1 }
       }
     })

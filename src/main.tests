@@ -574,7 +574,7 @@ test "with no restart, taking over from an older connection doesn't interrupt gr
 
 // Saved by a build that had no ages and kept no last tracks. The cheetah bo has just called off his
 // chase of the gazelle ann, who has gone home.
-const old_data = embed "../test/old_data/"
+const data_before_ages = embed "../test/data_before_ages/"
 const old_ann = "resume ann 35fdbdf799e3a9bc72d870851aa03643"
 const old_bo = "resume bo 05972520cb4fd7594b1c87b6cbda38f4"
 const old_track = """
@@ -594,8 +594,8 @@ fn with_data(files: [(Str, [u8])], scenario: fn()) {
   })
 }
 
-test "old data opens with the same keys, scores and bodies" {
-  with_data(old_data, () => {
+test "data from before the ages opens with the same keys, scores and bodies" {
+  with_data(data_before_ages, () => {
     ann = send("ann", "{old_ann}\nme", "ann, gazelle")
     expect ann.contains("Strength 79%, peak 82%. You could leap 159 cm.\nPastures: acacia 11 m ")
     expect ann.contains("ann, gazelle: 0 fawns, best 0, 1 escape, caught 0 times\n")
@@ -621,8 +621,8 @@ fn chase_until_track(number: Int) {
   }
 }
 
-test "a last track in old data is still its players' after a thousand chases and a restart" {
-  with_data(old_data, () => {
+test "a last track in that data is still its players' after a thousand chases and a restart" {
+  with_data(data_before_ages, () => {
     chase_until_track(1002)
     restart(:kill)
     expect answers("ann", "{old_ann}\ntrack", old_track) and answers("ann", "track 1", old_track)

@@ -5,7 +5,7 @@ import ./beat { Answer, NumberedTrack, Outcome }
 import ./body { Body, Height, mouthfuls_per_fawn, peak_for_fawn }
 import ./chase { Track }
 import ./describe { way_to }
-import ./grazer { showing_distance }
+import ./herd { showing_distance }
 import ./notice
 import ./plain { degree, meter, turn_between }
 import ./player { Name }
@@ -171,7 +171,7 @@ fn event_text(view: View, event: Event, is_busy: Bool) -> Text? {
       "RUN! {title(hunter)} is after you. When it's on your heels, swerve: l or r."
     }
     :chase_began(hunter, prey) if not is_busy => "{title(hunter)} bursts after {title(prey)}."
-    :left_the_green(_) => head_lifted
+    :ran_out_of_grass(_) => head_lifted
     :rain_moved(pasture) if not is_busy => "The rain moves to {pasture.name}."
     else => none
   }
@@ -207,7 +207,7 @@ fn chase_line(was: View, view: View, rival: Figure) -> Text {
   speed = "you {km_per_hour(view.me.speed)}"
   turn = if was.rival is some(earlier) { turn_between(earlier.heading, rival.heading) } else { 0 }
   cue = match view.me.species {
-    :gazelle if grazer.is_on_heels(view, rival) => "  ON YOUR HEELS{flank(view, rival)}!"
+    :gazelle if herd.is_on_heels(view, rival) => "  ON YOUR HEELS{flank(view, rival)}!"
     :cheetah if turn.abs() >= 15 * degree => "  it cuts {if turn < 0 { "left" } else { "right" }}"
     :cheetah if gap <= pouncing_distance => "  ALMOST!"
     else => ""
@@ -217,7 +217,7 @@ fn chase_line(was: View, view: View, rival: Figure) -> Text {
 }
 
 fn flank(view: View, hunter: Figure) -> Text {
-  if grazer.side_of(view, hunter) is some(side) { ", {side.name}" } else { "" }
+  if herd.side_of(view, hunter) is some(side) { ", {side.name}" } else { "" }
 }
 
 fn alerts(was: View, view: View) -> List<Text> {

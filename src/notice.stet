@@ -16,7 +16,7 @@ pub fn events_noticed(start: Figure, events: [Event]) -> List<Event> {
 
 fn lifts_head(event: Event, tag: Tag) -> Bool {
   match event {
-    :lifted_head(lifter) | :left_the_green(lifter) => lifter == tag
+    :lifted_head(lifter) | :ran_out_of_grass(lifter) => lifter == tag
     :leapt(gazelle, _) | :chase_began(_, gazelle) => gazelle.tag == tag
     :reached_goal(_) | :chase_ended(_) | :lowered_head(_) | :ate(_) | :rain_moved(_) => false
   }
@@ -29,7 +29,7 @@ fn notices(me: Figure, event: Event) -> Bool {
       | :lowered_head(tag)
       | :lifted_head(tag)
       | :ate(tag)
-      | :left_the_green(tag) => tag == me.tag
+      | :ran_out_of_grass(tag) => tag == me.tag
     :leapt(leaper, _) => me.can_see(leaper.place)
     :chase_began(hunter, prey) => me.can_see(hunter.place) and me.can_see(prey.place)
     :chase_ended(track) if me.tag == track.hunter.tag or me.tag == track.prey.tag => true

@@ -44,7 +44,7 @@ pub type Event =
   | lifted_head(Tag)  // It was told to stop or to go. A leap or a chase has an event of its own.
   | ate(Tag)
   | rain_moved(Pasture)
-  | left_the_green(Tag)  // Its head came up, since the beat ended with no green grass under it.
+  | ran_out_of_grass(Tag)  // Its head came up, since the beat ended with no green grass under it.
 
 pub type Savanna {
   pub readonly beats: Int = 0,
@@ -133,13 +133,13 @@ fn Savanna.index_of_chase(self, tag: Tag) -> Size {
 
 // ## Coming and going
 
-pub fn Savanna.admit(edit self, player: Name?, body: Body, left_den_at: Size? = none) -> Tag {
+pub fn Savanna.admit(edit self, player: Name?, body: Body, age_leaving_den: Size? = none) -> Tag {
   claim (old self).last_use(result) is none
-  claim @animals == old @animals + [Animal { tag: result, player, body, left_den_at }]
+  claim @animals == old @animals + [Animal { tag: result, player, body, age_leaving_den }]
 
   tag = @free_tag()
   @last_tag = tag
-  @animals.push(Animal { tag, player, body, left_den_at })
+  @animals.push(Animal { tag, player, body, age_leaving_den })
   tag
 }
 
@@ -218,7 +218,7 @@ spec fn refusal_for(order: Order, me: Animal, in_sight: [Figure], rain: Rain) ->
     :fawn => if me.body.peak < 65 * percent { :peak_too_low } else { none }
     :chase(_) if me.winded_beats > 0 => :winded
     :chase(_) if is_gazelle => :not_a_cheetah
-    :chase(_) if me.left_den_at is some(age) and me.body.age - age < 12 => :just_left_den
+    :chase(_) if me.age_leaving_den is some(age) and me.body.age - age < 12 => :just_left_den
     :chase(tag) => match in_sight.first_where(other => other.tag == tag) {
       none => :not_in_sight
       some(prey) if prey.species is :cheetah => :not_prey
@@ -502,7 +502,7 @@ fn Savanna.advance_rain(edit self, edit events: List<Event>) {
   for edit animal in @animals {
     if animal.is_grazing() and not @rain.is_green_at(animal.body.place) {
       animal.lift_head()
-      events.push(:left_the_green(animal.tag))
+      events.push(:ran_out_of_grass(animal.tag))
     }
   }
 }

@@ -4,7 +4,7 @@ import server/store
 import ./animal { Order }
 import ./body { Body, full_strength, percent, Species }
 import ./fairness { is_fair_order, is_newborn, keeps_tags }
-import ./grazer
+import ./herd
 import ./hunter { Plan }
 import ./plain { meter, Pasture }
 import ./savanna { Event, Savanna }
@@ -26,7 +26,7 @@ pub fn newcomer(species: Species, pasture: Pasture, edit rng: Rng) -> Body {
   heading = rng.below(plain.full_turn)
   match species {
     :gazelle =>
-      Body(species, grazer.spot_in(pasture, edit rng), heading, rng.between(65, 100) * percent)
+      Body(species, herd.spot_in(pasture, edit rng), heading, rng.between(65, 100) * percent)
     :cheetah => Body(species, pasture.place.moved(heading, -80 * meter), heading, 85 * percent)
   }
 }
@@ -82,19 +82,14 @@ pub fn Wildlife.act(edit self, edit savanna: Savanna, edit rng: Rng, edit events
 
   // Each animal decides from the view that the savanna gave it, and does just what it decided.
   claim before hunter.decide(seen, _, _) { last Savanna.view returned view and view == seen }
-  claim before grazer.decide(seen, _, _) { last Savanna.view returned view and view == seen }
+  claim before herd.decide(seen, _, _) { last Savanna.view returned view and view == seen }
   claim before Savanna.obey(_, tag, order, _) {
     (last hunter.decide(seen, _, _) returned wish and seen.me.tag == tag and wish == order)
-      or (last grazer.decide(seen, _, _) returned wish and seen.me.tag == tag and wish == order)
+      or (last herd.decide(seen, _, _) returned wish and seen.me.tag == tag and wish == order)
   }
 
   for tag, home in @homes {
-    attempt(
-      edit savanna,
-      tag,
-      grazer.decide(view_of_wild(savanna, tag), home, edit rng),
-      edit events,
-    )
+    attempt(edit savanna, tag, herd.decide(view_of_wild(savanna, tag), home, edit rng), edit events)
   }
 
   for tag in @plans.keys() {
