@@ -191,7 +191,7 @@ test "in any game, a look has the height and the age of the last leap that was s
       }
     }
 
-    diary.retain(((name, tag), _) => after.tag_of(name) is not none and played.has_stayed(tag))
+    diary.retain(((name, tag), _) => after.tag_of(name) is not none and after.has(tag))
     for (name, _) in cast {
       view = played.after.view_of(name) else continue
       for row in look(view).lines() {
@@ -204,11 +204,4 @@ test "in any game, a look has the height and the age of the last leap that was s
       }
     }
   })
-}
-
-// A tag that's freed may go to a newcomer in the same beat.
-fn Played.has_stayed(self, tag: Tag) -> Bool {
-  @after.savanna.has(tag)
-    and @after.savanna.animal(tag).player == @before.savanna.animal(tag).player
-    and not @outcome.tracks.any(each => each.track.prey.tag == tag and each.track.ending is :caught)
 }

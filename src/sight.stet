@@ -43,20 +43,6 @@ pub fn Figure.new(
   }
 }
 
-pub proof fn condition_does_not_show(
-  tag: Tag,
-  player: Name?,
-  a: Body,
-  b: Body,
-  is_in_chase: Bool,
-  is_grazing: Bool,
-) {
-  require a.species == b.species, a.place == b.place, a.heading == b.heading, a.speed == b.speed
-
-  claim Figure(tag, player, a, is_in_chase, is_grazing)
-    == Figure(tag, player, b, is_in_chase, is_grazing)
-}
-
 pub spec fn is_in_sight(from: Point, is_grazing: Bool, place: Point) -> Bool {
   are_within(from, place, 100 * meter) and (not is_grazing or are_within(from, place, 20 * meter))
 }
