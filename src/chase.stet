@@ -17,14 +17,18 @@ pub table Side | sign: Int {
 // Where one animal was, and how it was moving.
 pub data Print { place: Point, heading: Heading, speed: Speed }
 
+fn Print.of_figure(figure: Figure) -> Print {
+  Print { place: figure.place, heading: figure.heading, speed: figure.speed }
+}
+
+fn Print.of_body(body: Body) -> Print {
+  Print { place: body.place, heading: body.heading, speed: body.speed }
+}
+
 // Both animals at one moment.
 pub data Fix { hunter: Print, prey: Print }
 
 pub fn Fix.gap(self) -> Int { @hunter.place.distance_to(@prey.place) }
-
-fn print_of(figure: Figure) -> Print {
-  Print { place: figure.place, heading: figure.heading, speed: figure.speed }
-}
 
 // A swerve by the gazelle, which began at the fix with the index `step`.
 pub data Swerve { step: Size, side: Side }
@@ -37,19 +41,17 @@ pub spec fn was_made(swerve: Swerve, fixes: [Fix]) -> Bool {
   if swerve.side is :right { 0 < clockwise < 1800 } else { clockwise >= 1800 }
 }
 
-// A pursuit that's still going. It has a fix for its start, and one for each step since. Its
-// swerves are those that were ordered, and a leap or the end of the chase may have come in the way
-// of one.
+// A pursuit that's still going. It has a fix for its start, and one for each step since.
 pub type Chase {
   pub readonly hunter: Figure,
   pub readonly prey: Figure,
   pub readonly fixes: List<Fix>,
-  pub readonly swerves: List<Swerve> = [],
+  pub readonly swerves_ordered: List<Swerve> = [],  // A leap or the end may come in the way of one.
 }
   // No chase is still going after 20 seconds.
   claim 1 <= @fixes.size <= 200
 
-pub Chase is store.Row
+pub Chase is store.Row { swerves_ordered as "swerves" }
 
 pub type Ending = caught | spent | overheated | lost_sight | gave_up
 
@@ -58,9 +60,9 @@ pub type Track {
   pub readonly hunter: Figure,
   pub readonly prey: Figure,
   pub readonly fixes: List<Fix>,
-  pub readonly swerves: List<Swerve>,
+  pub readonly swerves_made: List<Swerve>,
   pub readonly ending: Ending,
-  orders: List<Swerve>,  // Every order to swerve, including those that only held one.
+  swerves_ordered: List<Swerve>,  // These include the orders that only held a swerve.
 }
   claim @fixes.size >= 1
   // No track shows a catch unless it ends with both animals in the same place.
@@ -69,60 +71,29 @@ pub type Track {
     are_within(last.hunter.place, last.prey.place, 150)
   }
   // No track has a swerve that the gazelle didn't make.
-  claim every swerve in @swerves { was_made(swerve, @fixes) }
+  claim every swerve in @swerves_made { was_made(swerve, @fixes) }
+
+pub fn Track.involves(self, tag: Tag) -> Bool { @hunter.tag == tag or @prey.tag == tag }
+
+// How many steps the chase took, which is also the index of its last fix.
+pub fn Track.steps(self) -> Size { @fixes.size - 1 }
+
+pub fn Track.last_fix(self) -> Fix { @fixes[@steps()] }
+
+// ## From start to end
 
 pub type Progress = going(Chase) | ended(Track)
 
 pub fn Chase.new(hunter: Figure, prey: Figure) -> Chase {
-  Chase { hunter, prey, fixes: [Fix { hunter: print_of(hunter), prey: print_of(prey) }] }
+  start = Fix { hunter: Print.of_figure(hunter), prey: Print.of_figure(prey) }
+  Chase { hunter, prey, fixes: [start] }
 }
 
 pub fn Chase.involves(self, tag: Tag) -> Bool { @hunter.tag == tag or @prey.tag == tag }
 
-pub fn Chase.latest(self) -> Fix { @fixes[@fixes.size - 1] }
+pub fn Chase.steps(self) -> Size { @fixes.size - 1 }
 
-// This replaces any other swerve that was ordered since the latest step.
-pub fn Chase.note_swerve(edit self, side: Side) {
-  step = @fixes.size - 1
-  @swerves.retain(earlier => earlier.step != step)
-  @swerves.push(Swerve { step, side })
-}
-
-// An order to the same side during a swerve only holds that swerve for longer.
-fn Swerve.is_held_by(self, later: Swerve) -> Bool {
-  later.side == @side and 0 < later.step - @step < swerve_steps
-}
-
-fn swerves_made(ordered: [Swerve], fixes: [Fix]) -> List<Swerve> {
-  claim every swerve in result { ordered.has(swerve) and was_made(swerve, fixes) }
-  claim every swerve in ordered {
-    if was_made(swerve, fixes) {
-      result.has(swerve)
-        or ordered.any(earlier => was_made(earlier, fixes) and earlier.is_held_by(swerve))
-    }
-  }
-
-  made = ordered.filter(swerve => prey_turns(fixes, swerve.step, swerve.side))
-  made.filter(swerve => not made.any(earlier => earlier.is_held_by(swerve)))
-}
-
-// Whether the gazelle turned to that side in the step after this fix.
-fn prey_turns(fixes: [Fix], step: Size, side: Side) -> Bool {
-  next = fixes.get(step + 1) else return false
-  turn_between(fixes[step].prey.heading, next.prey.heading).sign() == side.sign
-}
-
-// How many steps a swerve went on for. Later orders may hold it, and a leap cuts it short.
-pub fn Track.duration_of(self, swerve: Swerve) -> Size {
-  var end = swerve.step + 1
-  while prey_turns(@fixes, end, swerve.side)
-      and @orders.any(order => order.step <= end < order.step + swerve_steps)
-      and not @swerves.any(next => next.step == end) {
-    end += 1
-  }
-
-  end - swerve.step
-}
+pub fn Chase.latest(self) -> Fix { @fixes[@steps()] }
 
 // Call this once both animals have taken the same step.
 pub fn Chase.advance(take self, hunter: Body, prey: Body) -> Progress {
@@ -146,25 +117,13 @@ pub fn Chase.advance(take self, hunter: Body, prey: Body) -> Progress {
     }
   }
 
-  Chase { hunter: hunter_at_start, prey: prey_at_start, fixes: earlier, swerves } = take self
-  var fixes = earlier
-  fixes.push(Fix {
-    hunter: Print { place: hunter.place, heading: hunter.heading, speed: hunter.speed },
-    prey: Print { place: prey.place, heading: prey.heading, speed: prey.speed },
-  })
+  fix = Fix { hunter: Print.of_body(hunter), prey: Print.of_body(prey) }
+  if ending_after(@steps() + 1, hunter, prey) is some(ending) {
+    return :ended(@track(@fixes + [fix], ending))
+  }
 
-  ending = ending_after(fixes.size - 1, hunter, prey)
-    else return :going(Chase { hunter: hunter_at_start, prey: prey_at_start, fixes, swerves })
-
-  made = swerves_made(swerves, fixes)
-  :ended(Track {
-    hunter: hunter_at_start,
-    prey: prey_at_start,
-    fixes,
-    swerves: made,
-    ending,
-    orders: swerves,
-  })
+  @fixes.push(fix)
+  :going(self)
 }
 
 fn ending_after(steps: Int, hunter: Body, prey: Body) -> Ending? {
@@ -178,6 +137,65 @@ fn ending_after(steps: Int, hunter: Body, prey: Body) -> Ending? {
 pub fn Chase.give_up(self) -> Track {
   claim result.ending is :gave_up and result.fixes == @fixes
 
-  swerves = swerves_made(@swerves, @fixes)
-  Track { hunter: @hunter, prey: @prey, fixes: @fixes, swerves, ending: :gave_up, orders: @swerves }
+  @track(@fixes, :gave_up)
+}
+
+fn Chase.track(self, take fixes: List<Fix>, ending: Ending) -> Track {
+  proved require fixes.last() is some(end)
+    and if ending is :caught { are_within(end.hunter.place, end.prey.place, 150) }
+
+  swerves_made = find_swerves_made(@swerves_ordered, fixes)
+  Track {
+    hunter: @hunter,
+    prey: @prey,
+    fixes,
+    swerves_made,
+    ending,
+    swerves_ordered: @swerves_ordered,
+  }
+}
+
+// ## Swerves
+
+// This replaces any other swerve that was ordered since the latest step.
+pub fn Chase.note_swerve(edit self, side: Side) {
+  step = @steps()
+  @swerves_ordered.retain(earlier => earlier.step != step)
+  @swerves_ordered.push(Swerve { step, side })
+}
+
+// An order to the same side during a swerve only holds that swerve for longer.
+fn Swerve.is_held_by(self, later: Swerve) -> Bool {
+  later.side == @side and 0 < later.step - @step < swerve_steps
+}
+
+fn find_swerves_made(ordered: [Swerve], fixes: [Fix]) -> List<Swerve> {
+  claim every swerve in result { ordered.has(swerve) and was_made(swerve, fixes) }
+  claim every swerve in ordered {
+    if was_made(swerve, fixes) {
+      result.has(swerve)
+        or ordered.any(earlier => was_made(earlier, fixes) and earlier.is_held_by(swerve))
+    }
+  }
+
+  made = ordered.filter(swerve => prey_turns(fixes, swerve.step, swerve.side))
+  made.filter(swerve => not made.any(earlier => earlier.is_held_by(swerve)))
+}
+
+// Whether the gazelle turned to that side in the step after this fix.
+fn prey_turns(fixes: [Fix], step: Size, side: Side) -> Bool {
+  next = fixes.get(step + 1) else return false
+  turn_between(fixes[step].prey.heading, next.prey.heading).sign() == side.sign
+}
+
+// How many steps a swerve went on for. Later orders may hold it, and a leap cuts it short.
+pub fn Track.duration_of(self, swerve: Swerve) -> Size {
+  var end = swerve.step + 1
+  while prey_turns(@fixes, end, swerve.side)
+      and @swerves_ordered.any(order => order.step <= end < order.step + swerve_steps)
+      and not @swerves_made.any(next => next.step == end) {
+    end += 1
+  }
+
+  end - swerve.step
 }

@@ -51,7 +51,7 @@ test "a gazelle that's out of sight has got away" {
 // ## A track's swerves
 
 fn swerves_after(beats: List<Dodges>) -> List<(Int, Side)> {
-  track_after(beats).swerves.map(swerve => (Int(swerve.step), swerve.side))
+  track_after(beats).swerves_made.map(swerve => (Int(swerve.step), swerve.side))
 }
 
 test swerves_after {
@@ -71,7 +71,7 @@ test swerves_after {
 fn drift_after(track: Track, step: Int) -> Side? {
   start = track.fixes[step].prey
   line = start.place.offset_to(start.place.moved(start.heading, 100 * meter))
-  end = track.fixes[min(step + steps_per_beat, track.fixes.size - 1)].prey
+  end = track.fixes[min(step + steps_per_beat, track.steps())].prey
   way = start.place.offset_to(end.place)
   cross = line.east * way.north - line.north * way.east
   if cross > 0 { :left } else if cross < 0 { :right } else { none }
@@ -79,7 +79,7 @@ fn drift_after(track: Track, step: Int) -> Side? {
 
 fn expect_just_the_swerves_made(beats: [Dodges]) {
   track = track_after(beats)
-  for swerve in track.swerves {
+  for swerve in track.swerves_made {
     dodges = beats[swerve.step / steps_per_beat]
     expect not dodges.has(:leap) and dodges.last()?.name == swerve.side.name
     expect drift_after(track, swerve.step) == swerve.side
@@ -87,8 +87,9 @@ fn expect_just_the_swerves_made(beats: [Dodges]) {
 
   for beat, dodges in beats {
     step = beat * steps_per_beat
-    if step >= track.fixes.size - 1 or dodges.is_empty() or dodges.has(:leap) { continue }
-    expect track.swerves.last_where(swerve => swerve.step <= step)?.side.name == dodges.last()?.name
+    if step >= track.steps() or dodges.is_empty() or dodges.has(:leap) { continue }
+    expect track.swerves_made.last_where(swerve => swerve.step <= step)?.side.name
+      == dodges.last()?.name
   }
 }
 

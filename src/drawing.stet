@@ -56,7 +56,7 @@ fn panel(
     marks.push(Mark { spot: trails.prey[deciding.step], letter: 'S' })
   }
 
-  if track.ending is :caught and last == track.fixes.size - 1 {
+  if track.ending is :caught and last == track.steps() {
     marks.retain(mark => mark.letter is not 'c' | 'g')
     marks.push(Mark { spot: trails.prey[last], letter: 'X' })
   }
@@ -69,7 +69,7 @@ fn panel(
 }
 
 fn overview(track: Track, swerve: Swerve?) -> List<Text> {
-  last = track.fixes.size - 1
+  last = track.steps()
 
   // A long chase ends more than halfway round the plain, so a bearing between its ends won't do.
   end = lay_out(track, plain.Compass.e.heading()).prey[last]
@@ -79,7 +79,7 @@ fn overview(track: Track, swerve: Swerve?) -> List<Text> {
 
 fn close_up(track: Track, swerve: Swerve) -> List<Text> {
   first = max(swerve.step - steps_before_swerve, 0)
-  last = min(swerve.step + verdict.steps_to_tell(track, swerve), track.fixes.size - 1)
+  last = min(swerve.step + verdict.steps_to_tell(track, swerve), track.steps())
   trails = lay_out(track, track.fixes[swerve.step].prey.heading)
   panel("the swerve that decided it", track, trails, first, last, swerve, close_up_rows)
 }

@@ -65,7 +65,7 @@ test "any chase is drawn within its frame, with its swerve" (
   rows = draw(track).lines().filter(line => line.starts_with("|"))
   expect 1 <= rows.size <= overview_rows + close_up_rows and rows.all(row => row.size == 74)
   expect rows.any(row => row.has('X')) == (track.ending == :caught)
-  expect rows.any(row => row.has('S')) == not track.swerves.is_empty()
+  expect rows.any(row => row.has('S')) == not track.swerves_made.is_empty()
 }
 
 test "no mark hides another, however close the chase" {

@@ -27,7 +27,7 @@ pub fn Duel.run(self) -> Track {
   loop {
     gap = pursuit.latest().gap()
     if swerving == 0 and gap <= @swerve_gap < gap_before {
-      if not pursuit.swerves.is_empty() {
+      if not pursuit.swerves_ordered.is_empty() {
         side = if turn_between(prey.heading, prey.place.bearing_to(hunter.place)) < 0 {
           :left
         } else {

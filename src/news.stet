@@ -46,7 +46,7 @@ fn report(
     + replies(was, answers)
     + happenings(was, events[lowered_at..], now, ended, tracks)
 
-  if ended.any(each => was_in(was, each.track)) and now?.rival is none {
+  if ended.any(each => each.track.involves(was.me.tag)) and now?.rival is none {
     lines.push(if now is some(view) { after_chase(view) } else { after_catch })
   }
 
@@ -88,7 +88,7 @@ fn happenings(
     if event is :chase_ended(track) {
       number = ended.first_where(each => each.track == track)?.number
         else panic("each chase that ends has its track")
-      if was_in(was, track) {
+      if track.involves(was.me.tag) {
         lines.push(tracks.get(number) else panic("a new track is kept"))
       } else if not is_busy {
         lines.push("{verdict.headline(track)} (track {number})")
@@ -194,10 +194,6 @@ fn leaps_of(rival: Figure, events: [Event]) -> List<Text> {
     :leapt(leaper, height) if leaper.tag == rival.tag => "It leaps {height} cm as it runs."
     else => none
   })
-}
-
-fn was_in(view: View, track: Track) -> Bool {
-  view.me.tag == track.hunter.tag or view.me.tag == track.prey.tag
 }
 
 // The rival's speed is left out, since flat out it would give its strength away.

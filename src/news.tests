@@ -36,7 +36,7 @@ test "in any game, a gazelle whose head is down is told of no animal beyond 20 m
       }
 
       for track in played.outcome.tracks.map(each => each.track) {
-        end = track.fixes[track.fixes.size - 1]
+        end = track.last_fix()
         if was.me.place.is_within(20 * meter, end.hunter.place) { near.add(track.hunter.tag) }
         if was.me.place.is_within(20 * meter, end.prey.place) { near.add(track.prey.tag) }
       }

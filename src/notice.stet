@@ -32,11 +32,11 @@ fn notices(me: Figure, event: Event) -> Bool {
       | :ran_out_of_grass(tag) => tag == me.tag
     :leapt(leaper, _) => me.can_see(leaper.place)
     :chase_began(hunter, prey) => me.can_see(hunter.place) and me.can_see(prey.place)
-    :chase_ended(track) if me.tag == track.hunter.tag or me.tag == track.prey.tag => true
+    :chase_ended(track) if track.involves(me.tag) => true
 
     // A chase that passed close by may have ended far off.
     :chase_ended(track) if me.is_grazing => {
-      end = track.fixes[track.fixes.size - 1]
+      end = track.last_fix()
       me.can_see(end.hunter.place) and me.can_see(end.prey.place)
     }
     :chase_ended(track) => track.fixes.any(fix => me.can_see(fix.prey.place))

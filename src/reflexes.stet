@@ -60,7 +60,7 @@ pub fn pursue(body: Body, chase: Chase, pace: Pace) -> Effort {
 // Where the prey will be if it goes on turning as it last seemed to. So a hunter cuts the corner on
 // a swerve that comes too early.
 fn predict_prey(chase: Chase, steps_ahead: Int) -> Print {
-  now = chase.fixes.size - 1
+  now = chase.steps()
   seen_at = max(now - reaction_steps, 0)
   var prey = chase.fixes[seen_at].prey
   turn = turn_between(chase.fixes[max(seen_at - 1, 0)].prey.heading, prey.heading)

@@ -436,7 +436,7 @@ fn Savanna.end_chase(edit self, take track: Track, edit events: List<Event>) {
   if is_caught {
     _ = @remove(track.prey.tag)
   } else {
-    steps = min(track.fixes.size - 1, steps_for_full_wear)
+    steps = min(track.steps(), steps_for_full_wear)
     @animals[@index_of(track.prey.tag)].finish_chase(wear_of_escape * steps / steps_for_full_wear)
   }
 

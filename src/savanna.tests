@@ -179,7 +179,7 @@ test "a held swerve counts once, and none starts in the air" {
     _ = savanna.run(1)
   }
 
-  expect savanna.chases[0].give_up().swerves.map(swerve => (swerve.step, swerve.side))
+  expect savanna.chases[0].give_up().swerves_made.map(swerve => (swerve.step, swerve.side))
     == [(0, Side.left), (10, Side.right)]
   savanna.tell(2, :leap(50))
   expect savanna.tell(2, :swerve(:left)) fails Refusal.in_the_air

@@ -12,15 +12,16 @@ pub fn steps_to_tell(track: Track, swerve: Swerve) -> Size {
 // After a catch it's the last swerve, and after an escape the one with the narrowest miss.
 pub fn deciding_swerve(track: Track) -> Swerve? {
   claim if result is some(swerve) { was_made(swerve, track.fixes) }
-  claim (result is none) == track.swerves.is_empty()
+  claim (result is none) == track.swerves_made.is_empty()
 
-  if track.ending is :caught { return track.swerves.last() }
-  track.swerves.min_by(swerve => narrowest_gap(track, swerve))
+  if track.ending is :caught { return track.swerves_made.last() }
+  track.swerves_made.min_by(swerve => narrowest_gap(track, swerve))
 }
 
 // The fixes from a swerve on. They stop where the next one begins, which may turn the other way.
 fn fixes_from(track: Track, swerve: Swerve, max_steps: Size) -> [Fix] {
-  next = track.swerves.first_where(later => later.step > swerve.step)?.step else track.fixes.size
+  next =
+    track.swerves_made.first_where(later => later.step > swerve.step)?.step else track.fixes.size
   track.fixes[swerve.step..].first_items(min(max_steps, next - swerve.step) + 1)
 }
 
@@ -32,7 +33,7 @@ fn narrowest_gap(track: Track, swerve: Swerve) -> Int {
 
 pub fn headline(track: Track) -> Text {
   (hunter, prey) = (words.title(track.hunter), words.title(track.prey))
-  time = seconds(track.fixes.size - 1)
+  time = seconds(track.steps())
   match track.ending {
     :caught => "{hunter} caught {prey} after {time}."
     :spent => "{prey} escaped: {hunter} was spent after {time}."
@@ -89,7 +90,7 @@ fn judge(track: Track, swerve: Swerve) -> Text {
 
   // It always is then, if the swerve began 10 m ahead and over half a second before the catch.
   claim if only_gained
-      and swerve.step + 5 < track.fixes.size - 1
+      and swerve.step + 5 < track.steps()
       and track.fixes[swerve.step].gap() >= 10 * meter {
     is_told
   }
@@ -100,7 +101,7 @@ fn judge(track: Track, swerve: Swerve) -> Text {
     return "The cheetah missed by {miss - chase.reach + 1} cm."
   }
 
-  steps_to_catch = track.fixes.size - 1 - swerve.step
+  steps_to_catch = track.steps() - swerve.step
   if steps_to_catch <= 5 { return "It came too late." }
 
   gaps = track.fixes[swerve.step..].map(fix => fix.gap())

@@ -22,7 +22,7 @@ test last_word {
 
 test "an escape is put down to its narrowest miss" {
   track = Duel { gazelle_percent: 80, swerve_gap: 6 * meter }.run()
-  expect track.swerves.size == 4
+  expect track.swerves_made.size == 4
   closest = track.fixes.find_min_by(fix => fix.gap()) else panic("no fixes")
   swerve = deciding_swerve(track) else panic("no swerve")
   expect swerve.step <= closest <= swerve.step + 15
@@ -114,9 +114,9 @@ fn side_in(beats: [Dodges], beat: Int) -> Side? {
 // The fixes from a swerve's start to its end, going by the orders.
 fn fixes_during(swerve: Swerve, track: Track, beats: [Dodges]) -> List<Fix> {
   var end = swerve.step + 1
-  while end < track.fixes.size - 1
+  while end < track.steps()
       and side_in(beats, end / steps_per_beat) == swerve.side
-      and not track.swerves.any(next => next.step == end) {
+      and not track.swerves_made.any(next => next.step == end) {
     end += 1
   }
 
@@ -145,7 +145,7 @@ fn expect_whole_swerves_judged(beats: [Dodges], track: Track) {
 
   // However late in a swerve the cheetah came close, the miss that's told is no wider.
   if track.ending is :caught { return }
-  for made in track.swerves {
+  for made in track.swerves_made {
     for fix in fixes_during(made, track, beats)[1..] {
       if fix.gap() <= 6 * meter {
         expect miss_told(track) is some(miss) and miss <= fix.gap() - 149

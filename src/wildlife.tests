@@ -33,7 +33,7 @@ test "in any savanna, chases are short, paired and physically possible" (seed: I
   expect not tracks.is_empty()
   for track in tracks {
     expect track.fixes.size <= 201
-    expect track.ending != :caught or track.fixes[track.fixes.size - 1].gap() <= 150
+    expect track.ending != :caught or track.last_fix().gap() <= 150
     for i in 1..track.fixes.size {
       (before, after) = (track.fixes[i - 1], track.fixes[i])
       expect sideways_acceleration(before.hunter, after.hunter) <= 18.0
