@@ -4,10 +4,11 @@ import ./animal { Order }
 import ./body { highest_leap, steps_per_second }
 import ./chase { Side }
 import ./plain { degree, meter, Pasture, Point, turn_between }
+import ./pursuer { is_on_heels, side_of }
 import ./savanna { steps_per_beat }
 import ./sight { Figure, View }
 
-pub const showing_distance = 65 * meter
+const showing_distance = 65 * meter
 const flight_distance = 22 * meter
 const last_chance = 5 * meter  // A swerve from closer than this is often too late.
 const pasture_radius = 20 * meter
@@ -49,23 +50,6 @@ fn show_off(view: View, edit rng: Rng) -> Order? {
   best = highest_leap(view.body.strength, view.body.speed)
   if not rng.chance(if best < embarrassing_leap { 0.02 } else { 0.2 }) { return none }
   :leap(best * rng.between(90, 100) / 100)
-}
-
-// Which side of a gazelle a hunter is on, or none if it's straight behind.
-pub fn side_of(view: View, hunter: Figure) -> Side? {
-  angle = turn_between(view.me.heading, view.me.place.bearing_to(hunter.place))
-  if angle.abs() > 172 * degree { none } else if angle < 0 { :left } else { :right }
-}
-
-// Whether a hunter is coming straight for this gazelle, and will be within `margin` after another
-// beat. One that has just overshot isn't, and a swerve then would only run back into it.
-pub fn is_on_heels(view: View, hunter: Figure, margin: Int = last_chance) -> Bool {
-  off_course = turn_between(hunter.heading, hunter.place.bearing_to(view.me.place)).abs()
-  closing = (hunter.speed - view.me.speed) * steps_per_beat / steps_per_second
-  not view.is_swerving
-    and closing > 0
-    and off_course < 45 * degree
-    and view.distance_to(hunter) - closing <= margin
 }
 
 // The computer's timing is fair, but not perfect.

@@ -5,7 +5,7 @@ import ./beat { Answer, NumberedTrack, Outcome }
 import ./body { Body, Height, mouthfuls_per_fawn, peak_for_fawn }
 import ./chase { Track }
 import ./describe { way_to }
-import ./herd { showing_distance }
+import ./gauge
 import ./notice
 import ./plain { degree, meter, turn_between }
 import ./player { Name }
@@ -13,11 +13,8 @@ import ./savanna { Event, strength_to_chase }
 import ./sight { Figure, View }
 import ./state { State }
 import ./verdict
+import ./warnings
 import ./words { km_per_hour, label, meters, percentage, title }
-
-const creeping_distance = 38 * meter
-const pouncing_distance = 8 * meter
-const gauge_width = 16
 
 const head_lifted = "You lift your head."
 pub const after_catch = "You have been caught. Type again for a new life, or track to see why."
@@ -51,8 +48,11 @@ fn report(
   }
 
   view = now else return lines
-  rival = view.rival else return lines + alerts(was, view)
-  lines + leaps_of(rival, events) + [chase_line(was, view, rival)]
+  lines + match view.rival {
+    some(rival) => leaps_of(rival, events) + [gauge.line(was, view, rival)]
+    none if view.me.species is :gazelle => warnings.for_gazelle(was, view)
+    none => cheetahs_news(was, view)
+  }
 }
 
 fn replies(was: View, answers: [Answer]) -> List<Text> {
@@ -196,58 +196,15 @@ fn leaps_of(rival: Figure, events: [Event]) -> List<Text> {
   })
 }
 
-// The rival's speed is left out, since flat out it would give its strength away.
-fn chase_line(was: View, view: View, rival: Figure) -> Text {
-  gap = view.distance_to(rival)
-  gauge = "C{"-".repeat(min(gap / chase.reach, gauge_width))}G".pad_start(gauge_width + 2)
-  speed = "you {km_per_hour(view.me.speed)}"
-  turn = if was.rival is some(earlier) { turn_between(earlier.heading, rival.heading) } else { 0 }
-  cue = match view.me.species {
-    :gazelle if herd.is_on_heels(view, rival) => "  ON YOUR HEELS{flank(view, rival)}!"
-    :cheetah if turn.abs() >= 15 * degree => "  it cuts {if turn < 0 { "left" } else { "right" }}"
-    :cheetah if gap <= pouncing_distance => "  ALMOST!"
-    else => ""
-  }
-
-  "{gauge} {meters(gap).pad_start(5)}  {percentage(view.body.strength).pad_start(4)}  {speed}{cue}"
-}
-
-fn flank(view: View, hunter: Figure) -> Text {
-  if herd.side_of(view, hunter) is some(side) { ", {side.name}" } else { "" }
-}
-
-fn alerts(was: View, view: View) -> List<Text> {
+fn cheetahs_news(was: View, view: View) -> List<Text> {
   var lines = List<Text>()
-  match view.me.species {
-    :gazelle => for other in view.others {
-      if other.species is not :cheetah or other.is_in_chase { continue }
-      if has_come_within(was, view, other, creeping_distance) {
-        lines.push("{title(other)} is creeping close, {way_to(view, other.place)}.")
-      } else if has_come_within(was, view, other, showing_distance) {
-        lines.push(
-          "{title(other)} is watching, {way_to(view, other.place)}. {describe.condition(view)}"
-        )
-      }
-    }
-    :cheetah => if was.nearest(:gazelle) is none and view.nearest(:gazelle) is some(gazelle) {
-      lines.push("You spot {title(gazelle)}, {way_to(view, gazelle.place)}.")
-    }
+  if was.nearest(:gazelle) is none and view.nearest(:gazelle) is some(gazelle) {
+    lines.push("You spot {title(gazelle)}, {way_to(view, gazelle.place)}.")
   }
 
-  if view.me.species is :cheetah
-      and was.body.strength < was.body.peak
-      and view.body.strength == view.body.peak {
+  if was.body.strength < was.body.peak and view.body.strength == view.body.peak {
     lines.push("You're fully rested.")
   }
 
   lines
-}
-
-// There are no warnings while either animal is in a chase, so one that ends it close by counts as
-// having just come.
-fn has_come_within(was: View, view: View, other: Figure, distance: Int) -> Bool {
-  was_warned = was.find(other.tag) is some(earlier)
-    and was.distance_to(earlier) <= distance
-    and not (was.me.is_in_chase or earlier.is_in_chase)
-  view.distance_to(other) <= distance and not was_warned
 }
