@@ -14,6 +14,13 @@ pub fn events_noticed(start: Figure, events: [Event]) -> List<Event> {
   noticed
 }
 
+// Splits what an animal noticed where its head first went down. If it didn't, the first part is
+// empty.
+pub fn split_at_lowered_head(noticed: [Event]) -> ([Event], [Event]) {
+  at = noticed.find_where(event => event is :lowered_head(_)) else 0
+  (noticed[..at], noticed[at..])
+}
+
 fn lifts_head(event: Event, tag: Tag) -> Bool {
   match event {
     :lifted_head(lifter) | :ran_out_of_grass(lifter) => lifter == tag
