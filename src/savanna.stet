@@ -1,5 +1,7 @@
 // The animals on the plain, the orders that they obey, and the passing of time. The rules here are
 // the same for players and for the computer.
+part tags, views
+
 import server/store
 import ./animal { Animal, Goal, Order, Refusal }
 import ./body {
@@ -31,9 +33,6 @@ const wear_of_escape = -4 * percent
 
 // A shorter chase wears the gazelle less, or a cheetah could ruin one for free with false starts.
 const steps_for_full_wear = 100
-
-const short_tags = 99
-const beats_retired = 60
 
 pub type Event =
   | leapt(leaper: Figure, height: Height)
@@ -68,11 +67,6 @@ pub fn Savanna.new() -> Savanna { Savanna {} }
 
 pub fn Savanna.has(self, tag: Tag) -> Bool { @animals.any(animal => animal.tag == tag) }
 
-// The latest beat in which an animal is known to have had this tag.
-pub spec fn Savanna.last_use(self, tag: Tag) -> Int? {
-  if @has(tag) { @beats } else { @retired.get(tag) }
-}
-
 fn Savanna.index_of(self, tag: Tag) -> Size {
   claim result < @animals.size and @animals[result].tag == tag
 
@@ -91,42 +85,6 @@ pub fn Savanna.tag_of(self, name: Name) -> Tag? {
   @animals.first_where(animal => animal.player == name)?.tag
 }
 
-pub fn Savanna.view(self, tag: Tag) -> View {
-  // A view has the animal's own body and memory, and of the others only figures that are in sight.
-  claim result.body == @animal(tag).body and result.memory == @animal(tag).memory
-  claim every other in result.others {
-    is_in_sight(result.body.place, @animal(tag).is_grazing(), other.place)
-      and other == @animal(other.tag).figure()
-  }
-
-  // Each speed in it is the one that the animal really has.
-  claim result.me.speed == @animal(tag).body.speed
-  claim every other in result.others { other.speed == @animal(other.tag).body.speed }
-
-  // Its rival is one of those, and is the animal that it's in a chase with.
-  claim (result.rival is none) == not @animal(tag).is_in_chase()
-  claim if result.rival is some(rival) {
-    result.others.has(rival) and @animal(tag).goal == Goal.race(rival.tag)
-  }
-
-  view_from(@animal(tag), @figures(), @rain)
-}
-
-pub fn Savanna.figures(self) -> List<Figure> { @animals.map(animal => animal.figure()) }
-
-fn view_from(animal: Animal, everyone: [Figure], rain: Rain) -> View {
-  me = animal.figure()
-  others = me.sightings(everyone)
-  rival: Figure? = if animal.goal is :race(other) {
-    others.first_where(each => each.tag == other) else panic("a chase ends when sight is lost")
-  } else {
-    none
-  }
-
-  is_swerving = animal.move is some(:swerving(_, _))
-  View { me, body: animal.body, is_swerving, memory: animal.memory, others, rival, rain }
-}
-
 fn Savanna.index_of_chase(self, tag: Tag) -> Size {
   @chases.find_where(chase => chase.involves(tag)) else panic("that animal isn't in a chase")
 }
@@ -137,25 +95,8 @@ pub fn Savanna.admit(edit self, player: Name?, body: Body, age_leaving_den: Size
   claim (old self).last_use(result) is none
   claim @animals == old @animals + [Animal { tag: result, player, body, age_leaving_den }]
 
-  tag = @free_tag()
-  @last_tag = tag
+  tag = @take_tag()
   @animals.push(Animal { tag, player, body, age_leaving_den })
-  tag
-}
-
-fn Savanna.can_give(self, tag: Tag) -> Bool { not @retired.has(tag) and not @has(tag) }
-
-// Tags are kept short to type, and taken in turn so that one is reused as late as it can be.
-fn Savanna.free_tag(self) -> Tag {
-  claim @last_use(result) is none
-
-  for ahead in 0..short_tags {
-    tag = (@last_tag + ahead) % short_tags + 1
-    if @can_give(tag) { return tag }
-  }
-
-  var tag = short_tags + 1
-  while not @can_give(tag) { tag += 1 }
   tag
 }
 
@@ -188,7 +129,7 @@ fn Savanna.remove(edit self, tag: Tag) -> Body {
   claim @chases == old @chases
 
   leaver = @animals.remove(@index_of(tag))
-  @retired[tag] = @beats
+  @retire_tag(tag)
   for edit animal in @animals { animal.memory.forget(tag) }
   leaver.body
 }
@@ -454,7 +395,7 @@ pub fn Savanna.run_beat(edit self, edit events: List<Event>) {
 
   // The count goes up first, so that a catch has the same beat as going home at its end.
   @beats += 1
-  @retired.retain((_, left_in) => @beats - left_in <= beats_retired)
+  @free_old_tags()
 
   for done in 0..steps_per_beat {
     invariant all_ran(old @animals, @animals, done, 0) and leaps_in(events) == leaps_in(old events)
