@@ -36,3 +36,11 @@ fn view_from(animal: Animal, everyone: [Figure], rain: Rain) -> View {
   is_swerving = animal.move is some(:swerving(_, _))
   View { me, body: animal.body, is_swerving, memory: animal.memory, others, rival, rain }
 }
+
+// Returns the other animal with this tag, if the viewer can see it.
+fn Savanna.sighting(self, viewer: Figure, tag: Tag) -> Figure? {
+  claim if result is some(seen) { viewer.sightings(@figures()).has(seen) and seen.tag == tag }
+
+  other = try @animals.first_where(animal => animal.tag == tag)
+  if tag != viewer.tag and viewer.can_see(other.body.place) { other.figure() } else { none }
+}
