@@ -5,11 +5,10 @@ import ./chase { Side }
 import ./fairness { learned_nothing }
 import ./plain { Point }
 import ./player { Name }
-import ./rain { Rain }
 import ./reflexes { Pace }
 import ./sight { Figure, Memory, Tag }
 
-const beats_per_mouthful = 4
+pub const beats_per_mouthful = 4
 const beats_from_den_to_chase = 12
 
 type BeatsChewed = Int where 0 <= it < beats_per_mouthful
@@ -56,21 +55,6 @@ pub fn Animal.pass_beat(edit self) {
     some(:swerving(side, beats_left)) if beats_left > 1 => :swerving(side, beats_left - 1)
     else => none
   }
-}
-
-// Counts a beat that was spent head down on green grass. Returns true if that made a mouthful.
-pub fn Animal.chew(edit self, rain: Rain) -> Bool {
-  :graze(chewed) = @goal else return false
-  if not rain.is_green_at(@body.place) { return false }
-
-  is_mouthful = chewed + 1 == beats_per_mouthful
-  @goal = :graze(if is_mouthful { 0 } else { chewed + 1 })
-  if is_mouthful { @body.eat_mouthful() }
-  is_mouthful
-}
-
-pub fn Animal.lift_head(edit self) {
-  if @is_grazing() { @goal = :rest }
 }
 
 pub fn Animal.finish_chase(edit self, change_of_peak: Int) {

@@ -130,7 +130,9 @@ fn play(edit state: State, input: Input, edit rng: Rng, edit events: List<Event>
   claim state.savanna.beats == old state.savanna.beats + 1
 
   answers = carry_out(edit state, input.requests, edit events)
-  act_for_the_absent(edit state.savanna, input, edit rng, edit events)
+  absent = absentees(state.savanna, input.present)
+  state.savanna.drop_mouthfuls_of(absent)
+  act_for_the_absent(edit state.savanna, absent, input.awaited, edit rng, edit events)
   state.wildlife.act(edit state.savanna, edit rng, edit events)
   prove fairness.all_obeyed(old state.savanna.animals, state.savanna.animals, leaps_in(events))
   state.savanna.run_beat(edit events)
@@ -164,12 +166,12 @@ fn carry_out(
       :order(order) => {
         // It may have been overtaken, as by a catch, while it waited for this beat.
         tag = state.savanna.tag_of(name) else continue
-        was_grazing = state.savanna.animal(tag).is_grazing()
+        first_event = events.size
         var refusal: Refusal? = none
         state.savanna.obey(tag, order, edit events) catch reason { refusal = reason }
-        animal = state.savanna.animal(tag)
-        has_lifted_head = was_grazing and not animal.is_grazing()
-        answers.push(Answer { name, order, refusal, has_lifted_head, peak: animal.body.peak })
+        has_lifted_head = events[first_event..].has(:lifted_head(tag))
+        peak = state.savanna.animal(tag).body.peak
+        answers.push(Answer { name, order, refusal, has_lifted_head, peak })
       }
       :again => if state.player(name).whereabouts is :caught {
         state.set_whereabouts(name, :unborn)
@@ -185,24 +187,23 @@ fn absentees(savanna: Savanna, present: [Name]) -> List<Name> {
 }
 
 // If its player is away in a chase, a gazelle runs on instinct. A cheetah gives up, unless it was
-// the server that stopped, and then it goes on by reflex. A gazelle that was left grazing doesn't
-// finish its mouthful.
+// the server that stopped, and then it goes on by reflex.
 fn act_for_the_absent(
   edit savanna: Savanna,
-  input: Input,
+  absent: [Name],
+  awaited: [Name],
   edit rng: Rng,
   edit events: List<Event>,
 ) {
   claim is_fair_order(old savanna, old events, savanna, events)
 
-  for name in absentees(savanna, input.present) {
+  for name in absent {
     tag = savanna.tag_of(name) else panic("no order takes an animal off the plain")
-    savanna.drop_mouthful(tag)
     view = savanna.view(tag)
     rival = view.rival else continue
     order: Order? = match view.me.species {
       :gazelle => herd.dodge(view, rival, edit rng)
-      :cheetah => if input.awaited.has(name) { none } else { :stop }
+      :cheetah => if awaited.has(name) { none } else { :stop }
     }
 
     wildlife.attempt(edit savanna, tag, order, edit events)

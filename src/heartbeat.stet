@@ -60,6 +60,12 @@ fn run_beat() {
   }
 }
 
+// Even an empty change waits for the one before it. If it fails, so will a beat, which is
+// announced.
+pub fn wait_for_beat_under_way() {
+  database.change(rules.no_caller(), (_, _) => {}) catch _ {}
+}
+
 fn announce(is_stalled: Bool) {
   line = if is_stalled {
     "The savanna can't be saved, so time stands still. Orders are lost until it moves again."

@@ -48,7 +48,7 @@ fn Savanna.begin_chase(edit self, hunter_tag: Tag, prey_tag: Tag, edit events: L
 
   @animals[at].goal = :race(prey_tag)
   @animals[at].pace = :sprint
-  @animals[@index_of(prey_tag)].goal = :race(hunter_tag)
+  @set_goal(@index_of(prey_tag), :race(hunter_tag), edit events)
   @chases.push(Chase(hunter, prey))
   events.push(:chase_began(hunter, prey))
 }

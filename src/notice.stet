@@ -7,7 +7,7 @@ pub fn events_noticed(start: Figure, events: [Event]) -> List<Event> {
   var me = copy start, noticed = List<Event>()
   for event in events {
     if event == Event.lowered_head(me.tag) { me.is_grazing = true }
-    if lifts_head(event, me.tag) { me.is_grazing = false }
+    if event == Event.lifted_head(me.tag) { me.is_grazing = false }
     if notices(me, event) { noticed.push(event) }
   }
 
@@ -19,14 +19,6 @@ pub fn events_noticed(start: Figure, events: [Event]) -> List<Event> {
 pub fn split_at_lowered_head(noticed: [Event]) -> ([Event], [Event]) {
   at = noticed.find_where(event => event is :lowered_head(_)) else 0
   (noticed[..at], noticed[at..])
-}
-
-fn lifts_head(event: Event, tag: Tag) -> Bool {
-  match event {
-    :lifted_head(lifter) | :ran_out_of_grass(lifter) => lifter == tag
-    :leapt(gazelle, _) | :chase_began(_, gazelle) => gazelle.tag == tag
-    :reached_goal(_) | :chase_ended(_) | :lowered_head(_) | :ate(_) | :rain_moved(_) => false
-  }
 }
 
 fn notices(me: Figure, event: Event) -> Bool {

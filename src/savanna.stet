@@ -1,9 +1,9 @@
 // The animals on the plain, the orders that they obey, and the passing of time. The rules here are
 // the same for players and for the computer.
-part hunting, tags, views
+part grazing, hunting, tags, views
 
 import server/store
-import ./animal { Animal, Goal, Order, Refusal }
+import ./animal { Animal, beats_per_mouthful, Goal, Order, Refusal }
 import ./body {
   Body, Effort, Height, highest_leap, is_fair_step, is_no_better, peak_for_fawn, percent,
 }
@@ -28,10 +28,10 @@ pub type Event =
   | chase_began(hunter: Figure, prey: Figure)
   | chase_ended(Track)
   | lowered_head(Tag)
-  | lifted_head(Tag)  // It was told to stop or to go. A leap or a chase has an event of its own.
+  | lifted_head(Tag)
   | ate(Tag)
   | rain_moved(Pasture)
-  | ran_out_of_grass(Tag)  // Its head came up, since the beat ended with no green grass under it.
+  | ran_out_of_grass(Tag)  // It has just lifted its head, since it or the rain had moved on.
 
 pub type Savanna {
   pub readonly beats: Int = 0,
@@ -94,16 +94,6 @@ pub fn Savanna.release(edit self, tag: Tag) -> Body? {
   animal = @animal(tag)
   if animal.is_in_chase() or animal.winded_beats > 0 { return none }
   @remove(tag)
-}
-
-// The gazelle's head stays down, but it has to begin its mouthful again.
-pub fn Savanna.drop_mouthful(edit self, tag: Tag) {
-  edit animal = @animals[@index_of(tag)]
-  if animal.is_grazing() { animal.goal = :graze(0) }
-}
-
-pub fn Savanna.lift_head_of(edit self, name: Name) {
-  if @tag_of(name) is some(tag) { @animals[@index_of(tag)].lift_head() }
 }
 
 fn Savanna.remove(edit self, tag: Tag) -> Body {
@@ -200,7 +190,7 @@ pub fn Savanna.obey(edit self, tag: Tag, order: Order, edit events: List<Event>)
 
 fn Savanna.set_goal(edit self, at: Size, goal: Goal, edit events: List<Event>) {
   edit animal = @animals[at]
-  if animal.is_grazing() { events.push(:lifted_head(animal.tag)) }
+  lift_head(edit animal, edit events)
   animal.goal = goal
 }
 
@@ -208,16 +198,6 @@ fn check_gazelle_is_free(animal: Animal) {
   if animal.body.species is not :gazelle { fail Refusal.not_a_gazelle }
   if animal.is_in_chase() { fail Refusal.in_a_chase }
   if animal.move is some(:leaping) { fail Refusal.in_the_air }
-}
-
-fn Savanna.graze(edit self, at: Size, edit events: List<Event>) {
-  edit gazelle = @animals[at]
-  check_gazelle_is_free(gazelle)
-  if not @rain.is_green_at(gazelle.body.place) { fail Refusal.no_green_grass }
-  if gazelle.is_grazing() { return }
-
-  gazelle.goal = :graze(0)
-  events.push(:lowered_head(gazelle.tag))
 }
 
 fn Savanna.carry_fawn(edit self, at: Size) {
@@ -236,7 +216,12 @@ fn Savanna.leap(edit self, at: Size, wanted: Height, edit events: List<Event>) {
   claim if succeeds {
     (was, now) = ((old @animals)[at], @animals[at])
     height = min(wanted, highest_leap(was.body.strength, was.body.speed))
-    events == old events + [Event.leapt(now.figure(), height)]
+    leapt = Event.leapt(now.figure(), height)
+    (if was.is_grazing() {
+      events == old events + [Event.lifted_head(was.tag), leapt]
+    } else {
+      events == old events + [leapt]
+    })
       and now.body.strength == was.body.strength - 4 * height
       and every watcher in @animals {
         if is_in_sight(watcher.body.place, watcher.is_grazing(), was.body.place) {
@@ -256,7 +241,7 @@ fn Savanna.leap(edit self, at: Size, wanted: Height, edit events: List<Event>) {
   if gazelle.body.species is not :gazelle { fail Refusal.not_a_gazelle }
   if gazelle.move is some(:leaping) { fail Refusal.in_the_air }
 
-  gazelle.lift_head()
+  lift_head(edit gazelle, edit events)
   height = gazelle.body.leap(wanted)
   gazelle.move = :leaping
   leaper = gazelle.figure()
@@ -315,25 +300,7 @@ fn Savanna.age_and_feed(edit self, edit events: List<Event>) {
   for edit animal in @animals {
     animal.pass_beat()
     animal.body.pass_beat()
-    if animal.chew(@rain) { events.push(:ate(animal.tag)) }
-  }
-}
-
-fn Savanna.advance_rain(edit self, edit events: List<Event>) {
-  claim leaps_in(events) == leaps_in(old events) and keeps_all(old events, events)
-  claim @animals.size == old @animals.size
-  claim every i, was in old @animals {
-    @animals[i] == was or @animals[i] == Animal { ..was, goal: :rest }
-  }
-
-  green = @rain.pasture
-  @rain.pass_beat()
-  if @rain.pasture != green { events.push(:rain_moved(@rain.pasture)) }
-  for edit animal in @animals {
-    if animal.is_grazing() and not @rain.is_green_at(animal.body.place) {
-      animal.lift_head()
-      events.push(:ran_out_of_grass(animal.tag))
-    }
+    chew(edit animal, @rain, edit events)
   }
 }
 

@@ -8,6 +8,7 @@ import ./gate
 import ./heartbeat
 import ./lobby { Ticket }
 import ./news
+import ./player { Name }
 import ./state { database }
 
 pub const max_connections = 200
@@ -32,6 +33,7 @@ pub fn handle_connection(edit connection: listener.Connection) {
   name = gate.sign_in(edit connection) else return
   ticket = lobby.sit(name)
   connection.idle_timeout = players_idle_timeout
+  if ticket.was_awaited { lift_head_after_restart(name) }
   greet(edit connection, ticket)
   loop {
     match ticket.take_mail() {
@@ -64,14 +66,17 @@ fn best_scores() -> Text {
   describe.best(state.scores(state.best_names()))
 }
 
-fn greet(edit connection: listener.Connection, ticket: Ticket) {
-  // A beat that began before they sat down may be sending their animal home. Even an empty change
-  // waits for it. If that fails, it's the heartbeat's job to say so.
-  database.change(rules.no_caller(), (state, _) => {
-    // After a restart, they may be back before any beat has sent their gazelle home.
-    if ticket.was_awaited { state.savanna.lift_head_of(ticket.name) }
-  }) catch _ {}
+// If nothing can be saved, it's the heartbeat's job to say so.
+fn lift_head_after_restart(name: Name) {
+  database.change(
+    rules.no_caller(),
+    (state, _) => state.savanna.lift_head_after_restart(name),
+  ) catch _ {}
+}
 
+fn greet(edit connection: listener.Connection, ticket: Ticket) {
+  // A beat that began before they sat down may be sending their animal home.
+  heartbeat.wait_for_beat_under_way()
   if situation(ticket) is some(text) { return connection.send("{text}\n") }
 
   // The next beat brings the animal out and describes it. Lines typed ahead wait for that.
