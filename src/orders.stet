@@ -138,6 +138,7 @@ fn Savanna.leap(edit self, at: Size, wanted: Height, edit events: List<Event>) {
   leaper = gazelle.figure()
   for edit animal in @animals { animal.memory.witness(animal.figure(), leaper, height) }
   events.push(:leapt(leaper, height))
+  prove leaps_in(events) == leaps_in(old events) + [Event.leapt(@animals[at].figure(), height)]
 }
 
 // A cheetah's swerve is a guess at its prey's, and only has to last until its reflexes catch up.

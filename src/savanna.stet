@@ -99,8 +99,9 @@ fn Savanna.remove(edit self, tag: Tag) -> Body {
   claim every was in old @animals { was.tag == tag or @has(was.tag) }
   claim @chases == old @chases
 
-  leaver = @animals.remove(@index_of(tag))
+  at = @index_of(tag)
   @retire_tag(tag)
+  leaver = @animals.remove(at)
   for edit animal in @animals { animal.memory.forget(tag) }
   leaver.body
 }

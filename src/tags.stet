@@ -32,7 +32,12 @@ fn Savanna.next_free_tag(self) -> Tag {
   tag
 }
 
-fn Savanna.retire_tag(edit self, tag: Tag) { @retired[tag] = @beats }
+// Call this just before the animal leaves.
+fn Savanna.retire_tag(edit self, tag: Tag) {
+  proved require @has(tag)
+
+  @retired[tag] = @beats
+}
 
 fn Savanna.free_old_tags(edit self) {
   @retired.retain((_, left_in) => @beats - left_in <= beats_retired)
