@@ -1,6 +1,6 @@
 import ./body { Body, percent }
 import ./chase { Chase }
-import ./improvise { cast, is_green, Played }
+import ./improvise { cast, Played }
 import ./plain { Point }
 import ./player { Player }
 import ./reflexes { Pace }

@@ -1,7 +1,7 @@
 // What `look` says of speeds and leaps.
 import ./beat { Request }
 import ./body { Height, percent }
-import ./improvise { cast, Played }
+import ./improvise { cast }
 import ./plain { meter }
 import ./player { Name }
 import ./reading { number_after }

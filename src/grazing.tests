@@ -3,7 +3,7 @@ import ./animal { Order }
 import ./beat { Request }
 import ./body { Body, Effort, percent }
 import ./commands
-import ./improvise { cast, is_green }
+import ./improvise { is_green }
 import ./plain { meter }
 import ./player { Name }
 import ./stage { cheetah_at, east_of_acacia, gazelle_at, Stage }

@@ -1,11 +1,9 @@
 // How the computer plays a gazelle, from the same View that a player has.
 import random { Rng }
 import ./animal { Order }
-import ./body { highest_leap, steps_per_second }
-import ./chase { Side }
-import ./plain { degree, meter, Pasture, Point, turn_between }
+import ./body { highest_leap }
+import ./plain { meter, Pasture, Point }
 import ./pursuer { is_on_heels, side_of }
-import ./savanna { steps_per_beat }
 import ./sight { Figure, View }
 
 const showing_distance = 65 * meter

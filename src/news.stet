@@ -1,21 +1,19 @@
 // What a player is told after each beat, which is only what their animal could see or feel.
 import server/store
-import ./animal { Refusal }
 import ./beat { Answer, NumberedTrack, Outcome }
-import ./body { Body, Height, mouthfuls_per_fawn, peak_for_fawn }
+import ./body { Body, mouthfuls_per_fawn }
 import ./chase { Track }
 import ./describe { way_to }
 import ./gauge
 import ./notice
-import ./plain { degree, meter, turn_between }
 import ./player { Name }
 import ./replies
-import ./savanna { Event, strength_to_chase }
-import ./sight { Figure, View }
+import ./savanna { Event }
+import ./sight { View }
 import ./state { State }
 import ./verdict
 import ./warnings
-import ./words { km_per_hour, label, meters, percentage, title }
+import ./words { label, percentage, title }
 
 pub const after_catch = "You have been caught. Type again for a new life, or track to see why."
 

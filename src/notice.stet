@@ -1,6 +1,6 @@
 // Which of a beat's events an animal notices. A gazelle's head may go up or down partway through.
 import ./savanna { Event }
-import ./sight { Figure, Tag }
+import ./sight { Figure }
 
 // `start` is the animal as the beat found it.
 pub fn events_noticed(start: Figure, events: [Event]) -> List<Event> {

@@ -1,4 +1,4 @@
-// What each order does, and when it is refused.
+// What each order does, and when it's refused.
 part of savanna
 
 // Why an order is refused, if it is. That depends only on the animal itself and on what it sees, so
@@ -108,17 +108,17 @@ fn Savanna.leap(edit self, at: Size, wanted: Height, edit events: List<Event>) {
     (was, now) = ((old @animals)[at], @animals[at])
     height = min(wanted, highest_leap(was.body.strength, was.body.speed))
     leapt = Event.leapt(now.figure(), height)
-    (if was.is_grazing() {
+    is_told = if was.is_grazing() {
       events == old events + [Event.lifted_head(was.tag), leapt]
     } else {
       events == old events + [leapt]
-    })
-      and now.body.strength == was.body.strength - 4 * height
-      and every watcher in @animals {
-        if is_in_sight(watcher.body.place, watcher.is_grazing(), was.body.place) {
-          watcher.memory.holds(was.tag, height)
-        }
+    }
+
+    is_told and now.body.strength == was.body.strength - 4 * height and every watcher in @animals {
+      if is_in_sight(watcher.body.place, watcher.is_grazing(), was.body.place) {
+        watcher.memory.holds(was.tag, height)
       }
+    }
   }
 
   // Nobody whose head stays down learns of it from beyond 20 m.
@@ -138,6 +138,8 @@ fn Savanna.leap(edit self, at: Size, wanted: Height, edit events: List<Event>) {
   leaper = gazelle.figure()
   for edit animal in @animals { animal.memory.witness(animal.figure(), leaper, height) }
   events.push(:leapt(leaper, height))
+
+  // The proof has to be shown that a lifted head adds no leap.
   prove leaps_in(events) == leaps_in(old events) + [Event.leapt(@animals[at].figure(), height)]
 }
 

@@ -1,5 +1,5 @@
 // How an animal steers from step to step, between the orders that it gets once a beat.
-import ./body { Body, Effort, Speed, steps_per_second }
+import ./body { Body, Effort, steps_per_second }
 import ./chase { Chase, Print, Side }
 import ./plain { degree, half_turn, meter, Point, turn_between }
 

@@ -6,7 +6,7 @@ import ./describe
 import ./duel { chase_begun, spot }
 import ./improvise { cast }
 import ./news
-import ./plain { meter, Point }
+import ./plain { meter }
 import ./state { State }
 import ./wildlife
 

@@ -3,7 +3,7 @@ import ./body { Body, percent }
 import ./improvise { cast }
 import ./plain { meter, Point }
 import ./sight { View }
-import ./stage { cheetah_at, east_of_acacia, gazelle_at, north, Stage }
+import ./stage { cheetah_at, gazelle_at, north, Stage }
 import ./words
 
 test "a gazelle is warned once as a cheetah comes to watch, and once as it creeps up" {
