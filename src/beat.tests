@@ -324,7 +324,7 @@ fn peak_before_eating(played: Played, name: Name, was: Body) -> Int {
   if played.has_conceived(name) { peak -= 3000 }
   for track in played.tracks_of(name) {
     if was.species is :gazelle {
-      peak -= 4 * min(track.steps(), 100)
+      peak -= 4 * min(track.fixes.size - 1, 100)
     } else if track.ending is :caught {
       peak += 1500
     } else if peak >= 7400 {

@@ -90,7 +90,7 @@ fn judge(track: Track, swerve: Swerve) -> Text {
 
   // It always is then, if the swerve began 10 m ahead and over half a second before the catch.
   claim if only_gained
-      and swerve.step + 5 < track.steps()
+      and swerve.step + 5 < track.fixes.size - 1
       and track.fixes[swerve.step].gap() >= 10 * meter {
     is_told
   }

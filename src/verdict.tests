@@ -114,7 +114,7 @@ fn side_in(beats: [Dodges], beat: Int) -> Side? {
 // The fixes from a swerve's start to its end, going by the orders.
 fn fixes_during(swerve: Swerve, track: Track, beats: [Dodges]) -> List<Fix> {
   var end = swerve.step + 1
-  while end < track.steps()
+  while end < track.fixes.size - 1
       and side_in(beats, end / steps_per_beat) == swerve.side
       and not track.swerves_made.any(next => next.step == end) {
     end += 1
