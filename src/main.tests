@@ -114,6 +114,18 @@ test "a newcomer is shown a herd, and soon sees it show off to a cheetah" {
   })
 }
 
+test "the first game in README.md plays as it's shown" {
+  with_server(() => {
+    expect answers("ann", "join ann gazelle", "You are gazelle #30 (ann), standing.")
+    expect answers("ann", "go green", "You get there, and stop.", 60s)
+    expect answers("ann", "graze", "You put your head down.")
+    for _ in 0..2 { expect hears("ann", "A mouthful. Peak ", 5s) }
+    reply = send("ann", "leap 100", "You leap")
+    expect reply.contains("You lift your head.") and reply.contains("You leap 100 cm.")
+    expect answers("ann", "quit", "Goodbye.")
+  })
+}
+
 test "an order that's typed ahead is carried out when beats are slow" {
   with_beat("8s", () => {
     expect answers("ann", "join ann gazelle\ngo kopje", "You trot off", 30s)
