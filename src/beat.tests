@@ -336,7 +336,7 @@ fn peak_before_eating(played: Played, name: Name, was: Body) -> Int {
   peak.clamp(3500, 10_000)
 }
 
-// The peak that NOTES.md gives an animal after a beat on the plain, in hundredths of a percent.
+// The peak that the rules give an animal after a beat on the plain, in hundredths of a percent.
 fn peak_after(played: Played, name: Name, was: Body, end: Point) -> Int {
   peak = peak_before_eating(played, name, was)
   if not played.has_eaten(name, end) or was.fawn is not none or played.has_conceived(name) {
